@@ -1,0 +1,16 @@
+# Notes
+
+## Open questions about the spec
+- **What is a "unique name"?** Here it's a record's key, or its value in a field that the caller declares unique, such as an e-mail address.
+- **Can one record refer to another?** The spec has no links, so a change uses only the record that it's about. A field that holds another record's key is plain text, and a rename doesn't update it.
+- **Is a change lost with one that it only overwrites?** Here it isn't. Ticking the later of two edits to a field selects the earlier one, which would otherwise undo it afterward. But discarding the earlier one keeps the later one, which can still be made. The same goes for two renames, and for an edit that's followed by a deletion.
+
+## Rules that must always hold
+1. Applying some of my changes and then the rest gives exactly the records that applying them all would.
+2. A change is never applied without its prerequisites, and ticking it selects nothing that it doesn't need.
+3. What gets applied is what I saw in the preview.
+4. No change is lost unless I was shown it first, and discarding never touches the applied records.
+5. No two records ever share a key or a unique value, even partway through applying.
+6. A pending change stays with its record, whatever that record is called by then.
+
+## Other rules
