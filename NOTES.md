@@ -14,3 +14,5 @@
 6. A pending change stays with its record, whatever that record is called by then.
 
 ## Other rules
+- Keys, field names and values are text, and are compared byte for byte. An empty value is a value, so two records can't both have one in a unique field. Any number may leave that field out.
+- A change that alters nothing, such as setting a field to the value that it has, is recorded and listed like any other.

@@ -2,11 +2,54 @@
 
 pub module
 
-import ./records
+must only panic explicitly
 
+import ./changes { Step }
+import ./records { RecordId }
+
+pub type Action = changes.Action
+pub type Change = changes.Change
+pub type ChangeId = changes.ChangeId
 pub type Fields = records.Fields
 pub type Name = records.Name
 pub type NameTaken = records.NameTaken
+pub type NoRecord = changes.NoRecord
 pub type Record = records.Record
 pub type Records = records.Records
 pub type Slot = records.Slot
+
+pub type Basket {
+  // The records with only the applied changes.
+  pub readonly base: Records,
+  // The records as they would be with every pending change too.
+  pub readonly draft: Records,
+  steps: List<Step>,
+  next_change: ChangeId,
+  next_record: RecordId,
+}
+
+// Starts an empty basket. Fails if two of the records share a key, or a value in one of the unique
+// fields.
+pub fn Basket.new(base: [Record], unique_fields: [Text] = []) -> Basket fails NameTaken {
+  start = Records.new(base, unique_fields)
+  Basket { base: start, draft: start, steps: [], next_change: 1, next_record: base.size }
+}
+
+// Adds a pending change. Its key is looked up in the draft, so it sees the changes before it. A
+// refusal leaves the basket as it was.
+pub fn Basket.add(edit self, action: Action) -> ignorable ChangeId fails NoRecord | NameTaken {
+  record = if action is :create(_, _) {
+    @next_record
+  } else {
+    @draft.id_of(action.key()) else fail NoRecord { key: action.key() }
+  }
+
+  id = @next_change
+  @steps.push(changes.make(edit @draft, id, record, action))
+  @next_change += 1
+  if record == @next_record { @next_record += 1 }
+  id
+}
+
+// Returns the pending changes, oldest first. Making them to the base in that order gives the draft.
+pub fn Basket.pending(self) -> List<Change> { @steps.map(step => step.change) }

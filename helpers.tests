@@ -1,5 +1,6 @@
-// Short ways to write records in tests.
+// Short ways to write records and changes in tests.
 
+import ./changes { Change }
 import ./records { Fields, Record }
 
 // Reads fields such as "role=admin team=ops".
@@ -18,3 +19,6 @@ pub fn record(text: Str) -> Record {
   (key, rest) = text.cut(' ')
   Record { key, fields: fields(rest else "") }
 }
+
+// Writes changes as a console would show them.
+pub fn lines(changes: [Change]) -> List<Text> { changes.map(change => "{change}") }

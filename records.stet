@@ -36,7 +36,7 @@ pub type Records {
 }
 
 // Fails if two of the records share a key, or a value in one of the unique fields.
-pub fn Records.new(records: [Record], unique_fields: [Text] = []) -> Records fails NameTaken {
+internal fn Records.new(records: [Record], unique_fields: [Text] = []) -> Records fails NameTaken {
   var all = Records { unique_fields }
   for id, record in records { all.put(id, record) }
   all

@@ -1,0 +1,90 @@
+// The four kinds of change, and what each does to the records.
+
+must only panic explicitly
+
+import ./records { Fields, Name, NameTaken, Record, RecordId, Records }
+
+// A basket numbers its changes from 1, and never uses a number twice.
+pub type ChangeId = Int
+
+pub type Action =
+  | create(key: Text, fields: Fields)
+  | set_field(key: Text, field: Text, value: Text?)  // A value of none removes the field.
+  | rename(key: Text, new_key: Text)
+  | delete(key: Text)
+
+// A change as it's stated in some list. Both the action's key and `before` describe the record as
+// the earlier changes in that list leave it. `before` is none for a creation.
+pub data Change { id: ChangeId, action: Action, before: Record? }
+
+Change is Shown {
+  fn text(self) -> Text {
+    match @action {
+      :create(key, _) => "create {key}"
+      :set_field(key, field, value) => {
+        previous = @before?.fields.get(field)
+        "edit {key}: {field} {previous else "(none)"} -> {value else "(none)"}"
+      }
+      :rename(key, new_key) => "rename {key} to {new_key}"
+      :delete(key) => "delete {key}"
+    }
+  }
+}
+
+pub data NoRecord { key: Text }
+
+NoRecord is Shown {
+  fn text(self) -> Text { "no record has the key {@key}" }
+}
+
+// A change, with the record that it's about and the unique names that it moves.
+internal data Step { change: Change, record: RecordId, takes: List<Name>, frees: List<Name> }
+
+// Returns the key of the record that the action is about.
+pub fn Action.key(self) -> Str {
+  match self {
+    :create(key, _) | :set_field(key, _, _) | :rename(key, _) | :delete(key) => key
+  }
+}
+
+// Makes a change to a record, and states it in terms of what the record was just before. A refusal
+// changes nothing.
+internal fn make(edit records: Records, id: ChangeId, record: RecordId, action: Action) -> Step
+    fails NoRecord | NameTaken {
+  before = records.row(record)
+  (restated, after) = effect(action, before)
+  held = records.names(before)
+  holds = records.names(after)
+  records.put(record, after)
+  Step {
+    change: Change { id, action: restated, before },
+    record,
+    takes: holds.filter(name => not held.has(name)),
+    frees: held.filter(name => not holds.has(name)),
+  }
+}
+
+// Returns the action with the record's present key, and the record that it leaves.
+fn effect(action: Action, before: Record?) -> (Action, Record?) fails NoRecord {
+  match action {
+    :create(key, fields) => (action, Record { key, fields })
+    :set_field(key, field, value) => {
+      var record = before else fail NoRecord { key }
+      if value is some(text) {
+        record.fields[field] = text
+      } else {
+        record.fields.swap_remove(field)
+      }
+
+      (:set_field(record.key, field, value), record)
+    }
+    :rename(key, new_key) => {
+      record = before else fail NoRecord { key }
+      (:rename(record.key, new_key), Record { ..record, key: new_key })
+    }
+    :delete(key) => {
+      record = before else fail NoRecord { key }
+      (:delete(record.key), none)
+    }
+  }
+}
