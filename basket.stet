@@ -5,18 +5,28 @@ pub module
 must only panic explicitly
 
 import ./changes { Step }
+import ./needs
 import ./records { RecordId }
 
 pub type Action = changes.Action
 pub type Change = changes.Change
 pub type ChangeId = changes.ChangeId
 pub type Fields = records.Fields
+pub type Mark = changes.Mark
 pub type Name = records.Name
 pub type NameTaken = records.NameTaken
 pub type NoRecord = changes.NoRecord
+pub type Prerequisite = needs.Prerequisite
+pub type Reason = needs.Reason
 pub type Record = records.Record
 pub type Records = records.Records
 pub type Slot = records.Slot
+
+pub data NotPending { id: ChangeId }
+
+NotPending is Shown {
+  fn text(self) -> Text { "change {@id} isn't pending" }
+}
 
 pub type Basket {
   // The records with only the applied changes.
@@ -53,3 +63,38 @@ pub fn Basket.add(edit self, action: Action) -> ignorable ChangeId fails NoRecor
 
 // Returns the pending changes, oldest first. Making them to the base in that order gives the draft.
 pub fn Basket.pending(self) -> List<Change> { @steps.map(step => step.change) }
+
+// Returns the changes that this one needs directly, oldest first, and why it needs each.
+pub fn Basket.prerequisites(self, id: ChangeId) -> List<Prerequisite> fails NotPending {
+  at = @steps.find_where(step => step.change.id == id) else fail NotPending { id }
+  needs.prerequisites(@steps[at], @steps[..at])
+}
+
+// Selects these changes and all that they need.
+pub fn Basket.tick(edit self, ids: [ChangeId]) fails NotPending {
+  chosen = @pending_set(ids)
+  for edit step in @steps {
+    if chosen.has(step.change.id) { step.change.mark = :ticked }
+  }
+
+  needs.mark_needed(edit @steps)
+}
+
+pub fn Basket.tick_all(edit self) {
+  for edit step in @steps { step.change.mark = :ticked }
+}
+
+// Deselects these changes, all that need them, and any that were selected only for their sake.
+pub fn Basket.untick(edit self, ids: [ChangeId]) fails NotPending {
+  needs.untick(edit @steps, @pending_set(ids))
+}
+
+pub fn Basket.untick_all(edit self) {
+  for edit step in @steps { step.change.mark = :unticked }
+}
+
+fn Basket.pending_set(self, ids: [ChangeId]) -> Set<ChangeId> fails NotPending {
+  known = Set.of(@steps.map(step => step.change.id))
+  if ids.first_where(id => not known.has(id)) is some(id) { fail NotPending { id } }
+  Set.of(ids)
+}

@@ -52,3 +52,101 @@ test "a refusal says what's wrong" {
   expect "{NameTaken { name: Name { slot: :key, value: "bo" } }}" == "another record has the key bo"
   expect "{Name { slot: :field("mail"), value: "a" }}" == "the mail a"
 }
+
+fn staff_with(actions: [Action]) -> Basket {
+  var basket = staff()
+  for action in actions { basket.add(action) }
+  basket
+}
+
+fn Basket.selected_ids(self) -> List<ChangeId> {
+  @pending().filter(change => change.is_selected()).map(change => change.id)
+}
+
+// Returns what's selected when only the last of these changes is ticked.
+fn selected_by_last(actions: [Action]) -> List<ChangeId> {
+  var basket = staff_with(actions)
+  basket.tick([actions.size])
+  basket.selected_ids()
+}
+
+test "a change needs the creation of its record" {
+  later = each(Action.set_field("cy", "role", "x"), Action.rename("cy", "di"), Action.delete("cy"))
+  expect selected_by_last([:create("cy", fields("")), later]) == [1, 2]
+}
+
+test "a change needs whatever frees a key or a unique value that it takes" {
+  frees_key = each(Action.delete("bo"), Action.rename("bo", "bob"))
+  takes_key = each(Action.create("bo", fields("")), Action.rename("ann", "bo"))
+  expect selected_by_last([frees_key, takes_key]) == [1, 2]
+
+  frees_mail = each(Action.delete("bo"), Action.set_field("bo", "mail", none))
+  takes_mail = each(Action.create("cy", fields("mail=b")), Action.set_field("ann", "mail", "b"))
+  expect selected_by_last([frees_mail, takes_mail]) == [1, 2]
+}
+
+test "a change needs the ones that it overwrites" {
+  promote = Action.set_field("bo", "role", "editor")
+  expect selected_by_last([promote, :set_field("bo", "role", "admin")]) == [1, 2]
+  expect selected_by_last([:rename("bo", "bob"), :rename("bob", "rob")]) == [1, 2]
+  expect selected_by_last([promote, :rename("bo", "bob"), :delete("bob")]) == [1, 2, 3]
+}
+
+test "different parts of a record, and values that aren't unique, are independent" {
+  demote = Action.set_field("ann", "role", "viewer")
+  expect selected_by_last([demote, :set_field("ann", "team", "ops")]) == [2]
+  expect selected_by_last([demote, :rename("ann", "anna")]) == [2]
+  expect selected_by_last([:rename("ann", "anna"), :set_field("anna", "role", "x")]) == [2]
+  expect selected_by_last([demote, :set_field("bo", "role", "admin")]) == [2]
+}
+
+// Ann and Bo swap keys, with an unrelated edit in the middle.
+fn swapping() -> Basket {
+  staff_with([
+    :rename("ann", "spare"),
+    :rename("bo", "ann"),
+    :set_field("ann", "role", "editor"),
+    :rename("spare", "bo"),
+  ])
+}
+
+test "prerequisites are listed with their reasons" {
+  var basket = swapping()
+  basket.add(:create("cy", fields("")))
+  basket.add(:delete("cy"))
+  expect basket.prerequisites(3).is_empty()
+  expect (basket.prerequisites(4) + basket.prerequisites(6)).map(
+    need => "{need.change}: {need.reason}"
+  )
+    == [
+      "rename ann to spare: it would be overwritten",
+      "rename bo to ann: it frees the key bo",
+      "create cy: it creates the record",
+    ]
+}
+
+test "unticking releases what was only needed, and keeps what was ticked" {
+  var basket = swapping()
+  basket.tick([1, 4])
+  expect basket.pending().map(change => change.mark) == [:ticked, :needed, :unticked, :ticked]
+  basket.untick([4])
+  expect basket.selected_ids() == [1]
+}
+
+test "unticking a prerequisite unticks all that need it" {
+  var basket = swapping()
+  basket.tick_all()
+  basket.untick([1])
+  expect basket.selected_ids() == [3]
+  basket.untick_all()
+  expect basket.selected_ids().is_empty()
+}
+
+test "an id that isn't pending is refused, along with the rest of its list" {
+  var basket = swapping()
+  basket.tick([3])
+  expect basket.tick([1, 9]) fails NotPending { id: 9 }
+  expect basket.untick([3, 0]) fails NotPending { id: 0 }
+  expect basket.prerequisites(-1) fails NotPending { id: -1 }
+  expect basket.selected_ids() == [3]
+}

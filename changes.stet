@@ -13,9 +13,14 @@ pub type Action =
   | rename(key: Text, new_key: Text)
   | delete(key: Text)
 
+// A change is `needed` if it isn't ticked itself, but a ticked one can't be applied without it.
+pub type Mark = unticked | ticked | needed
+
 // A change as it's stated in some list. Both the action's key and `before` describe the record as
 // the earlier changes in that list leave it. `before` is none for a creation.
-pub data Change { id: ChangeId, action: Action, before: Record? }
+pub data Change { id: ChangeId, action: Action, before: Record?, mark: Mark = :unticked }
+
+pub fn Change.is_selected(self) -> Bool { @mark is not :unticked }
 
 Change is Shown {
   fn text(self) -> Text {
