@@ -28,6 +28,24 @@ NotPending is Shown {
   fn text(self) -> Text { "change {@id} isn't pending" }
 }
 
+// The basket has changed since a preview was made, so it needs another look.
+pub data Stale {}
+
+Stale is Shown {
+  fn text(self) -> Text { "the basket has changed since this was shown" }
+}
+
+// What applying the selected changes would do.
+pub type Preview {
+  // The selected changes. Making them to the present base, in this order, gives `records`.
+  pub readonly applied: List<Change>,
+  pub readonly records: Records,
+  rest: List<Step>,
+}
+
+// Returns the changes that would stay pending, restated against the preview's records.
+pub fn Preview.remaining(self) -> List<Change> { @rest.map(step => step.change) }
+
 pub type Basket {
   // The records with only the applied changes.
   pub readonly base: Records,
@@ -91,6 +109,25 @@ pub fn Basket.untick(edit self, ids: [ChangeId]) fails NotPending {
 
 pub fn Basket.untick_all(edit self) {
   for edit step in @steps { step.change.mark = :unticked }
+}
+
+pub fn Basket.preview(self) -> Preview {
+  var base = copy @base
+  applied = changes.replay(edit base, @steps.filter(step => step.change.is_selected()))
+  var draft = copy base
+  rest = changes.replay(edit draft, @steps.filter(step => not step.change.is_selected()))
+  Preview { applied: applied.map(step => step.change), records: base, rest }
+}
+
+// Applies the selected changes to the base, and restates the others against it. Fails and does
+// nothing unless the result would be just what the preview showed.
+pub fn Basket.apply(edit self, shown: Preview) fails Stale {
+  current = @preview()
+  if current != shown { fail Stale {} }
+
+  // The draft stays as it is, since the order of independent changes makes no difference to it.
+  @base = current.records
+  @steps = current.rest
 }
 
 fn Basket.pending_set(self, ids: [ChangeId]) -> Set<ChangeId> fails NotPending {

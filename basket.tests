@@ -150,3 +150,72 @@ test "an id that isn't pending is refused, along with the rest of its list" {
   expect basket.prerequisites(-1) fails NotPending { id: -1 }
   expect basket.selected_ids() == [3]
 }
+
+test "a preview shows the result, and changes nothing" {
+  var basket = swapping()
+  basket.tick([2])
+  preview = basket.preview()
+  expect lines(preview.applied) == ["rename ann to spare", "rename bo to ann"]
+  expect preview.records.list()
+    == [record("ann role=viewer mail=b"), record("spare role=admin mail=a")]
+
+  expect lines(preview.remaining()) == ["edit ann: role viewer -> editor", "rename spare to bo"]
+  expect basket.base.list() == staff().base.list() and basket.pending().size == 4
+}
+
+test "an edit that's applied ahead of a rename goes to its own record, under the old key" {
+  var basket = swapping()
+  basket.tick([3])
+  preview = basket.preview()
+  expect lines(preview.applied) == ["edit bo: role viewer -> editor"]
+
+  basket.apply(preview)
+  expect basket.base.list() == [record("ann role=admin mail=a"), record("bo role=editor mail=b")]
+  expect basket.pending() == preview.remaining()
+  expect basket.pending()[1].before == record("bo role=editor mail=b")
+}
+
+test "an edit that's left behind by a rename is restated under the new key" {
+  var basket = staff_with([:set_field("bo", "role", "editor"), :rename("bo", "bob")])
+  basket.tick([2])
+  basket.apply(basket.preview())
+  expect lines(basket.pending()) == ["edit bob: role viewer -> editor"]
+  expect basket.pending()[0].id == 1 and basket.selected_ids().is_empty()
+}
+
+test "applying a selection and then the rest is the same as applying everything" {
+  var basket = swapping()
+  basket.tick([each(1..=4)])
+  basket.apply(basket.preview())
+  basket.tick_all()
+  basket.apply(basket.preview())
+  expect basket.pending().is_empty()
+  expect basket.base.list() == [record("ann role=editor mail=b"), record("bo role=admin mail=a")]
+}
+
+test "applying nothing changes nothing" {
+  var basket = swapping()
+  basket.apply(basket.preview())
+  expect basket == swapping()
+}
+
+test "a preview can't be applied once the basket has moved on" {
+  var basket = swapping()
+  basket.tick([1])
+  shown = basket.preview()
+  match each(0..4) {
+    0 => basket.tick([3])
+    1 => basket.untick([1])
+    2 => basket.add(:delete("bo"))
+    else => basket.apply(shown)
+  }
+
+  before = copy basket
+  expect basket.apply(shown) fails Stale {}
+  expect basket == before
+}
+
+test "a preview of another basket's records is refused" {
+  var other = Basket.new([record("zed")])
+  expect other.apply(staff().preview()) fails Stale {}
+}

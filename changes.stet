@@ -69,6 +69,25 @@ internal fn make(edit records: Records, id: ChangeId, record: RecordId, action: 
   }
 }
 
+// Makes a step again, to records that may have changed since, and keeps its id and its mark.
+internal fn restate(edit records: Records, step: Step) -> Step fails NoRecord | NameTaken {
+  var restated = make(edit records, step.change.id, step.record, step.change.action)
+  restated.change.mark = step.change.mark
+  restated
+}
+
+// Restates each step in turn. None of them may lack a prerequisite.
+internal fn replay(edit records: Records, steps: [Step]) -> List<Step> {
+  var restated = List<Step>()
+  for step in steps {
+    restated.push(restate(edit records, step) catch _ {
+      panic("a change can be made once its prerequisites have been")
+    })
+  }
+
+  restated
+}
+
 // Returns the action with the record's present key, and the record that it leaves.
 fn effect(action: Action, before: Record?) -> (Action, Record?) fails NoRecord {
   match action {
