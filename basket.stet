@@ -28,7 +28,7 @@ NotPending is Shown {
   fn text(self) -> Text { "change {@id} isn't pending" }
 }
 
-// The basket has changed since a preview was made, so it needs another look.
+// The basket has changed since a preview or a list of losses was made, so it needs another look.
 pub data Stale {}
 
 Stale is Shown {
@@ -45,6 +45,13 @@ pub type Preview {
 
 // Returns the changes that would stay pending, restated against the preview's records.
 pub fn Preview.remaining(self) -> List<Change> { @rest.map(step => step.change) }
+
+// What discarding some changes would cost. Only `losses` makes one, so it comes before any discard.
+pub type Losses {
+  pub readonly chosen: List<Change>,
+  // The other changes that couldn't be made without the chosen ones, oldest first.
+  pub readonly also_lost: List<Change>,
+}
 
 pub type Basket {
   // The records with only the applied changes.
@@ -128,6 +135,45 @@ pub fn Basket.apply(edit self, shown: Preview) fails Stale {
   // The draft stays as it is, since the order of independent changes makes no difference to it.
   @base = current.records
   @steps = current.rest
+}
+
+// Lists what would be lost if these changes were discarded.
+pub fn Basket.losses(self, ids: [ChangeId]) -> Losses fails NotPending {
+  @without(@pending_set(ids)).losses
+}
+
+// Drops the listed changes, and restates the others, which keep their ticks. Fails and does nothing
+// unless just those would be lost.
+pub fn Basket.discard(edit self, shown: Losses) fails Stale {
+  left = @without(Set.of(shown.chosen.map(change => change.id)))
+  if left.losses != shown { fail Stale {} }
+  @draft = left.draft
+  @steps = left.steps
+  needs.mark_needed(edit @steps)
+}
+
+type Survivors { steps: List<Step>, draft: Records, losses: Losses }
+
+// Tries the other changes on the base, in order. Following prerequisites would lose too many, since
+// a change can do without one that it only overwrites.
+fn Basket.without(self, ids: Set<ChangeId>) -> Survivors {
+  var draft = copy @base, steps = List<Step>()
+  var chosen = List<Change>(), also_lost = List<Change>()
+  for step in @steps {
+    if ids.has(step.change.id) {
+      chosen.push(step.change)
+      continue
+    }
+
+    restated = changes.restate(edit draft, step) catch _ {
+      also_lost.push(step.change)
+      continue
+    }
+
+    steps.push(restated)
+  }
+
+  Survivors { steps, draft, losses: Losses { chosen, also_lost } }
 }
 
 fn Basket.pending_set(self, ids: [ChangeId]) -> Set<ChangeId> fails NotPending {

@@ -219,3 +219,62 @@ test "a preview of another basket's records is refused" {
   var other = Basket.new([record("zed")])
   expect other.apply(staff().preview()) fails Stale {}
 }
+
+test "discarding first lists all that would be lost, however indirectly" {
+  var basket = swapping()
+  losses = basket.losses([1])
+  expect lines(losses.chosen) == ["rename ann to spare"]
+  expect lines(losses.also_lost) == ["rename bo to ann", "rename spare to bo"]
+  expect basket == swapping()
+
+  basket.discard(losses)
+  expect lines(basket.pending()) == ["edit bo: role viewer -> editor"]
+  expect basket.base.list() == staff().base.list()
+  expect basket.draft.list() == [record("ann role=admin mail=a"), record("bo role=editor mail=b")]
+}
+
+test "a lost record's changes don't pass to the record that keeps its key" {
+  var basket = staff_with([:delete("bo"), :create("bo", fields("")), :set_field("bo", "role", "x")])
+  basket.discard(basket.losses([1]))
+  expect basket.pending().is_empty() and basket.draft.list() == staff().base.list()
+}
+
+test "a change outlives one that it only overwrites" {
+  var basket = staff_with([
+    :set_field("bo", "role", "editor"),
+    :set_field("bo", "role", "admin"),
+    :rename("ann", "anna"),
+    :delete("anna"),
+  ])
+
+  losses = basket.losses([3, 1])
+  expect losses.also_lost.is_empty()
+  basket.discard(losses)
+  expect lines(basket.pending()) == ["edit bo: role viewer -> admin", "delete ann"]
+}
+
+test "after a discard, a ticked change selects what it needs now" {
+  var basket = staff_with([:rename("bo", "bob"), :rename("bob", "rob"), :create("bo", fields(""))])
+  basket.tick([3])
+  expect basket.selected_ids() == [1, 3]
+  basket.discard(basket.losses([1]))
+  expect basket.pending().map(change => change.mark) == [:needed, :ticked]
+  expect lines(basket.preview().applied) == ["rename bo to rob", "create bo"]
+}
+
+test "a discard is refused if it would now lose something that wasn't listed" {
+  var basket = staff_with([:create("cy", fields(""))])
+  losses = basket.losses([1])
+  basket.add(:set_field("cy", "role", "viewer"))
+  expect basket.discard(losses) fails Stale {}
+  expect basket.pending().size == 2
+}
+
+test "a discarded change is gone, and its id isn't used again" {
+  var basket = staff_with([:delete("bo")])
+  losses = basket.losses([1])
+  basket.discard(losses)
+  expect basket.add(:delete("bo")) == 2
+  expect basket.discard(losses) fails Stale {}
+  expect basket.losses([1]) fails NotPending { id: 1 }
+}
