@@ -1,0 +1,154 @@
+// Runs whole sessions on a basket and on the model, and checks the rules after every command.
+
+import basket { Action, Basket, Change, Record }
+import random
+import ../helpers { fields, record }
+import ./model { Model, records_of, rows_of, unique_fields }
+
+// A basket and a model that have been given the same commands.
+type Pair { real: Basket, model: Model }
+
+fn Pair.new() -> Pair {
+  start = [record("a mail=a role=x"), record("b mail=b badge=a")]
+  Pair { real: Basket.new(start, unique_fields), model: Model { base: rows_of(start) } }
+}
+
+fn Pair.ids(self) -> List<Int> { @real.pending().map(change => change.id) }
+
+fn Pair.add(edit self, action: Action) -> ignorable Bool {
+  var is_accepted = true
+  _ = @real.add(action) catch _ { is_accepted = false }
+  expect is_accepted == @model.add(action)
+  is_accepted
+}
+
+fn Pair.tick(edit self, ids: [Int]) {
+  @real.tick(ids)
+  @model.tick(ids)
+}
+
+fn Pair.untick(edit self, ids: [Int]) {
+  @real.untick(ids)
+  @model.untick(ids)
+  expect @real.pending().all(change => not (ids.has(change.id) and change.is_selected()))
+}
+
+fn Pair.apply(edit self) {
+  everything = @real.draft.list()
+  selected = @real.pending().filter(change => change.is_selected())
+  preview = @real.preview()
+  expect preview.applied.map(change => change.id) == selected.map(change => change.id)
+  expect carried_out(@real.base.list(), preview.applied) == preview.records.list()
+
+  @real.apply(preview)
+  @model.apply()
+  expect @real.base.list() == preview.records.list() and @real.pending() == preview.remaining()
+
+  var finished = copy @real
+  finished.tick_all()
+  finished.apply(finished.preview())
+
+  // As text, so that even the order has to match.
+  expect "{finished.base.list()}" == "{everything}"
+}
+
+fn Pair.discard(edit self, ids: [Int]) {
+  // Unticking follows prerequisites, so what it leaves selected doesn't depend on these changes.
+  var independent = copy @real
+  independent.tick_all()
+  independent.untick(ids)
+
+  losses = @real.losses(ids)
+  @real.discard(losses)
+  expect losses.also_lost.map(change => change.id) == @model.discard(ids)
+  expect independent.preview().applied.all(change => @ids().has(change.id))
+}
+
+fn Pair.expect_agreement(self) {
+  pending = @real.pending()
+  expect @ids() == @model.entries.map(entry => entry.id)
+  expect pending.map(change => change.mark) == @model.marks()
+  expect @real.base.list() == records_of(@model.base)
+  expect @real.draft.list() == records_of(@model.after(pending.size))
+  expect carried_out(@real.base.list(), pending) == @real.draft.list()
+  for later, change in pending {
+    var needed = List<Int>()
+    for earlier in 0..later {
+      if @model.needs(later, earlier) { needed.push(pending[earlier].id) }
+    }
+
+    expect @real.prerequisites(change.id).map(need => need.change.id) == needed
+  }
+}
+
+// Makes changes by key, one at a time, as a caller would to a database with unique indexes.
+fn carried_out(start: [Record], changes: [Change]) -> List<Record> {
+  var database = Model { base: rows_of(start) }
+  for change in changes {
+    rows = database.after(database.entries.size)
+    expect change.before == rows.first_where(row => row.record.key == change.action.key())?.record
+    expect database.add(change.action)
+  }
+
+  records_of(database.after(changes.size))
+}
+
+// Every action on a few names, which are so few that changes often compete for them.
+fn actions_on(keys: [Text]) -> List<Action> {
+  var actions = List<Action>()
+  for key in keys {
+    for values in ["", "mail=a badge=a"] { actions.push(:create(key, fields(values))) }
+    for mail in ["a", "b"] { actions.push(:set_field(key, "mail", mail)) }
+    for field in ["mail", "badge"] { actions.push(:set_field(key, field, none)) }
+    actions.push(:set_field(key, "role", key))
+    for new_key in keys { actions.push(:rename(key, new_key)) }
+    actions.push(:delete(key))
+  }
+
+  actions
+}
+
+test "every portion of every basket of three changes can be applied or discarded" {
+  set_time_limit(120s)
+  actions = actions_on(["a", "b", "c"])
+  var pairs: List<Pair> = [Pair.new()]
+  for _ in 0..3 {
+    pairs = pairs.flat_map(pair => actions.filter_map(action => {
+      var longer = copy pair
+      if longer.add(action) { longer } else { none }
+    }))
+  }
+
+  expect pairs.size > 2_000
+  for pair in pairs {
+    for portion in 1..8 {
+      ids = pair.ids().filter(id => ((portion >> (id - 1)) & 1) == 1)
+      var applying = copy pair, discarding = copy pair
+      applying.tick(ids)
+      applying.apply()
+      applying.expect_agreement()
+      discarding.discard(ids)
+      discarding.expect_agreement()
+    }
+  }
+}
+
+test "a long session agrees with the model" (seed: u32) {
+  set_time_limit(120s)
+  actions = actions_on(["a", "b", "c", "d"])
+  var pair = Pair.new(), rng = random.new(seed)
+  for _ in 0..6 {
+    for _ in 0..rng.below(24) { pair.add(actions[rng.below(actions.size)]) }
+    for _ in 0..3 {
+      ids = pair.ids().filter(_ => rng.below(6) == 0)
+      match rng.below(5) {
+        0 | 1 => pair.tick(ids)
+        2 => pair.untick(ids)
+        3 => pair.discard(ids)
+        else => pair.apply()
+      }
+
+      pair.expect_agreement()
+    }
+  }
+}
