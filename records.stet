@@ -34,6 +34,42 @@ pub type Records {
   rows: Map<RecordId, Record> = Map(),
   holders: Map<Name, RecordId> = Map(),
 }
+  // The index says exactly who holds each name.
+  claim every id: RecordId, name: Name {
+    (@holders.get(name) == id) == holds(@unique_fields, @rows.get(id), name)
+  }
+
+// Returns what a record has in a slot. A record that doesn't exist has nothing in any.
+internal spec fn value_in(record: Record?, slot: Slot) -> Text? {
+  held = try record
+  match slot {
+    :key => held.key
+    :field(field) => held.fields.get(field)
+  }
+}
+
+internal spec fn Records.value(self, id: RecordId, slot: Slot) -> Text? {
+  value_in(@rows.get(id), slot)
+}
+
+spec fn holds(unique_fields: [Text], record: Record?, name: Name) -> Bool {
+  is_unique = match name.slot {
+    :key => true
+    :field(field) => unique_fields.has(field)
+  }
+
+  is_unique and value_in(record, name.slot) == name.value
+}
+
+// No two records share a key, or a value in a unique field.
+pub proof fn names_are_unique(all: Records, a: RecordId, b: RecordId, slot: Slot) {
+  require a != b and all.value(a, slot) is not none
+  require if slot is :field(field) { all.unique_fields.has(field) }
+
+  claim all.value(a, slot) != all.value(b, slot)
+
+  if all.value(a, slot) is some(value) { prove all.holders.get(Name { slot, value }) == a }
+}
 
 // Fails if two of the records share a key, or a value in one of the unique fields.
 internal fn Records.new(records: [Record], unique_fields: [Text] = []) -> Records fails NameTaken {
@@ -57,10 +93,16 @@ internal fn Records.id_of(self, key: Str) -> RecordId? {
   @holders.get(Name { slot: :key, value: key })
 }
 
-internal fn Records.row(self, id: RecordId) -> Record? { in_field_order(try @rows.get(id)) }
+internal fn Records.row(self, id: RecordId) -> Record? {
+  claim every slot: Slot { value_in(result, slot) == @value(id, slot) }
+
+  in_field_order(try @rows.get(id))
+}
 
 // Returns the unique names that a record holds.
 internal fn Records.names(self, record: Record?) -> List<Name> {
+  claim every name: Name { result.has(name) == holds(@unique_fields, record, name) }
+
   held = record else return []
   var names: List<Name> = [Name { slot: :key, value: held.key }]
   for field in @unique_fields {
@@ -72,19 +114,55 @@ internal fn Records.names(self, record: Record?) -> List<Name> {
 
 // Adds or replaces a record, or removes it if it's none. A refusal changes nothing.
 internal fn Records.put(edit self, id: RecordId, record: Record?) fails NameTaken {
-  wanted = @names(record)
-  for name in wanted {
-    if @holders.get(name) is some(holder) and holder != id { fail NameTaken { name } }
+  claim fails == any other: RecordId, name: Name {
+    other != id
+      and holds(@unique_fields, record, name)
+      and holds(@unique_fields, (old @rows).get(other), name)
   }
 
-  for name in @names(@rows.get(id)) { @holders.swap_remove(name) }
-  for name in wanted { @holders[name] = id }
+  claim if fails { identical(self, old self) }
+  claim if succeeds {
+    every other: RecordId, slot: Slot {
+      @value(other, slot)
+        == if other == id { value_in(record, slot) } else { (old self).value(other, slot) }
+    }
+  }
+
+  wanted = @names(record)
+  for name in wanted {
+    if @holders.get(name) is some(holder) and holder != id {
+      prove holds(@unique_fields, record, name) and holds(@unique_fields, @rows.get(holder), name)
+      fail NameTaken { name }
+    }
+  }
+
+  hand_over(edit @holders, id, @names(@rows.get(id)), wanted)
   if record is some(kept) { @rows[id] = kept } else { @rows.swap_remove(id) }
+}
+
+// Frees the names that a record held, and gives it the ones that it wants.
+fn hand_over(edit holders: Map<Name, RecordId>, id: RecordId, held: [Name], wanted: [Name]) {
+  claim every name: Name {
+    holders.get(name)
+      == if wanted.has(name) {
+        some(id)
+      } else if held.has(name) {
+        none
+      } else {
+        (old holders).get(name)
+      }
+  }
+
+  for name in held { holders.swap_remove(name) }
+  for name in wanted { holders[name] = id }
 }
 
 // A Map's order depends on its history. Sorting keeps that from showing which edit came first.
 fn in_field_order(record: Record) -> Record {
-  var pairs = record.fields.map((field, value) => (copy field, copy value))
-  pairs.sort()
-  Record { key: record.key, fields: Map.of_pairs(pairs) }
+  claim result.key == record.key
+  claim every field: Text { result.fields.get(field) == record.fields.get(field) }
+
+  var fields = Fields()
+  for field in record.fields.keys().sorted() { fields[field] = record.fields[field] }
+  Record { key: record.key, fields }
 }
