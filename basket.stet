@@ -62,6 +62,8 @@ pub type Basket {
   next_change: ChangeId,
   next_record: RecordId,
 }
+  // The selection is always the ticked changes, all that they need, and nothing else.
+  claim needs.is_closed(@steps) and needs.is_minimal(@steps)
 
 // Starts an empty basket. Fails if two of the records share a key, or a value in one of the unique
 // fields.
@@ -97,6 +99,14 @@ pub fn Basket.prerequisites(self, id: ChangeId) -> List<Prerequisite> fails NotP
 
 // Selects these changes and all that they need.
 pub fn Basket.tick(edit self, ids: [ChangeId]) fails NotPending {
+  claim needs.only_marks_differ(@steps, old @steps)
+  claim if succeeds {
+    every at, step in old @steps {
+      (@steps[at].change.mark == :ticked)
+        == (step.change.mark == :ticked or ids.has(step.change.id))
+    }
+  }
+
   chosen = @pending_set(ids)
   for edit step in @steps {
     if chosen.has(step.change.id) { step.change.mark = :ticked }
@@ -119,16 +129,31 @@ pub fn Basket.untick_all(edit self) {
 }
 
 pub fn Basket.preview(self) -> Preview {
-  var base = copy @base
-  applied = changes.replay(edit base, @steps.filter(step => step.change.is_selected()))
-  var draft = copy base
-  rest = changes.replay(edit draft, @steps.filter(step => not step.change.is_selected()))
-  Preview { applied: applied.map(step => step.change), records: base, rest }
+  claim result.applied.map(change => change.id)
+    == @steps.filter(step => step.change.is_selected()).map(step => step.change.id)
+  claim result.rest.map(step => step.change.id)
+    == @steps.filter(step => not step.change.is_selected()).map(step => step.change.id)
+  claim every step in result.rest { step.change.mark == :unticked }
+
+  applied = changes.replay(@base, @steps.filter(step => step.change.is_selected()))
+  rest = changes.replay(applied.records, @steps.filter(step => not step.change.is_selected()))
+  Preview {
+    applied: applied.steps.map(step => step.change),
+    records: applied.records,
+    rest: rest.steps,
+  }
 }
 
 // Applies the selected changes to the base, and restates the others against it. Fails and does
 // nothing unless the result would be just what the preview showed.
 pub fn Basket.apply(edit self, shown: Preview) fails Stale {
+  claim fails == ((old self).preview() != shown)
+  claim if succeeds {
+    @base == shown.records and @steps == shown.rest
+  } else {
+    identical(self, old self)
+  }
+
   current = @preview()
   if current != shown { fail Stale {} }
 

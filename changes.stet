@@ -56,6 +56,19 @@ pub fn Action.key(self) -> Str {
 // changes nothing.
 internal fn make(edit records: Records, id: ChangeId, record: RecordId, action: Action) -> Step
     fails NoRecord | NameTaken {
+  claim if fails { identical(records, old records) }
+  claim if succeeds {
+    result.change.id == id and result.change.mark == :unticked and result.record == record
+  }
+
+  claim if succeeds {
+    every name: Name {
+      spec had = (old records).has_name(record, name)
+      spec has = records.has_name(record, name)
+      result.takes.has(name) == (has and not had) and result.frees.has(name) == (had and not has)
+    }
+  }
+
   before = records.row(record)
   (restated, after) = effect(action, before)
   held = records.names(before)
@@ -76,16 +89,24 @@ internal fn restate(edit records: Records, step: Step) -> Step fails NoRecord | 
   restated
 }
 
+// Some steps as they're stated against a base, and the records that they lead to.
+internal data Replayed { steps: List<Step>, records: Records }
+
 // Restates each step in turn. None of them may lack a prerequisite.
-internal fn replay(edit records: Records, steps: [Step]) -> List<Step> {
-  var restated = List<Step>()
+internal fn replay(base: Records, steps: [Step]) -> Replayed {
+  claim result.steps.size == steps.size
+  claim every at, step in result.steps {
+    step.change.id == steps[at].change.id and step.change.mark == steps[at].change.mark
+  }
+
+  var records = copy base, restated = List<Step>()
   for step in steps {
     restated.push(restate(edit records, step) catch _ {
       panic("a change can be made once its prerequisites have been")
     })
   }
 
-  restated
+  Replayed { steps: restated, records }
 }
 
 // Returns the action with the record's present key, and the record that it leaves.

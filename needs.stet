@@ -27,6 +27,81 @@ Reason is Shown {
 
 pub data Prerequisite { change: Change, reason: Reason }
 
+// The rule itself, which the resources below are a faster way to follow.
+internal spec fn directly_needs(later: Step, earlier: Step) -> Bool {
+  overlaps = match (earlier.change.action, later.change.action) {
+    (:create(_, _) | :delete(_), _) | (_, :create(_, _) | :delete(_)) => true
+    (:set_field(_, first, _), :set_field(_, second, _)) => first == second
+    (:rename(_, _), :rename(_, _)) => true
+    else => false
+  }
+
+  (later.record == earlier.record and overlaps)
+    or any name in later.takes { earlier.frees.has(name) }
+}
+
+// Whatever a selected step needs is selected too.
+internal spec fn is_closed(steps: [Step]) -> Bool {
+  every later in 0..steps.size, earlier in 0..later {
+    if steps[later].change.mark != :unticked and directly_needs(steps[later], steps[earlier]) {
+      steps[earlier].change.mark != :unticked
+    }
+  }
+}
+
+// A step is only marked as needed if a selected one needs it.
+internal spec fn is_minimal(steps: [Step]) -> Bool {
+  every at in 0..steps.size {
+    if steps[at].change.mark == :needed { is_wanted(steps, steps[at], at + 1) }
+  }
+}
+
+// Some selected step, at `from` or later, needs this one.
+spec fn is_wanted(steps: [Step], step: Step, from: Int) -> Bool {
+  any later in max(from, 0)..steps.size {
+    steps[later].change.mark != :unticked and directly_needs(steps[later], step)
+  }
+}
+
+internal spec fn only_marks_differ(a: [Step], b: [Step]) -> Bool {
+  a.size == b.size and every at in 0..a.size {
+    identical(a[at], Step { ..b[at], change: Change { ..b[at].change, mark: a[at].change.mark } })
+  }
+}
+
+spec fn provides(step: Step, resource: Resource) -> Bool {
+  match resource {
+    :existence(record) => record == step.record and only_slot(step) is none
+    :contents(record) => record == step.record
+    :slot(record, slot) => record == step.record and only_slot(step) == slot
+    :name(name) => step.frees.has(name)
+  }
+}
+
+spec fn makes_use_of(step: Step, resource: Resource) -> Bool {
+  match resource {
+    :existence(record) => record == step.record
+    :contents(record) => record == step.record and only_slot(step) is none
+    :slot(record, slot) => record == step.record and only_slot(step) == slot
+    :name(name) => step.takes.has(name)
+  }
+}
+
+proof fn needs_by_resources(later: Step, earlier: Step) {
+  about directly_needs(later, earlier)
+  claim directly_needs(later, earlier) == any resource: Resource {
+    makes_use_of(later, resource) and provides(earlier, resource)
+  }
+
+  prove every name in later.takes {
+    makes_use_of(later, :name(name)) and provides(earlier, :name(name)) == earlier.frees.has(name)
+  }
+
+  prove makes_use_of(later, :existence(later.record))
+    and provides(earlier, :contents(earlier.record))
+  if only_slot(later) is some(slot) { prove makes_use_of(later, :slot(later.record, slot)) }
+}
+
 type Resource = existence(RecordId) | contents(RecordId) | slot(RecordId, Slot) | name(Name)
 
 // Returns the one slot that a step writes, or none if it writes the whole record.
@@ -39,6 +114,8 @@ fn only_slot(step: Step) -> Slot? {
 }
 
 fn provided(step: Step) -> List<Resource> {
+  claim every resource: Resource { result.has(resource) == provides(step, resource) }
+
   var resources = step.frees.map(name => Resource.name(name))
   resources.push(:contents(step.record))
   resources.push(match only_slot(step) {
@@ -50,6 +127,8 @@ fn provided(step: Step) -> List<Resource> {
 }
 
 fn used(step: Step) -> List<Resource> {
+  claim every resource: Resource { result.has(resource) == makes_use_of(step, resource) }
+
   var resources: List<Resource> = [:existence(step.record)]
   resources.append(step.takes.map(name => Resource.name(name)))
   resources.push(match only_slot(step) {
@@ -77,8 +156,35 @@ internal fn prerequisites(step: Step, earlier: [Step]) -> List<Prerequisite> {
 
 // Marks the steps that the ticked ones need, directly or not, and clears that mark from the rest.
 internal fn mark_needed(edit steps: List<Step>) {
+  claim is_closed(steps) and is_minimal(steps)
+  claim only_marks_differ(steps, old steps)
+  claim every at in 0..steps.size {
+    (steps[at].change.mark == :ticked) == ((old steps)[at].change.mark == :ticked)
+  }
+
   var wanted = Set<Resource>()
   for at in reverse 0..steps.size {
+    invariant only_marks_differ(steps, old steps)
+    invariant every i in 0..steps.size {
+      (steps[i].change.mark == :ticked) == ((old steps)[i].change.mark == :ticked)
+    }
+
+    invariant every resource: Resource {
+      wanted.has(resource) == any later in at..steps.size {
+        steps[later].change.mark != :unticked and makes_use_of(steps[later], resource)
+      }
+    }
+
+    invariant every later in at..steps.size, earlier in at..later {
+      if steps[later].change.mark != :unticked and directly_needs(steps[later], steps[earlier]) {
+        steps[earlier].change.mark != :unticked
+      }
+    }
+
+    invariant every i in at..steps.size {
+      if steps[i].change.mark == :needed { is_wanted(steps, steps[i], i + 1) }
+    }
+
     if steps[at].change.mark is not :ticked {
       is_needed = provided(steps[at]).any(resource => wanted.has(resource))
       steps[at].change.mark = if is_needed { :needed } else { :unticked }

@@ -52,6 +52,10 @@ internal spec fn Records.value(self, id: RecordId, slot: Slot) -> Text? {
   value_in(@rows.get(id), slot)
 }
 
+internal spec fn Records.has_name(self, id: RecordId, name: Name) -> Bool {
+  holds(@unique_fields, @rows.get(id), name)
+}
+
 spec fn holds(unique_fields: [Text], record: Record?, name: Name) -> Bool {
   is_unique = match name.slot {
     :key => true
