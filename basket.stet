@@ -62,6 +62,9 @@ pub type Basket {
   next_change: ChangeId,
   next_record: RecordId,
 }
+  // The draft is always what the pending changes make of the base.
+  claim changes.leads_to(@base, @steps, @draft)
+
   // The selection is always the ticked changes, all that they need, and nothing else.
   claim needs.is_closed(@steps) and needs.is_minimal(@steps)
 
@@ -113,19 +116,25 @@ pub fn Basket.tick(edit self, ids: [ChangeId]) fails NotPending {
   }
 
   needs.mark_needed(edit @steps)
+  proof changes.same_outcome(@steps, old @steps)
 }
 
 pub fn Basket.tick_all(edit self) {
+  claim every step in @steps { step.change.mark == :ticked }
+
   for edit step in @steps { step.change.mark = :ticked }
+  proof changes.same_outcome(@steps, old @steps)
 }
 
 // Deselects these changes, all that need them, and any that were selected only for their sake.
 pub fn Basket.untick(edit self, ids: [ChangeId]) fails NotPending {
   needs.untick(edit @steps, @pending_set(ids))
+  proof changes.same_outcome(@steps, old @steps)
 }
 
 pub fn Basket.untick_all(edit self) {
   for edit step in @steps { step.change.mark = :unticked }
+  proof changes.same_outcome(@steps, old @steps)
 }
 
 pub fn Basket.preview(self) -> Preview {
@@ -135,8 +144,18 @@ pub fn Basket.preview(self) -> Preview {
     == @steps.filter(step => not step.change.is_selected()).map(step => step.change.id)
   claim every step in result.rest { step.change.mark == :unticked }
 
+  claim changes.leads_to(@base, @steps.filter(step => step.change.is_selected()), result.records)
+  claim changes.leads_to(result.records, result.rest, @draft)
+
   applied = changes.replay(@base, @steps.filter(step => step.change.is_selected()))
   rest = changes.replay(applied.records, @steps.filter(step => not step.change.is_selected()))
+  proof changes.same_outcome(rest.steps, @steps.filter(step => not step.change.is_selected()))
+  prove every record: RecordId, slot: Slot {
+    rest.records.value(record, slot) == @draft.value(record, slot)
+  } by {
+    needs.selected_can_go_first(@steps, record, slot, @base.value(record, slot))
+  }
+
   Preview {
     applied: applied.steps.map(step => step.change),
     records: applied.records,
@@ -153,6 +172,9 @@ pub fn Basket.apply(edit self, shown: Preview) fails Stale {
   } else {
     identical(self, old self)
   }
+
+  claim identical(@draft, old @draft)
+  claim if succeeds and every step in old @steps { step.change.is_selected() } { @steps.is_empty() }
 
   current = @preview()
   if current != shown { fail Stale {} }
@@ -172,9 +194,11 @@ pub fn Basket.losses(self, ids: [ChangeId]) -> Losses fails NotPending {
 pub fn Basket.discard(edit self, shown: Losses) fails Stale {
   left = @without(Set.of(shown.chosen.map(change => change.id)))
   if left.losses != shown { fail Stale {} }
+  spec survivors = left.steps
   @draft = left.draft
   @steps = left.steps
   needs.mark_needed(edit @steps)
+  proof changes.same_outcome(@steps, survivors)
 }
 
 type Survivors { steps: List<Step>, draft: Records, losses: Losses }
@@ -182,9 +206,13 @@ type Survivors { steps: List<Step>, draft: Records, losses: Losses }
 // Tries the other changes on the base, in order. Following prerequisites would lose too many, since
 // a change can do without one that it only overwrites.
 fn Basket.without(self, ids: Set<ChangeId>) -> Survivors {
+  claim changes.leads_to(@base, result.steps, result.draft)
+
   var draft = copy @base, steps = List<Step>()
   var chosen = List<Change>(), also_lost = List<Change>()
   for step in @steps {
+    invariant changes.leads_to(@base, steps, draft)
+
     if ids.has(step.change.id) {
       chosen.push(step.change)
       continue

@@ -2,7 +2,7 @@
 
 must only panic explicitly
 
-import ./records { Fields, Name, NameTaken, Record, RecordId, Records }
+import ./records { Fields, Name, NameTaken, Record, RecordId, Records, Slot, value_in }
 
 // A basket numbers its changes from 1, and never uses a number twice.
 pub type ChangeId = Int
@@ -52,6 +52,62 @@ pub fn Action.key(self) -> Str {
   }
 }
 
+// Returns what a slot of a record holds after a step, given what it held before.
+internal spec fn value_after(step: Step, record: RecordId, slot: Slot, before: Text?) -> Text? {
+  if step.record != record { return before }
+  match step.change.action {
+    :create(key, fields) => value_in(Record { key, fields }, slot)
+    :set_field(_, field, value) => if slot == :field(field) { value } else { before }
+    :rename(_, new_key) => if slot == :key { new_key } else { before }
+    :delete(_) => none
+  }
+}
+
+// The same, after a list of steps.
+internal spec fn outcome(steps: [Step], record: RecordId, slot: Slot, start: Text?) -> Text? {
+  last = steps.last() else return start
+  value_after(last, record, slot, outcome(steps[..steps.size - 1], record, slot, start))
+}
+
+internal spec fn leads_to(base: Records, steps: [Step], after: Records) -> Bool {
+  every record: RecordId, slot: Slot {
+    after.value(record, slot) == outcome(steps, record, slot, base.value(record, slot))
+  }
+}
+
+// Two actions are the same, apart from the key by which they find their record.
+internal spec fn is_same_action(a: Action, b: Action) -> Bool {
+  match (a, b) {
+    (:create(_, _), _) => identical(a, b)
+    (:set_field(_, field, value), :set_field(_, other_field, other_value)) => {
+      field == other_field and value == other_value
+    }
+    (:rename(_, new_key), :rename(_, other_key)) => new_key == other_key
+    (:delete(_), :delete(_)) => true
+    else => false
+  }
+}
+
+internal spec fn is_same_change(a: Step, b: Step) -> Bool {
+  a.change.id == b.change.id
+    and a.record == b.record
+    and is_same_action(a.change.action, b.change.action)
+}
+
+internal spec fn are_same_changes(a: [Step], b: [Step]) -> Bool {
+  a.size == b.size and every at in 0..a.size { is_same_change(a[at], b[at]) }
+}
+
+internal proof fn same_outcome(a: [Step], b: [Step]) {
+  require are_same_changes(a, b)
+
+  claim every record: RecordId, slot: Slot, start: Text? {
+    outcome(a, record, slot, start) == outcome(b, record, slot, start)
+  }
+
+  if a.size > 0 { same_outcome(a[..a.size - 1], b[..b.size - 1]) }
+}
+
 // Makes a change to a record, and states it in terms of what the record was just before. A refusal
 // changes nothing.
 internal fn make(edit records: Records, id: ChangeId, record: RecordId, action: Action) -> Step
@@ -59,6 +115,14 @@ internal fn make(edit records: Records, id: ChangeId, record: RecordId, action: 
   claim if fails { identical(records, old records) }
   claim if succeeds {
     result.change.id == id and result.change.mark == :unticked and result.record == record
+  }
+
+  claim if succeeds { is_same_action(result.change.action, action) }
+  claim if succeeds {
+    every other: RecordId, slot: Slot {
+      records.value(other, slot)
+        == value_after(result, other, slot, (old records).value(other, slot))
+    }
   }
 
   claim if succeeds {
@@ -94,13 +158,13 @@ internal data Replayed { steps: List<Step>, records: Records }
 
 // Restates each step in turn. None of them may lack a prerequisite.
 internal fn replay(base: Records, steps: [Step]) -> Replayed {
-  claim result.steps.size == steps.size
-  claim every at, step in result.steps {
-    step.change.id == steps[at].change.id and step.change.mark == steps[at].change.mark
-  }
+  claim are_same_changes(result.steps, steps) and leads_to(base, steps, result.records)
+  claim every at, step in result.steps { step.change.mark == steps[at].change.mark }
 
   var records = copy base, restated = List<Step>()
-  for step in steps {
+  for at, step in steps {
+    invariant are_same_changes(restated, steps[..at]) and leads_to(base, steps[..at], records)
+
     restated.push(restate(edit records, step) catch _ {
       panic("a change can be made once its prerequisites have been")
     })

@@ -5,7 +5,7 @@
 
 must only panic explicitly
 
-import ./changes { Change, ChangeId, Step }
+import ./changes { Change, ChangeId, Step, outcome, value_after }
 import ./records { Name, RecordId, Slot }
 
 // What an earlier change does that makes a later one need it.
@@ -67,6 +67,34 @@ internal spec fn only_marks_differ(a: [Step], b: [Step]) -> Bool {
   a.size == b.size and every at in 0..a.size {
     identical(a[at], Step { ..b[at], change: Change { ..b[at].change, mark: a[at].change.mark } })
   }
+}
+
+// The selected steps can go ahead of the others, since any two that write one slot keep their
+// order.
+internal proof fn selected_can_go_first(steps: [Step], record: RecordId, slot: Slot, start: Text?) {
+  require is_closed(steps)
+
+  spec selected = steps.filter(step => step.change.is_selected())
+  spec rest = steps.filter(step => not step.change.is_selected())
+  claim outcome(rest, record, slot, outcome(selected, record, slot, start))
+    == outcome(steps, record, slot, start)
+
+  last = steps.last() else return
+  selected_can_go_first(steps[..steps.size - 1], record, slot, start)
+  if last.change.is_selected() and writes(last, record, slot) {
+    prove every step in rest { not writes(step, record, slot) }
+    left_alone(rest, record, slot, outcome(selected, record, slot, start))
+  }
+}
+
+spec fn writes(step: Step, record: RecordId, slot: Slot) -> Bool {
+  step.record == record and (only_slot(step) is none or only_slot(step) == slot)
+}
+
+proof fn left_alone(steps: [Step], record: RecordId, slot: Slot, start: Text?) {
+  require every step in steps { not writes(step, record, slot) }
+
+  claim outcome(steps, record, slot, start) == start
 }
 
 spec fn provides(step: Step, resource: Resource) -> Bool {
@@ -196,6 +224,8 @@ internal fn mark_needed(edit steps: List<Step>) {
 
 // Unticks these changes and all that need them, since those would only select them again.
 internal fn untick(edit steps: List<Step>, ids: Set<ChangeId>) {
+  claim is_closed(steps) and is_minimal(steps) and only_marks_differ(steps, old steps)
+
   var withdrawn = Set<Resource>()
   for edit step in steps {
     if ids.has(step.change.id) or used(step).any(resource => withdrawn.has(resource)) {

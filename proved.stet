@@ -1,0 +1,26 @@
+// Rules that span several calls. Nothing imports this file, which is only here to be proved.
+
+import ./basket { Basket, Records, Slot }
+import ./records { RecordId }
+
+// Applying a selection and then the remainder gives the same records as applying everything.
+pub fn in_two_parts_and_at_once(start: Basket) -> (Records, Records) {
+  claim succeeds and every record: RecordId, slot: Slot {
+    result.0.value(record, slot) == result.1.value(record, slot)
+  }
+
+  var in_parts = copy start
+  in_parts.apply(in_parts.preview())
+  (with_everything_applied(in_parts), with_everything_applied(start))
+}
+
+fn with_everything_applied(start: Basket) -> Records {
+  claim succeeds and every record: RecordId, slot: Slot {
+    result.value(record, slot) == start.draft.value(record, slot)
+  }
+
+  var basket = copy start
+  basket.tick_all()
+  basket.apply(basket.preview())
+  basket.base
+}
