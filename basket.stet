@@ -78,6 +78,16 @@ pub fn Basket.new(base: [Record], unique_fields: [Text] = []) -> Basket fails Na
 // Adds a pending change. Its key is looked up in the draft, so it sees the changes before it. A
 // refusal leaves the basket as it was.
 pub fn Basket.add(edit self, action: Action) -> ignorable ChangeId fails NoRecord | NameTaken {
+  claim identical(@base, old @base)
+  claim if fails { identical(self, old self) }
+  claim if succeeds {
+    @steps.last() is some(step)
+      and identical(@steps, old @steps + [step])
+      and step.change.id == result
+      and changes.is_same_action(step.change.action, action)
+      and (action is :create(_, _) or (old @draft).value(step.record, :key) == action.key())
+  }
+
   record = if action is :create(_, _) {
     @next_record
   } else {
@@ -140,8 +150,7 @@ pub fn Basket.untick_all(edit self) {
 pub fn Basket.preview(self) -> Preview {
   claim result.applied.map(change => change.id)
     == @steps.filter(step => step.change.is_selected()).map(step => step.change.id)
-  claim result.rest.map(step => step.change.id)
-    == @steps.filter(step => not step.change.is_selected()).map(step => step.change.id)
+  claim changes.are_same_changes(result.rest, @steps.filter(step => not step.change.is_selected()))
   claim every step in result.rest { step.change.mark == :unticked }
 
   claim changes.leads_to(@base, @steps.filter(step => step.change.is_selected()), result.records)
@@ -192,6 +201,13 @@ pub fn Basket.losses(self, ids: [ChangeId]) -> Losses fails NotPending {
 // Drops the listed changes, and restates the others, which keep their ticks. Fails and does nothing
 // unless just those would be lost.
 pub fn Basket.discard(edit self, shown: Losses) fails Stale {
+  claim identical(@base, old @base)
+  claim if succeeds {
+    is_accounted_for(old @steps, @steps, shown)
+  } else {
+    identical(self, old self)
+  }
+
   left = @without(Set.of(shown.chosen.map(change => change.id)))
   if left.losses != shown { fail Stale {} }
   spec survivors = left.steps
@@ -201,17 +217,28 @@ pub fn Basket.discard(edit self, shown: Losses) fails Stale {
   proof changes.same_outcome(@steps, survivors)
 }
 
+// Each step has either been kept, as the same change to the same record, or been listed.
+spec fn is_accounted_for(before: [Step], kept: [Step], losses: Losses) -> Bool {
+  before.size == kept.size + losses.chosen.size + losses.also_lost.size and every step in before {
+    kept.any(other => changes.is_same_change(other, step))
+      or losses.chosen.any(change => change.id == step.change.id)
+      or losses.also_lost.any(change => change.id == step.change.id)
+  }
+}
+
 type Survivors { steps: List<Step>, draft: Records, losses: Losses }
 
 // Tries the other changes on the base, in order. Following prerequisites would lose too many, since
 // a change can do without one that it only overwrites.
 fn Basket.without(self, ids: Set<ChangeId>) -> Survivors {
   claim changes.leads_to(@base, result.steps, result.draft)
+  claim is_accounted_for(@steps, result.steps, result.losses)
 
   var draft = copy @base, steps = List<Step>()
   var chosen = List<Change>(), also_lost = List<Change>()
-  for step in @steps {
+  for at, step in @steps {
     invariant changes.leads_to(@base, steps, draft)
+    invariant is_accounted_for(@steps[..at], steps, Losses { chosen, also_lost })
 
     if ids.has(step.change.id) {
       chosen.push(step.change)

@@ -84,7 +84,14 @@ internal fn Records.new(records: [Record], unique_fields: [Text] = []) -> Record
 
 pub fn Records.size(self) -> Int { @rows.size }
 
-pub fn Records.get(self, key: Str) -> Record? { @row(try @id_of(key)) }
+pub fn Records.get(self, key: Str) -> Record? {
+  claim if result is some(record) { record.key == key }
+  claim every id: RecordId, slot: Slot {
+    if @value(id, :key) == key { value_in(result, slot) == @value(id, slot) }
+  }
+
+  @row(try @id_of(key))
+}
 
 // Returns the records in the order of their keys.
 pub fn Records.list(self) -> List<Record> {
@@ -94,6 +101,8 @@ pub fn Records.list(self) -> List<Record> {
 }
 
 internal fn Records.id_of(self, key: Str) -> RecordId? {
+  claim every id: RecordId { (result == id) == (@value(id, :key) == key) }
+
   @holders.get(Name { slot: :key, value: key })
 }
 
