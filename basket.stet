@@ -236,9 +236,8 @@ fn Basket.without(self, ids: Set<ChangeId>) -> Survivors {
 
   var draft = copy @base, steps = List<Step>()
   var chosen = List<Change>(), also_lost = List<Change>()
-  for at, step in @steps {
+  for step in @steps {
     invariant changes.leads_to(@base, steps, draft)
-    invariant is_accounted_for(@steps[..at], steps, Losses { chosen, also_lost })
 
     if ids.has(step.change.id) {
       chosen.push(step.change)

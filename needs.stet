@@ -192,11 +192,6 @@ internal fn mark_needed(edit steps: List<Step>) {
 
   var wanted = Set<Resource>()
   for at in reverse 0..steps.size {
-    invariant only_marks_differ(steps, old steps)
-    invariant every i in 0..steps.size {
-      (steps[i].change.mark == :ticked) == ((old steps)[i].change.mark == :ticked)
-    }
-
     invariant every resource: Resource {
       wanted.has(resource) == any later in at..steps.size {
         steps[later].change.mark != :unticked and makes_use_of(steps[later], resource)
