@@ -147,6 +147,7 @@ pub fn Basket.untick_all(edit self) {
   proof changes.same_outcome(@steps, old @steps)
 }
 
+// Shows what applying the selected changes would do, without doing it.
 pub fn Basket.preview(self) -> Preview {
   claim result.applied.map(change => change.id)
     == @steps.filter(step => step.change.is_selected()).map(step => step.change.id)
