@@ -48,7 +48,7 @@ demo/main.stet is a longer example, which prints what a console would show.
 
 A call that fails changes nothing. It fails with `NoRecord` for an unknown key, `NameTaken` for a key or a unique value that another record has, `NotPending` for an unknown id, and `Stale` if a preview or a list of losses is no longer what the basket would show.
 
-To keep a database in step, make each of `preview.applied` to it, in order and in one transaction, and then call `apply`. Each action names its record by the key that it has at that moment, and none breaks a unique index.
+To keep a database in step, call `apply` on a copy of the basket, make each of `preview.applied` to the database, in order and in one transaction, and keep the copy once that commits. Each action names its record by the key that it has at that moment, and none breaks a unique index.
 
 ## What a change needs
 A change needs an earlier one that:
@@ -61,3 +61,23 @@ Nothing else ties two changes together. An edit and a rename of one record can b
 A discard loses only the changes that can no longer be made, because their record is never created or a name that they take is never freed. A change outlives one that it only overwrites.
 
 `add` takes time in proportion to the record's size, and ticking to the number of pending changes. `preview`, `apply`, `losses` and `discard` also copy the records. test/large.stet, with 20,000 chained changes to 100,000 records, takes about a second.
+
+## What's proved
+These hold for any records and any changes, for each call that returns.
+- Applying a selection and then the remainder leaves every record with the same key and fields as applying everything (proved.stet).
+- The selection is always the ticked changes, all that they need by the three rules above, and nothing else. A preview applies just those, and keeps each of the others as the same change to the same record.
+- `apply` gives the base and the remaining changes that its preview showed. It fails exactly when that preview is out of date, and then changes nothing.
+- After a discard, every change is either still pending, as the same change to the same record, or was in the list of losses. The base is untouched.
+- No two records share a key or a unique value, in the base, the draft or a preview, or after any single change on the way to them.
+
+## What's checked at run time
+Each preview makes the selected changes and then the rest, one at a time, and panics if one finds no record or takes a name that's in use. That this never happens is tested, and not proved.
+
+## What's only tested
+- That `new` keeps the records and unique fields that it's given, and that `add` accepts every change that can be made and gives each creation a record of its own.
+- That a discard drops the changes you chose, loses no more than it has to, and keeps the ticks.
+- Which changes `untick` deselects, and what `prerequisites` lists.
+- That a restated change has the right key and `before` record, and an up-to-date list of the names that it takes and frees, which its prerequisites depend on.
+- What `list()` returns.
+
+Tests compare the package with a plain model, on long random sessions, and on every portion of every three-change basket that a small set of actions can make.

@@ -46,7 +46,7 @@ fn main() {
   preview = basket.preview()
   print_records("\nThe preview:", preview.records.list())
 
-  // This is where a real console would ask, and then write preview.applied to its database.
+  // This is where a real console would ask. preview.applied says what to write to its database.
   basket.apply(preview)
   print_changes("\nAfter applying, the rest are restated:", basket.pending())
 
