@@ -62,7 +62,7 @@ pub type Basket {
   next_change: ChangeId,
   next_record: RecordId,
 }
-  // The draft is always what the pending changes make of the base.
+  // The draft is always what the pending changes make of the base, and has the same unique fields.
   claim changes.leads_to(@base, @steps, @draft)
 
   // The selection is always the ticked changes, all that they need, and nothing else.
@@ -71,6 +71,13 @@ pub type Basket {
 // Starts an empty basket. Fails if two of the records share a key, or a value in one of the unique
 // fields.
 pub fn Basket.new(base: [Record], unique_fields: [Text] = []) -> Basket fails NameTaken {
+  claim fails == records.have_a_clash(base, unique_fields)
+  claim if succeeds {
+    result.base.are_just(base)
+      and result.base.unique_fields == unique_fields
+      and result.steps.is_empty()
+  }
+
   start = Records.new(base, unique_fields)
   Basket { base: start, draft: start, steps: [], next_change: 1, next_record: base.size }
 }

@@ -70,7 +70,7 @@ internal spec fn outcome(steps: [Step], record: RecordId, slot: Slot, start: Tex
 }
 
 internal spec fn leads_to(base: Records, steps: [Step], after: Records) -> Bool {
-  every record: RecordId, slot: Slot {
+  after.unique_fields == base.unique_fields and every record: RecordId, slot: Slot {
     after.value(record, slot) == outcome(steps, record, slot, base.value(record, slot))
   }
 }
@@ -113,6 +113,7 @@ internal proof fn same_outcome(a: [Step], b: [Step]) {
 internal fn make(edit records: Records, id: ChangeId, record: RecordId, action: Action) -> Step
     fails NoRecord | NameTaken {
   claim if fails { identical(records, old records) }
+  claim records.unique_fields == (old records).unique_fields
   claim if succeeds {
     result.change.id == id and result.change.mark == :unticked and result.record == record
   }

@@ -30,7 +30,7 @@ NameTaken is Shown {
 internal type RecordId = Int
 
 pub type Records {
-  unique_fields: List<Text>,
+  internal readonly unique_fields: List<Text>,
   rows: Map<RecordId, Record> = Map(),
   holders: Map<Name, RecordId> = Map(),
 }
@@ -56,13 +56,27 @@ internal spec fn Records.has_name(self, id: RecordId, name: Name) -> Bool {
   holds(@unique_fields, @rows.get(id), name)
 }
 
-spec fn holds(unique_fields: [Text], record: Record?, name: Name) -> Bool {
-  is_unique = match name.slot {
+internal spec fn is_unique(unique_fields: [Text], slot: Slot) -> Bool {
+  match slot {
     :key => true
     :field(field) => unique_fields.has(field)
   }
+}
 
-  is_unique and value_in(record, name.slot) == name.value
+spec fn holds(unique_fields: [Text], record: Record?, name: Name) -> Bool {
+  is_unique(unique_fields, name.slot) and value_in(record, name.slot) == name.value
+}
+
+// Two of the records share a key, or a value in a unique field.
+internal spec fn have_a_clash(records: [Record], unique_fields: [Text]) -> Bool {
+  any later in 0..records.size, earlier in 0..later, name: Name {
+    holds(unique_fields, records[later], name) and holds(unique_fields, records[earlier], name)
+  }
+}
+
+// These are just the listed records, and each one's id is its position.
+internal spec fn Records.are_just(self, records: [Record]) -> Bool {
+  every id: RecordId, slot: Slot { @value(id, slot) == value_in(records.get(id), slot) }
 }
 
 // No two records share a key, or a value in a unique field.
@@ -77,15 +91,29 @@ pub proof fn names_are_unique(all: Records, a: RecordId, b: RecordId, slot: Slot
 
 // Fails if two of the records share a key, or a value in one of the unique fields.
 internal fn Records.new(records: [Record], unique_fields: [Text] = []) -> Records fails NameTaken {
+  claim fails == have_a_clash(records, unique_fields)
+  claim if succeeds {
+    result.are_just(records) and result.unique_fields == unique_fields
+  }
+
   var all = Records { unique_fields }
-  for id, record in records { all.put(id, record) }
+  for id, record in records {
+    invariant all.are_just(records[..id]) and all.unique_fields == unique_fields
+    invariant not have_a_clash(records[..id], unique_fields)
+
+    all.put(id, record)
+  }
+
   all
 }
 
 pub fn Records.size(self) -> Int { @rows.size }
 
 pub fn Records.get(self, key: Str) -> Record? {
-  claim if result is some(record) { record.key == key }
+  claim if result is some(record) {
+    record.key == key and any id: RecordId { @value(id, :key) == key }
+  }
+
   claim every id: RecordId, slot: Slot {
     if @value(id, :key) == key { value_in(result, slot) == @value(id, slot) }
   }
@@ -134,6 +162,7 @@ internal fn Records.put(edit self, id: RecordId, record: Record?) fails NameTake
   }
 
   claim if fails { identical(self, old self) }
+  claim @unique_fields == old @unique_fields
   claim if succeeds {
     every other: RecordId, slot: Slot {
       @value(other, slot)
