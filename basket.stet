@@ -65,6 +65,9 @@ pub type Basket {
   // The draft is always what the pending changes make of the base, and has the same unique fields.
   claim changes.leads_to(@base, @steps, @draft)
 
+  // Each change is stated against the base and the changes before it.
+  claim changes.are_up_to_date(@base, @steps)
+
   // The selection is always the ticked changes, all that they need, and nothing else.
   claim needs.is_closed(@steps) and needs.is_minimal(@steps)
 
@@ -103,6 +106,7 @@ pub fn Basket.add(edit self, action: Action) -> ignorable ChangeId fails NoRecor
 
   id = @next_change
   @steps.push(changes.make(edit @draft, id, record, action))
+  proof changes.stays_up_to_date(@base, old @steps, @steps[@steps.size - 1], old @draft, @draft)
   @next_change += 1
   if record == @next_record { @next_record += 1 }
   id
@@ -119,7 +123,7 @@ pub fn Basket.prerequisites(self, id: ChangeId) -> List<Prerequisite> fails NotP
 
 // Selects these changes and all that they need.
 pub fn Basket.tick(edit self, ids: [ChangeId]) fails NotPending {
-  claim needs.only_marks_differ(@steps, old @steps)
+  claim changes.only_marks_differ(@steps, old @steps)
   claim if succeeds {
     every at, step in old @steps {
       (@steps[at].change.mark == :ticked)
@@ -133,25 +137,25 @@ pub fn Basket.tick(edit self, ids: [ChangeId]) fails NotPending {
   }
 
   needs.mark_needed(edit @steps)
-  proof changes.same_outcome(@steps, old @steps)
+  proof changes.marks_dont_matter(@base, @steps, old @steps)
 }
 
 pub fn Basket.tick_all(edit self) {
   claim every step in @steps { step.change.mark == :ticked }
 
   for edit step in @steps { step.change.mark = :ticked }
-  proof changes.same_outcome(@steps, old @steps)
+  proof changes.marks_dont_matter(@base, @steps, old @steps)
 }
 
 // Deselects these changes, all that need them, and any that were selected only for their sake.
 pub fn Basket.untick(edit self, ids: [ChangeId]) fails NotPending {
   needs.untick(edit @steps, @pending_set(ids))
-  proof changes.same_outcome(@steps, old @steps)
+  proof changes.marks_dont_matter(@base, @steps, old @steps)
 }
 
 pub fn Basket.untick_all(edit self) {
   for edit step in @steps { step.change.mark = :unticked }
-  proof changes.same_outcome(@steps, old @steps)
+  proof changes.marks_dont_matter(@base, @steps, old @steps)
 }
 
 // Shows what applying the selected changes would do, without doing it.
@@ -163,6 +167,7 @@ pub fn Basket.preview(self) -> Preview {
 
   claim changes.leads_to(@base, @steps.filter(step => step.change.is_selected()), result.records)
   claim changes.leads_to(result.records, result.rest, @draft)
+  claim changes.are_up_to_date(result.records, result.rest)
 
   applied = changes.replay(@base, @steps.filter(step => step.change.is_selected()))
   rest = changes.replay(applied.records, @steps.filter(step => not step.change.is_selected()))
@@ -222,7 +227,7 @@ pub fn Basket.discard(edit self, shown: Losses) fails Stale {
   @draft = left.draft
   @steps = left.steps
   needs.mark_needed(edit @steps)
-  proof changes.same_outcome(@steps, survivors)
+  proof changes.marks_dont_matter(@base, @steps, survivors)
 }
 
 // Each step has either been kept, as the same change to the same record, or been listed.
@@ -240,23 +245,26 @@ type Survivors { steps: List<Step>, draft: Records, losses: Losses }
 // a change can do without one that it only overwrites.
 fn Basket.without(self, ids: Set<ChangeId>) -> Survivors {
   claim changes.leads_to(@base, result.steps, result.draft)
+  claim changes.are_up_to_date(@base, result.steps)
   claim is_accounted_for(@steps, result.steps, result.losses)
 
   var draft = copy @base, steps = List<Step>()
   var chosen = List<Change>(), also_lost = List<Change>()
   for step in @steps {
-    invariant changes.leads_to(@base, steps, draft)
+    invariant changes.leads_to(@base, steps, draft) and changes.are_up_to_date(@base, steps)
 
     if ids.has(step.change.id) {
       chosen.push(step.change)
       continue
     }
 
+    spec before = draft
     restated = changes.restate(edit draft, step) catch _ {
       also_lost.push(step.change)
       continue
     }
 
+    proof changes.stays_up_to_date(@base, steps, restated, before, draft)
     steps.push(restated)
   }
 

@@ -1,8 +1,10 @@
 // The four kinds of change, and what each does to the records.
 
+part proofs/changes
+
 must only panic explicitly
 
-import ./records { Fields, Name, NameTaken, Record, RecordId, Records, Slot, value_in }
+import ./records { Fields, Name, NameTaken, Record, RecordId, Records, Slot, is_unique, value_in }
 
 // A basket numbers its changes from 1, and never uses a number twice.
 pub type ChangeId = Int
@@ -69,6 +71,39 @@ internal spec fn outcome(steps: [Step], record: RecordId, slot: Slot, start: Tex
   value_after(last, record, slot, outcome(steps[..steps.size - 1], record, slot, start))
 }
 
+// The same, starting from some records.
+internal spec fn value_at(base: Records, steps: [Step], record: RecordId, slot: Slot) -> Text? {
+  outcome(steps, record, slot, base.value(record, slot))
+}
+
+internal spec fn has_name(base: Records, steps: [Step], record: RecordId, name: Name) -> Bool {
+  is_unique(base.unique_fields, name.slot)
+    and value_at(base, steps, record, name.slot) == name.value
+}
+
+// A step's key, its `before` record and the names that it moves are right for the point that the
+// earlier steps have reached.
+internal spec fn is_up_to_date(base: Records, earlier: [Step], step: Step) -> Bool {
+  opaque
+
+  (step.change.action is :create(_, _)
+      or value_at(base, earlier, step.record, :key) == step.change.action.key())
+    and (every slot: Slot {
+      value_in(step.change.before, slot) == value_at(base, earlier, step.record, slot)
+    })
+    and every name: Name {
+      had = has_name(base, earlier, step.record, name)
+      has = has_name(base, earlier + [step], step.record, name)
+      step.takes.has(name) == (has and not had) and step.frees.has(name) == (had and not has)
+    }
+}
+
+internal spec fn are_up_to_date(base: Records, steps: [Step]) -> Bool {
+  last = steps.last() else return true
+  earlier = steps[..steps.size - 1]
+  are_up_to_date(base, earlier) and is_up_to_date(base, earlier, last)
+}
+
 internal spec fn leads_to(base: Records, steps: [Step], after: Records) -> Bool {
   after.unique_fields == base.unique_fields and every record: RecordId, slot: Slot {
     after.value(record, slot) == outcome(steps, record, slot, base.value(record, slot))
@@ -98,14 +133,24 @@ internal spec fn are_same_changes(a: [Step], b: [Step]) -> Bool {
   a.size == b.size and every at in 0..a.size { is_same_change(a[at], b[at]) }
 }
 
-internal proof fn same_outcome(a: [Step], b: [Step]) {
-  require are_same_changes(a, b)
-
-  claim every record: RecordId, slot: Slot, start: Text? {
-    outcome(a, record, slot, start) == outcome(b, record, slot, start)
+internal spec fn only_marks_differ(a: [Step], b: [Step]) -> Bool {
+  a.size == b.size and every at in 0..a.size {
+    identical(a[at], Step { ..b[at], change: Change { ..b[at].change, mark: a[at].change.mark } })
   }
+}
 
-  if a.size > 0 { same_outcome(a[..a.size - 1], b[..b.size - 1]) }
+// The step says what its record was in `before`, and which names it has gained or lost in `after`.
+internal spec fn describes(step: Step, before: Records, after: Records) -> Bool {
+  (step.change.action is :create(_, _)
+      or before.value(step.record, :key) == step.change.action.key())
+    and (every slot: Slot {
+      value_in(step.change.before, slot) == before.value(step.record, slot)
+    })
+    and every name: Name {
+      had = before.has_name(step.record, name)
+      has = after.has_name(step.record, name)
+      step.takes.has(name) == (has and not had) and step.frees.has(name) == (had and not has)
+    }
 }
 
 // Makes a change to a record, and states it in terms of what the record was just before. A refusal
@@ -126,13 +171,7 @@ internal fn make(edit records: Records, id: ChangeId, record: RecordId, action: 
     }
   }
 
-  claim if succeeds {
-    every name: Name {
-      spec had = (old records).has_name(record, name)
-      spec has = records.has_name(record, name)
-      result.takes.has(name) == (has and not had) and result.frees.has(name) == (had and not has)
-    }
-  }
+  claim if succeeds { describes(result, old records, records) }
 
   before = records.row(record)
   (restated, after) = effect(action, before)
@@ -161,14 +200,20 @@ internal data Replayed { steps: List<Step>, records: Records }
 internal fn replay(base: Records, steps: [Step]) -> Replayed {
   claim are_same_changes(result.steps, steps) and leads_to(base, steps, result.records)
   claim every at, step in result.steps { step.change.mark == steps[at].change.mark }
+  claim are_up_to_date(base, result.steps)
 
   var records = copy base, restated = List<Step>()
   for at, step in steps {
     invariant are_same_changes(restated, steps[..at]) and leads_to(base, steps[..at], records)
+    invariant leads_to(base, restated, records) and are_up_to_date(base, restated)
 
-    restated.push(restate(edit records, step) catch _ {
+    spec before = records
+    made = restate(edit records, step) catch _ {
       panic("a change can be made once its prerequisites have been")
-    })
+    }
+
+    proof stays_up_to_date(base, restated, made, before, records)
+    restated.push(made)
   }
 
   Replayed { steps: restated, records }

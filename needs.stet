@@ -7,7 +7,7 @@ part proofs/needs
 
 must only panic explicitly
 
-import ./changes { Change, ChangeId, Step, outcome }
+import ./changes { Change, ChangeId, Step, only_marks_differ, outcome }
 import ./records { Name, RecordId, Slot }
 
 // What an earlier change does that makes a later one need it.
@@ -62,12 +62,6 @@ internal spec fn is_minimal(steps: [Step]) -> Bool {
 spec fn is_wanted(steps: [Step], step: Step, from: Int) -> Bool {
   any later in max(from, 0)..steps.size {
     steps[later].change.mark != :unticked and directly_needs(steps[later], step)
-  }
-}
-
-internal spec fn only_marks_differ(a: [Step], b: [Step]) -> Bool {
-  a.size == b.size and every at in 0..a.size {
-    identical(a[at], Step { ..b[at], change: Change { ..b[at].change, mark: a[at].change.mark } })
   }
 }
 
