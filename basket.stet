@@ -65,6 +65,11 @@ pub type Basket {
   // The draft is always what the pending changes make of the base, and has the same unique fields.
   claim changes.leads_to(@base, @steps, @draft)
 
+  // A creation always gets a record of its own.
+  claim every record: RecordId {
+    if record >= @next_record { changes.is_new(@base, @steps, record) }
+  }
+
   // Each change is stated against the base and the changes before it.
   claim changes.are_up_to_date(@base, @steps)
 
@@ -88,6 +93,15 @@ pub fn Basket.new(base: [Record], unique_fields: [Text] = []) -> Basket fails Na
 // Adds a pending change. Its key is looked up in the draft, so it sees the changes before it. A
 // refusal leaves the basket as it was.
 pub fn Basket.add(edit self, action: Action) -> ignorable ChangeId fails NoRecord | NameTaken {
+  // A change is only refused if its key is unknown, or it would take another record's name.
+  claim if action is :create(_, _) {
+    fails == changes.clashes(old @draft, old @next_record, action)
+  } else if (old @draft).id_of(action.key()) is some(found) {
+    fails == changes.clashes(old @draft, found, action)
+  } else {
+    fails NoRecord
+  }
+
   claim identical(@base, old @base)
   claim if fails { identical(self, old self) }
   claim if succeeds {
@@ -104,6 +118,7 @@ pub fn Basket.add(edit self, action: Action) -> ignorable ChangeId fails NoRecor
     @draft.id_of(action.key()) else fail NoRecord { key: action.key() }
   }
 
+  proof changes.others_stay_absent(@base, @steps)
   id = @next_change
   @steps.push(changes.make(edit @draft, id, record, action))
   proof changes.stays_up_to_date(@base, old @steps, @steps[@steps.size - 1], old @draft, @draft)
@@ -201,6 +216,8 @@ pub fn Basket.apply(edit self, shown: Preview) fails Stale {
   current = @preview()
   if current != shown { fail Stale {} }
 
+  proof changes.others_stay_absent(@base, @steps.filter(step => step.change.is_selected()))
+
   // The draft stays as it is, since the order of independent changes makes no difference to it.
   @base = current.records
   @steps = current.rest
@@ -247,6 +264,7 @@ fn Basket.without(self, ids: Set<ChangeId>) -> Survivors {
   claim changes.leads_to(@base, result.steps, result.draft)
   claim changes.are_up_to_date(@base, result.steps)
   claim is_accounted_for(@steps, result.steps, result.losses)
+  claim every step in result.steps { step.record < @next_record }
 
   var draft = copy @base, steps = List<Step>()
   var chosen = List<Change>(), also_lost = List<Change>()

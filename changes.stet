@@ -54,15 +54,19 @@ pub fn Action.key(self) -> Str {
   }
 }
 
-// Returns what a slot of a record holds after a step, given what it held before.
-internal spec fn value_after(step: Step, record: RecordId, slot: Slot, before: Text?) -> Text? {
-  if step.record != record { return before }
-  match step.change.action {
+// Returns what a slot of the action's own record holds afterward, given what it held before.
+spec fn written(action: Action, slot: Slot, before: Text?) -> Text? {
+  match action {
     :create(key, fields) => value_in(Record { key, fields }, slot)
     :set_field(_, field, value) => if slot == :field(field) { value } else { before }
     :rename(_, new_key) => if slot == :key { new_key } else { before }
     :delete(_) => none
   }
+}
+
+// The same, for any record, after a step.
+internal spec fn value_after(step: Step, record: RecordId, slot: Slot, before: Text?) -> Text? {
+  if step.record == record { written(step.change.action, slot, before) } else { before }
 }
 
 // The same, after a list of steps.
@@ -79,6 +83,11 @@ internal spec fn value_at(base: Records, steps: [Step], record: RecordId, slot: 
 internal spec fn has_name(base: Records, steps: [Step], record: RecordId, name: Name) -> Bool {
   is_unique(base.unique_fields, name.slot)
     and value_at(base, steps, record, name.slot) == name.value
+}
+
+// No record has had this id yet.
+internal spec fn is_new(base: Records, steps: [Step], record: RecordId) -> Bool {
+  base.value(record, :key) is none and every step in steps { step.record != record }
 }
 
 // A step's key, its `before` record and the names that it moves are right for the point that the
@@ -153,10 +162,25 @@ internal spec fn describes(step: Step, before: Records, after: Records) -> Bool 
     }
 }
 
+// The action would give a record a name that another one has.
+internal spec fn clashes(records: Records, record: RecordId, action: Action) -> Bool {
+  any other: RecordId, name: Name {
+    other != record
+      and records.has_name(other, name)
+      and written(action, name.slot, records.value(record, name.slot)) == name.value
+  }
+}
+
+internal spec fn is_refused(records: Records, record: RecordId, action: Action) -> Bool {
+  (action is not :create(_, _) and records.value(record, :key) is none)
+    or clashes(records, record, action)
+}
+
 // Makes a change to a record, and states it in terms of what the record was just before. A refusal
 // changes nothing.
 internal fn make(edit records: Records, id: ChangeId, record: RecordId, action: Action) -> Step
     fails NoRecord | NameTaken {
+  claim fails == is_refused(old records, record, action)
   claim if fails { identical(records, old records) }
   claim records.unique_fields == (old records).unique_fields
   claim if succeeds {
@@ -175,6 +199,10 @@ internal fn make(edit records: Records, id: ChangeId, record: RecordId, action: 
 
   before = records.row(record)
   (restated, after) = effect(action, before)
+  prove every slot: Slot {
+    value_in(after, slot) == written(action, slot, records.value(record, slot))
+  }
+
   held = records.names(before)
   holds = records.names(after)
   records.put(record, after)

@@ -38,3 +38,12 @@ internal proof fn stays_up_to_date(
 
   prove is_up_to_date(base, earlier, step)
 }
+
+// Steps make no record but their own.
+internal proof fn others_stay_absent(base: Records, steps: [Step]) {
+  claim every record: RecordId {
+    if is_new(base, steps, record) { value_at(base, steps, record, :key) is none }
+  }
+
+  if steps.size > 0 { others_stay_absent(base, steps[..steps.size - 1]) }
+}
