@@ -65,19 +65,17 @@ A discard loses only the changes that can no longer be made, because their recor
 ## What's proved
 These hold for any records and any changes, for each call that returns.
 - Applying a selection and then the remainder leaves every record with the same key and fields as applying everything (proved.stet).
+- `new` keeps the records and unique fields that it's given, and fails only if two records clash. `add` accepts just the changes that can be made, and gives each creation a record of its own.
+- Every pending change has the right key and `before` record, and its prerequisites come from the names that it really takes and frees, after an apply or a discard too.
 - The selection is always the ticked changes, all that they need by the three rules above, and nothing else. A preview applies just those, and keeps each of the others as the same change to the same record.
+- Those prerequisites are enough. Any selection can be made to the base, and then its remainder, without a missing record or a clash of names, so `preview` never panics.
 - `apply` gives the base and the remaining changes that its preview showed. It fails exactly when that preview is out of date, and then changes nothing.
 - After a discard, every change is either still pending, as the same change to the same record, or was in the list of losses. The base is untouched.
 - No two records share a key or a unique value, in the base, the draft or a preview, or after any single change on the way to them.
 
-## What's checked at run time
-Each preview makes the selected changes and then the rest, one at a time, and panics if one finds no record or takes a name that's in use. That this never happens is tested, and not proved.
-
 ## What's only tested
-- That `new` keeps the records and unique fields that it's given, and that `add` accepts every change that can be made and gives each creation a record of its own.
 - That a discard drops the changes you chose, loses no more than it has to, and keeps the ticks.
 - Which changes `untick` deselects, and what `prerequisites` lists.
-- That a restated change has the right key and `before` record, and an up-to-date list of the names that it takes and frees, which its prerequisites depend on.
 - What `list()` returns.
 
 Tests compare the package with a plain model, on long random sessions, and on every portion of every three-change basket that a small set of actions can make.

@@ -70,8 +70,8 @@ pub type Basket {
     if record >= @next_record { changes.is_new(@base, @steps, record) }
   }
 
-  // Each change is stated against the base and the changes before it.
-  claim changes.are_up_to_date(@base, @steps)
+  // Each change can be made after those before it, and is stated as they leave its record.
+  claim changes.can_be_made(@base, @steps) and changes.are_up_to_date(@base, @steps)
 
   // The selection is always the ticked changes, all that they need, and nothing else.
   claim needs.is_closed(@steps) and needs.is_minimal(@steps)
@@ -122,6 +122,7 @@ pub fn Basket.add(edit self, action: Action) -> ignorable ChangeId fails NoRecor
   id = @next_change
   @steps.push(changes.make(edit @draft, id, record, action))
   proof changes.stays_up_to_date(@base, old @steps, @steps[@steps.size - 1], old @draft, @draft)
+  proof changes.refused_unless_it_fits(@base, old @steps, @steps[@steps.size - 1], old @draft)
   @next_change += 1
   if record == @next_record { @next_record += 1 }
   id
@@ -175,6 +176,9 @@ pub fn Basket.untick_all(edit self) {
 
 // Shows what applying the selected changes would do, without doing it.
 pub fn Basket.preview(self) -> Preview {
+  // The prerequisites are enough: neither replay meets a missing record or a name that's in use.
+  claim never panics
+
   claim result.applied.map(change => change.id)
     == @steps.filter(step => step.change.is_selected()).map(step => step.change.id)
   claim changes.are_same_changes(result.rest, @steps.filter(step => not step.change.is_selected()))
@@ -182,9 +186,12 @@ pub fn Basket.preview(self) -> Preview {
 
   claim changes.leads_to(@base, @steps.filter(step => step.change.is_selected()), result.records)
   claim changes.leads_to(result.records, result.rest, @draft)
+  claim changes.can_be_made(result.records, result.rest)
   claim changes.are_up_to_date(result.records, result.rest)
 
+  proof needs.selection_can_be_made(@base, [], @steps)
   applied = changes.replay(@base, @steps.filter(step => step.change.is_selected()))
+  proof needs.remainder_can_be_made(@base, applied.records, @steps, [])
   rest = changes.replay(applied.records, @steps.filter(step => not step.change.is_selected()))
   proof changes.same_outcome(rest.steps, @steps.filter(step => not step.change.is_selected()))
   prove every record: RecordId, slot: Slot {
@@ -262,14 +269,20 @@ type Survivors { steps: List<Step>, draft: Records, losses: Losses }
 // a change can do without one that it only overwrites.
 fn Basket.without(self, ids: Set<ChangeId>) -> Survivors {
   claim changes.leads_to(@base, result.steps, result.draft)
-  claim changes.are_up_to_date(@base, result.steps)
+  claim changes.can_be_made(@base, result.steps) and changes.are_up_to_date(@base, result.steps)
   claim is_accounted_for(@steps, result.steps, result.losses)
   claim every step in result.steps { step.record < @next_record }
 
   var draft = copy @base, steps = List<Step>()
   var chosen = List<Change>(), also_lost = List<Change>()
-  for step in @steps {
+  for at, step in @steps {
     invariant changes.leads_to(@base, steps, draft) and changes.are_up_to_date(@base, steps)
+    invariant changes.can_be_made(@base, steps)
+    invariant every record: RecordId {
+      if changes.is_new(@base, @steps[..at], record) { changes.is_new(@base, steps, record) }
+    }
+
+    proof changes.each_one_fits(@base, @steps, at)
 
     if ids.has(step.change.id) {
       chosen.push(step.change)
@@ -283,6 +296,7 @@ fn Basket.without(self, ids: Set<ChangeId>) -> Survivors {
     }
 
     proof changes.stays_up_to_date(@base, steps, restated, before, draft)
+    proof changes.refused_unless_it_fits(@base, steps, restated, before)
     steps.push(restated)
   }
 

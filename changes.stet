@@ -90,6 +90,30 @@ internal spec fn is_new(base: Records, steps: [Step], record: RecordId) -> Bool 
   base.value(record, :key) is none and every step in steps { step.record != record }
 }
 
+// A step can be made after the earlier ones: it finds its record, or creates a new one, and leaves
+// it with no name that another record has.
+internal spec fn fits(base: Records, earlier: [Step], step: Step) -> Bool {
+  opaque
+
+  has_record = if step.change.action is :create(_, _) {
+    is_new(base, earlier, step.record)
+  } else {
+    value_at(base, earlier, step.record, :key) is not none
+  }
+
+  has_record and every other: RecordId, name: Name {
+    if other != step.record and has_name(base, earlier, other, name) {
+      not has_name(base, earlier + [step], step.record, name)
+    }
+  }
+}
+
+internal spec fn can_be_made(base: Records, steps: [Step]) -> Bool {
+  last = steps.last() else return true
+  earlier = steps[..steps.size - 1]
+  can_be_made(base, earlier) and fits(base, earlier, last)
+}
+
 // A step's key, its `before` record and the names that it moves are right for the point that the
 // earlier steps have reached.
 internal spec fn is_up_to_date(base: Records, earlier: [Step], step: Step) -> Bool {
@@ -224,11 +248,14 @@ internal fn restate(edit records: Records, step: Step) -> Step fails NoRecord | 
 // Some steps as they're stated against a base, and the records that they lead to.
 internal data Replayed { steps: List<Step>, records: Records }
 
-// Restates each step in turn. None of them may lack a prerequisite.
+// Restates each step in turn.
 internal fn replay(base: Records, steps: [Step]) -> Replayed {
+  proved require can_be_made(base, steps)
+
+  claim never panics
   claim are_same_changes(result.steps, steps) and leads_to(base, steps, result.records)
   claim every at, step in result.steps { step.change.mark == steps[at].change.mark }
-  claim are_up_to_date(base, result.steps)
+  claim can_be_made(base, result.steps) and are_up_to_date(base, result.steps)
 
   var records = copy base, restated = List<Step>()
   for at, step in steps {
@@ -236,6 +263,8 @@ internal fn replay(base: Records, steps: [Step]) -> Replayed {
     invariant leads_to(base, restated, records) and are_up_to_date(base, restated)
 
     spec before = records
+    proof each_one_fits(base, steps, at)
+    proof refused_unless_it_fits(base, steps[..at], step, records)
     made = restate(edit records, step) catch _ {
       panic("a change can be made once its prerequisites have been")
     }
@@ -244,6 +273,7 @@ internal fn replay(base: Records, steps: [Step]) -> Replayed {
     restated.push(made)
   }
 
+  proof can_be_made_again(base, restated, steps)
   Replayed { steps: restated, records }
 }
 

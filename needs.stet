@@ -3,12 +3,15 @@
 // Each change provides some resources and uses others, and it needs every earlier change that
 // provides one that it uses. Needs only point backward, so one pass finds all the indirect ones.
 
-part proofs/needs
+part proofs/needs, proofs/enough
 
 must only panic explicitly
 
-import ./changes { Change, ChangeId, Step, only_marks_differ, outcome }
-import ./records { Name, RecordId, Slot }
+import ./changes {
+  Change, ChangeId, Step, are_up_to_date, can_be_made, fits, has_name, is_new, is_up_to_date,
+  only_marks_differ, outcome, value_at,
+}
+import ./records { Name, RecordId, Records, Slot }
 
 // What an earlier change does that makes a later one need it.
 pub type Reason =
@@ -40,6 +43,14 @@ internal spec fn directly_needs(later: Step, earlier: Step) -> Bool {
 
   (later.record == earlier.record and overlaps)
     or any name in later.takes { earlier.frees.has(name) }
+}
+
+internal spec fn selected(steps: [Step]) -> [Step] {
+  steps.filter(step => step.change.is_selected())
+}
+
+internal spec fn unselected(steps: [Step]) -> [Step] {
+  steps.filter(step => not step.change.is_selected())
 }
 
 // Whatever a selected step needs is selected too.

@@ -13,14 +13,15 @@ internal proof fn same_outcome(a: [Step], b: [Step]) {
 }
 
 internal proof fn marks_dont_matter(base: Records, a: [Step], b: [Step]) {
-  require only_marks_differ(a, b) and are_up_to_date(base, b)
+  require only_marks_differ(a, b) and can_be_made(base, b) and are_up_to_date(base, b)
 
-  claim are_up_to_date(base, a)
+  claim can_be_made(base, a) and are_up_to_date(base, a)
   claim every record: RecordId, slot: Slot, start: Text? {
     outcome(a, record, slot, start) == outcome(b, record, slot, start)
   }
 
   same_outcome(a, b)
+  can_be_made_again(base, a, b)
   if a.size > 0 { marks_dont_matter(base, a[..a.size - 1], b[..b.size - 1]) }
 }
 
@@ -46,4 +47,89 @@ internal proof fn others_stay_absent(base: Records, steps: [Step]) {
   }
 
   if steps.size > 0 { others_stay_absent(base, steps[..steps.size - 1]) }
+}
+
+// `make` accepts just the steps that fit.
+internal proof fn refused_unless_it_fits(
+  base: Records,
+  earlier: [Step],
+  step: Step,
+  records: Records,
+) {
+  require leads_to(base, earlier, records)
+  require if step.change.action is :create(_, _) { is_new(base, earlier, step.record) }
+
+  claim is_refused(records, step.record, step.change.action) == not fits(base, earlier, step)
+
+  prove every other: RecordId, name: Name {
+    has_name(base, earlier, other, name) == records.has_name(other, name)
+  }
+
+  prove every slot: Slot {
+    value_at(base, earlier + [step], step.record, slot)
+      == written(step.change.action, slot, records.value(step.record, slot))
+  }
+}
+
+internal proof fn same_fit(base: Records, a: [Step], b: [Step], one: Step, other: Step) {
+  require are_same_changes(a, b) and is_same_change(one, other)
+
+  claim fits(base, a, one) == fits(base, b, other)
+
+  same_outcome(a, b)
+  same_outcome(a + [one], b + [other])
+  prove is_new(base, a, one.record) == is_new(base, b, other.record)
+}
+
+internal proof fn can_be_made_again(base: Records, a: [Step], b: [Step]) {
+  require are_same_changes(a, b) and can_be_made(base, b)
+
+  claim can_be_made(base, a)
+
+  if a.size > 0 {
+    can_be_made_again(base, a[..a.size - 1], b[..b.size - 1])
+    same_fit(base, a[..a.size - 1], b[..b.size - 1], a[a.size - 1], b[b.size - 1])
+  }
+}
+
+internal proof fn each_one_fits(base: Records, steps: [Step], at: Int) {
+  require can_be_made(base, steps) and 0 <= at < steps.size
+
+  claim fits(base, steps[..at], steps[at])
+
+  if at < steps.size - 1 { each_one_fits(base, steps[..steps.size - 1], at) }
+}
+
+internal proof fn any_start_will_do(base: Records, front: [Step], back: [Step]) {
+  require can_be_made(base, front + back) and are_up_to_date(base, front + back)
+
+  claim can_be_made(base, front) and are_up_to_date(base, front)
+
+  if back.size > 0 { any_start_will_do(base, front, back[..back.size - 1]) }
+}
+
+internal spec fn has_no_clash(base: Records, steps: [Step]) -> Bool {
+  every a: RecordId, b: RecordId, name: Name {
+    if a != b and has_name(base, steps, a, name) { not has_name(base, steps, b, name) }
+  }
+}
+
+internal proof fn names_stay_unique(base: Records, steps: [Step]) {
+  require can_be_made(base, steps)
+
+  claim has_no_clash(base, steps)
+
+  if steps.last() is some(last) {
+    spec earlier = steps[..steps.size - 1]
+    names_stay_unique(base, earlier)
+    prove identical(earlier + [last], steps) and fits(base, earlier, last)
+    prove every record: RecordId, name: Name {
+      record == last.record
+        or has_name(base, steps, record, name) == has_name(base, earlier, record, name)
+    }
+  } else {
+    prove every record: RecordId, name: Name {
+      has_name(base, steps, record, name) == base.has_name(record, name)
+    }
+  }
 }

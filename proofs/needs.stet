@@ -1,34 +1,6 @@
-// Why following resources gives the right prerequisites, and why those are enough.
+// Why following resources gives the right prerequisites.
 
 part of needs
-
-// The selected steps can go ahead of the others, since any two that write one slot keep their
-// order.
-internal proof fn selected_can_go_first(steps: [Step], record: RecordId, slot: Slot, start: Text?) {
-  require is_closed(steps)
-
-  spec selected = steps.filter(step => step.change.is_selected())
-  spec rest = steps.filter(step => not step.change.is_selected())
-  claim outcome(rest, record, slot, outcome(selected, record, slot, start))
-    == outcome(steps, record, slot, start)
-
-  last = steps.last() else return
-  selected_can_go_first(steps[..steps.size - 1], record, slot, start)
-  if last.change.is_selected() and writes(last, record, slot) {
-    prove every step in rest { not writes(step, record, slot) }
-    left_alone(rest, record, slot, outcome(selected, record, slot, start))
-  }
-}
-
-spec fn writes(step: Step, record: RecordId, slot: Slot) -> Bool {
-  step.record == record and (only_slot(step) is none or only_slot(step) == slot)
-}
-
-proof fn left_alone(steps: [Step], record: RecordId, slot: Slot, start: Text?) {
-  require every step in steps { not writes(step, record, slot) }
-
-  claim outcome(steps, record, slot, start) == start
-}
 
 spec fn provides(step: Step, resource: Resource) -> Bool {
   match resource {

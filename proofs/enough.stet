@@ -1,0 +1,330 @@
+// Why the prerequisites are enough.
+//
+// Suppose that some steps are made and the others are left out. Whatever then differs from making
+// them all can be blamed on a step that was left out. A step that needs none of those meets no
+// difference that matters to it, so it still fits.
+
+part of needs
+
+// The selected steps can go ahead of the others, since any two that write one slot keep their
+// order.
+internal proof fn selected_can_go_first(steps: [Step], record: RecordId, slot: Slot, start: Text?) {
+  require is_closed(steps)
+
+  claim outcome(unselected(steps), record, slot, outcome(selected(steps), record, slot, start))
+    == outcome(steps, record, slot, start)
+
+  last = steps.last() else return
+  selected_can_go_first(steps[..steps.size - 1], record, slot, start)
+  if last.change.is_selected() and writes(last, record, slot) {
+    prove every step in unselected(steps) { not writes(step, record, slot) }
+    left_alone(unselected(steps), record, slot, outcome(selected(steps), record, slot, start))
+  }
+}
+
+spec fn writes(step: Step, record: RecordId, slot: Slot) -> Bool {
+  step.record == record and (only_slot(step) is none or only_slot(step) == slot)
+}
+
+proof fn left_alone(steps: [Step], record: RecordId, slot: Slot, start: Text?) {
+  require every step in steps { not writes(step, record, slot) }
+
+  claim outcome(steps, record, slot, start) == start
+}
+
+spec fn creates_or_deletes(step: Step, record: RecordId) -> Bool {
+  step.record == record and only_slot(step) is none
+}
+
+// How the records can differ if, of all the `steps`, only those in `made` are made.
+internal spec fn differs_by(base: Records, steps: [Step], made: [Step], left_out: [Step]) -> Bool {
+  opaque
+
+  // A value only differs if a step that writes it was left out.
+  values = every record: RecordId, slot: Slot {
+    value_at(base, made, record, slot) == value_at(base, steps, record, slot)
+      or any step in left_out { writes(step, record, slot) }
+  }
+
+  // A name is only still in use if a step that frees it was left out.
+  names = every record: RecordId, name: Name {
+    if has_name(base, made, record, name) and not has_name(base, steps, record, name) {
+      any step in left_out { step.frees.has(name) }
+    }
+  }
+
+  // A record is only missing if a step that creates it was left out.
+  existence = every record: RecordId {
+    if value_at(base, made, record, :key) is none
+        and value_at(base, steps, record, :key) is not none {
+      any step in left_out { creates_or_deletes(step, record) }
+    }
+  }
+
+  values and names and existence and every record: RecordId {
+    if is_new(base, steps, record) { is_new(base, made, record) }
+  }
+}
+
+internal proof fn making_one(
+  base: Records,
+  steps: [Step],
+  made: [Step],
+  left_out: [Step],
+  step: Step,
+  restated: Step,
+) {
+  require differs_by(base, steps, made, left_out) and changes.is_same_change(restated, step)
+
+  claim differs_by(base, steps + [step], made + [restated], left_out)
+
+  prove every record: RecordId, slot: Slot {
+    if writes(step, record, slot) {
+      value_at(base, made + [restated], record, slot)
+        == value_at(base, steps + [step], record, slot)
+    } else {
+      value_at(base, made + [restated], record, slot) == value_at(base, made, record, slot)
+        and value_at(base, steps + [step], record, slot) == value_at(base, steps, record, slot)
+    }
+  }
+}
+
+internal proof fn leaving_one_out(
+  base: Records,
+  steps: [Step],
+  made: [Step],
+  left_out: [Step],
+  step: Step,
+) {
+  require differs_by(base, steps, made, left_out)
+  require fits(base, steps, step) and is_up_to_date(base, steps, step)
+
+  claim differs_by(base, steps + [step], made, left_out + [step])
+
+  prove every record: RecordId, slot: Slot {
+    writes(step, record, slot)
+      or value_at(base, steps + [step], record, slot) == value_at(base, steps, record, slot)
+  }
+
+  prove every record: RecordId, name: Name {
+    if has_name(base, steps, record, name) and not has_name(base, steps + [step], record, name) {
+      step.frees.has(name)
+    }
+  }
+
+  prove every record: RecordId {
+    if value_at(base, steps, record, :key) is none
+        and value_at(base, steps + [step], record, :key) is not none {
+      creates_or_deletes(step, record)
+    }
+  }
+}
+
+// A step can be made, whatever else is left out, once those that it directly needs have been.
+internal proof fn prerequisites_are_enough(
+  base: Records,
+  steps: [Step],
+  made: [Step],
+  left_out: [Step],
+  step: Step,
+) {
+  require differs_by(base, steps, made, left_out) and can_be_made(base, made)
+  require fits(base, steps, step) and is_up_to_date(base, steps, step)
+  require every other in left_out { not directly_needs(step, other) }
+
+  claim fits(base, made, step)
+
+  changes.names_stay_unique(base, made)
+  prove every other in left_out { not creates_or_deletes(other, step.record) }
+  prove every other: RecordId, name: Name {
+    if other != step.record and has_name(base, made, other, name) {
+      not has_name(base, made + [step], step.record, name)
+    }
+  } by {
+    if writes(step, step.record, name.slot) and has_name(base, made + [step], step.record, name) {
+      // The step's own record would be as it was, so the step takes the name. Then the other record
+      // had lost it, to a step that this one needs.
+      prove every missing in left_out { not writes(missing, step.record, name.slot) }
+      prove not has_name(base, steps, step.record, name)
+        and has_name(base, steps + [step], step.record, name)
+      prove step.takes.has(name) and not has_name(base, steps, other, name)
+      prove any missing in left_out { missing.frees.has(name) }
+    }
+  }
+}
+
+// After all of the front steps, the selected ones at the back can be made.
+internal proof fn selection_can_be_made(base: Records, front: [Step], back: [Step]) {
+  require can_be_made(base, front + back) and are_up_to_date(base, front + back) and is_closed(back)
+
+  claim can_be_made(base, front + selected(back))
+  claim differs_by(base, front + back, front + selected(back), unselected(back))
+
+  last = back.last() else return
+  spec earlier = back[..back.size - 1]
+  spec steps = front + earlier
+  spec made = front + selected(earlier)
+  prove identical(front + back, steps + [last])
+  prove fits(base, steps, last) and is_up_to_date(base, steps, last)
+  selection_can_be_made(base, front, earlier)
+  if last.change.is_selected() {
+    prove identical(front + selected(back), made + [last])
+    prove identical(unselected(back), unselected(earlier))
+    prove every other in unselected(earlier) { not directly_needs(last, other) }
+    prerequisites_are_enough(base, steps, made, unselected(earlier), last)
+    making_one(base, steps, made, unselected(earlier), last, last)
+  } else {
+    prove identical(selected(back), selected(earlier))
+    prove identical(unselected(back), unselected(earlier) + [last])
+    leaving_one_out(base, steps, made, unselected(earlier), last)
+  }
+}
+
+// Partway through the remainder, the records are as if the front had simply been selected too.
+proof fn partway(front: [Step], back: [Step], record: RecordId, slot: Slot, start: Text?) {
+  require is_closed(front + back)
+
+  claim outcome(
+    unselected(front),
+    record,
+    slot,
+    outcome(selected(front + back), record, slot, start),
+  ) == outcome(front + selected(back), record, slot, start)
+
+  if back.last() is some(last) {
+    spec earlier = back[..back.size - 1]
+    prove identical(front + back, (front + earlier) + [last])
+    closed_in_parts(front + earlier, [last])
+    partway(front, earlier, record, slot, start)
+    if last.change.is_selected() {
+      prove identical(selected(front + back), selected(front + earlier) + [last])
+      prove identical(front + selected(back), (front + selected(earlier)) + [last])
+      if writes(last, record, slot) {
+        closed_in_parts(front, back)
+        prove every step in unselected(front) { not writes(step, record, slot) }
+        left_alone(
+          unselected(front),
+          record,
+          slot,
+          outcome(selected(front + back), record, slot, start),
+        )
+      }
+    } else {
+      prove identical(selected(front + back), selected(front + earlier))
+      prove identical(selected(back), selected(earlier))
+    }
+  } else {
+    prove identical(front + back, front) and identical(front + selected(back), front)
+    selected_can_go_first(front, record, slot, start)
+  }
+}
+
+proof fn closed_in_parts(front: [Step], back: [Step]) {
+  require is_closed(front + back)
+
+  claim is_closed(front) and is_closed(back)
+  claim every later in back, earlier in front {
+    if later.change.is_selected() and directly_needs(later, earlier) {
+      earlier.change.is_selected()
+    }
+  }
+
+  prove every at in 0..front.size { identical(front[at], (front + back)[at]) }
+  prove every at in 0..back.size { identical(back[at], (front + back)[front.size + at]) }
+}
+
+proof fn still_exists(base: Records, front: [Step], back: [Step], record: RecordId) {
+  require value_at(base, front, record, :key) is not none
+  require every step in back { not creates_or_deletes(step, record) }
+
+  claim value_at(base, front + back, record, :key) is not none
+
+  if back.size > 0 { still_exists(base, front, back[..back.size - 1], record) }
+}
+
+// Once the whole selection has been applied, the remainder of the front steps can be made.
+internal proof fn remainder_can_be_made(
+  base: Records,
+  applied: Records,
+  front: [Step],
+  back: [Step],
+) {
+  require can_be_made(base, front + back) and are_up_to_date(base, front + back)
+  require is_closed(front + back) and changes.leads_to(base, selected(front + back), applied)
+
+  claim can_be_made(applied, unselected(front))
+
+  step = front.last() else return
+  spec earlier = front[..front.size - 1]
+  prove identical(earlier + [step], front) and identical(earlier + ([step] + back), front + back)
+  remainder_can_be_made(base, applied, earlier, [step] + back)
+  if step.change.is_selected() {
+    prove identical(unselected(front), unselected(earlier))
+  } else {
+    prove identical(unselected(front), unselected(earlier) + [step])
+    finds_its_record(base, applied, earlier, step, back)
+    unique_partway(base, applied, front, back)
+    prove every other: RecordId, name: Name {
+      if other != step.record and has_name(applied, unselected(earlier), other, name) {
+        not has_name(applied, unselected(earlier) + [step], step.record, name)
+      }
+    } by {
+      prove has_name(applied, unselected(front), other, name)
+    }
+
+    prove fits(applied, unselected(earlier), step)
+  }
+}
+
+proof fn unique_partway(base: Records, applied: Records, front: [Step], back: [Step]) {
+  require can_be_made(base, front + back) and are_up_to_date(base, front + back)
+  require is_closed(front + back) and changes.leads_to(base, selected(front + back), applied)
+
+  claim changes.has_no_clash(applied, unselected(front))
+
+  closed_in_parts(front, back)
+  selection_can_be_made(base, front, back)
+  changes.names_stay_unique(base, front + selected(back))
+  prove every record: RecordId, name: Name {
+    has_name(applied, unselected(front), record, name)
+      == has_name(base, front + selected(back), record, name)
+  } by {
+    partway(front, back, record, name.slot, base.value(record, name.slot))
+  }
+}
+
+// No selected step has deleted the record of one that's left, or used one that it has yet to
+// create.
+proof fn finds_its_record(
+  base: Records,
+  applied: Records,
+  earlier: [Step],
+  step: Step,
+  back: [Step],
+) {
+  spec steps = earlier + [step] + back
+
+  require can_be_made(base, steps) and is_closed(steps) and not step.change.is_selected()
+  require changes.leads_to(base, selected(steps), applied)
+
+  claim if step.change.action is :create(_, _) {
+    is_new(applied, unselected(earlier), step.record)
+  } else {
+    value_at(applied, unselected(earlier), step.record, :key) is not none
+  }
+
+  changes.each_one_fits(base, steps, earlier.size)
+  prove identical(steps[..earlier.size], earlier) and fits(base, earlier, step)
+  closed_in_parts(earlier + [step], back)
+  prove every later in selected(back) { not directly_needs(later, step) }
+  if step.change.action is :create(_, _) {
+    prove is_new(base, earlier, step.record)
+    prove is_new(base, selected(steps), step.record)
+    changes.others_stay_absent(base, selected(steps))
+  } else {
+    still_exists(base, earlier, selected(back), step.record)
+    prove identical(earlier + ([step] + back), steps)
+      and identical(selected([step] + back), selected(back))
+    partway(earlier, [step] + back, step.record, :key, base.value(step.record, :key))
+  }
+}
