@@ -69,6 +69,7 @@ These hold for any records and any changes, for each call that returns.
 - Every pending change has the right key and `before` record, and its prerequisites come from the names that it really takes and frees, after an apply or a discard too.
 - The selection is always the ticked changes, all that they need by the three rules above, and nothing else. A preview applies just those, and keeps each of the others as the same change to the same record.
 - Those prerequisites are enough. Any selection can be made to the base, and then its remainder, without a missing record or a clash of names, so `preview` never panics.
+- A database that holds the base, and makes `preview.applied` in order and by key, ends up with just `preview.records`. Each change finds its `before` record under its key, overwrites no other record and breaks no unique index. In the same way, `remaining()` leads from there to the draft, and `pending()` from the base to the draft. database.stet says what such a database does.
 - `apply` gives the base and the remaining changes that its preview showed. It fails exactly when that preview is out of date, and then changes nothing.
 - After a discard, every change is either still pending, as the same change to the same record, or was in the list of losses. The base is untouched.
 - No two records share a key or a unique value, in the base, the draft or a preview, or after any single change on the way to them.

@@ -5,6 +5,7 @@ pub module
 must only panic explicitly
 
 import ./changes { Step }
+import ./database
 import ./needs
 import ./records { RecordId }
 
@@ -129,7 +130,12 @@ pub fn Basket.add(edit self, action: Action) -> ignorable ChangeId fails NoRecor
 }
 
 // Returns the pending changes, oldest first. Making them to the base in that order gives the draft.
-pub fn Basket.pending(self) -> List<Change> { @steps.map(step => step.change) }
+pub fn Basket.pending(self) -> List<Change> {
+  claim database.arrives_at(@base, result, @draft)
+
+  proof database.keeps_in_step(@base, @steps, @draft)
+  @steps.map(step => step.change)
+}
 
 // Returns the changes that this one needs directly, oldest first, and why it needs each.
 pub fn Basket.prerequisites(self, id: ChangeId) -> List<Prerequisite> fails NotPending {
@@ -179,6 +185,16 @@ pub fn Basket.preview(self) -> Preview {
   // The prerequisites are enough: neither replay meets a missing record or a name that's in use.
   claim never panics
 
+  // A caller that makes these changes by key gets the records shown, and then the draft.
+  claim database.arrives_at(@base, result.applied, result.records)
+  claim database.arrives_at(result.records, result.remaining(), @draft)
+
+  claim every at, step in needs.selected(@steps) {
+    result.applied.get(at) is some(change)
+      and changes.is_same_action(change.action, step.change.action)
+      and change.mark == step.change.mark
+  }
+
   claim result.applied.map(change => change.id)
     == @steps.filter(step => step.change.is_selected()).map(step => step.change.id)
   claim changes.are_same_changes(result.rest, @steps.filter(step => not step.change.is_selected()))
@@ -200,6 +216,9 @@ pub fn Basket.preview(self) -> Preview {
     needs.selected_can_go_first(@steps, record, slot, @base.value(record, slot))
   }
 
+  proof changes.same_outcome(applied.steps, needs.selected(@steps))
+  proof database.keeps_in_step(@base, applied.steps, applied.records)
+  proof database.keeps_in_step(applied.records, rest.steps, @draft)
   Preview {
     applied: applied.steps.map(step => step.change),
     records: applied.records,

@@ -52,6 +52,17 @@ internal spec fn Records.value(self, id: RecordId, slot: Slot) -> Text? {
   value_in(@rows.get(id), slot)
 }
 
+// Returns what the record with this key has in a slot, or none if there's no such record.
+internal spec fn Records.value_by_key(self, key: Text, slot: Slot) -> Text? {
+  claim every id: RecordId {
+    if @value(id, :key) == key { result == @value(id, slot) }
+  }
+
+  claim result is none or any id: RecordId { @value(id, :key) == key }
+
+  @value(try @holders.get(Name { slot: :key, value: key }), slot)
+}
+
 internal spec fn Records.has_name(self, id: RecordId, name: Name) -> Bool {
   holds(@unique_fields, @rows.get(id), name)
 }
@@ -117,6 +128,8 @@ pub fn Records.get(self, key: Str) -> Record? {
   claim every id: RecordId, slot: Slot {
     if @value(id, :key) == key { value_in(result, slot) == @value(id, slot) }
   }
+
+  claim every slot: Slot { value_in(result, slot) == @value_by_key(key, slot) }
 
   @row(try @id_of(key))
 }

@@ -1,0 +1,66 @@
+// What a list of changes does to a caller's database, which knows its records only by their keys.
+// Only claims use this. It says afresh what each action does, so as not to share a slip.
+
+part proofs/database
+
+import ./changes { Change, Step, are_up_to_date, can_be_made, fits, is_up_to_date, value_at }
+import ./records { Name, Record, RecordId, Records, Slot, is_unique, value_in }
+
+// Returns what the record with this key has in a slot, once the changes have been made in order.
+spec fn stored(start: Records, list: [Change], key: Text, slot: Slot) -> Text? {
+  last = list.last() else return start.value_by_key(key, slot)
+  earlier = list[..list.size - 1]
+  match last.action {
+    :create(target, fields) if target == key => value_in(Record { key, fields }, slot)
+    :set_field(target, field, value) if target == key and slot == :field(field) => value
+    :rename(target, new_key) if new_key == key => {
+      if slot == :key { key } else { stored(start, earlier, target, slot) }
+    }
+    :rename(target, _) | :delete(target) if target == key => none
+    else => stored(start, earlier, key, slot)
+  }
+}
+
+// The change finds its `before` record under its key, overwrites no other record, and breaks no
+// unique index.
+spec fn is_accepted(start: Records, earlier: [Change], change: Change) -> Bool {
+  opaque
+
+  keys_are_right = match change.action {
+    :create(key, _) => stored(start, earlier, key, :key) is none
+    :set_field(key, _, _) | :delete(key) => stored(start, earlier, key, :key) == key
+    :rename(key, new_key) => {
+      stored(start, earlier, key, :key) == key
+        and (new_key == key or stored(start, earlier, new_key, :key) is none)
+    }
+  }
+
+  keys_are_right and indexes_hold(start, earlier + [change]) and every slot: Slot {
+    value_in(change.before, slot) == stored(start, earlier, change.action.key(), slot)
+  }
+}
+
+spec fn is_indexed(start: Records, list: [Change], key: Text, name: Name) -> Bool {
+  is_unique(start.unique_fields, name.slot) and stored(start, list, key, name.slot) == name.value
+}
+
+spec fn indexes_hold(start: Records, list: [Change]) -> Bool {
+  every a: Text, b: Text, name: Name {
+    if is_indexed(start, list, a, name) and is_indexed(start, list, b, name) { a == b }
+  }
+}
+
+spec fn are_accepted(start: Records, list: [Change]) -> Bool {
+  last = list.last() else return true
+  earlier = list[..list.size - 1]
+  are_accepted(start, earlier) and is_accepted(start, earlier, last)
+}
+
+// A database that holds `start` accepts each change in turn, and then holds just `end`.
+internal spec fn arrives_at(start: Records, list: [Change], end: Records) -> Bool {
+  opaque
+
+  are_accepted(start, list) and every key: Text, slot: Slot {
+    stored(start, list, key, slot) == end.value_by_key(key, slot)
+  }
+}
