@@ -66,6 +66,7 @@ A discard loses only the changes that can no longer be made, because their recor
 These hold for any records and any changes, for each call that returns.
 - Applying a selection and then the remainder leaves every record with the same key and fields as applying everything (proved.stet).
 - `new` keeps the records and unique fields that it's given, and fails only if two records clash. `add` accepts just the changes that can be made, and gives each creation a record of its own.
+- No two changes ever get the same id, even after the first is gone, and the pending ones stay in the order they were added.
 - Every pending change has the right key and `before` record, and its prerequisites come from the names that it really takes and frees, after an apply or a discard too.
 - The selection is always the ticked changes, all that they need by the three rules above, and nothing else. A preview applies just those, and keeps each of the others as the same change to the same record.
 - Those prerequisites are enough. Any selection can be made to the base, and then its remainder, without a missing record or a clash of names, so `preview` never panics.

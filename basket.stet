@@ -66,6 +66,10 @@ pub type Basket {
   // The draft is always what the pending changes make of the base, and has the same unique fields.
   claim changes.leads_to(@base, @steps, @draft)
 
+  // No two changes get the same id, even once the first has been applied or discarded.
+  claim changes.are_numbered(@steps, @next_change)
+  claim every method { @next_change >= old @next_change }
+
   // A creation always gets a record of its own.
   claim every record: RecordId {
     if record >= @next_record { changes.is_new(@base, @steps, record) }
@@ -109,6 +113,7 @@ pub fn Basket.add(edit self, action: Action) -> ignorable ChangeId fails NoRecor
     @steps.last() is some(step)
       and identical(@steps, old @steps + [step])
       and step.change.id == result
+      and result == old @next_change
       and changes.is_same_action(step.change.action, action)
       and (action is :create(_, _) or (old @draft).value(step.record, :key) == action.key())
   }
@@ -199,6 +204,7 @@ pub fn Basket.preview(self) -> Preview {
     == @steps.filter(step => step.change.is_selected()).map(step => step.change.id)
   claim changes.are_same_changes(result.rest, @steps.filter(step => not step.change.is_selected()))
   claim every step in result.rest { step.change.mark == :unticked }
+  claim changes.are_numbered(result.rest, @next_change)
 
   claim changes.leads_to(@base, @steps.filter(step => step.change.is_selected()), result.records)
   claim changes.leads_to(result.records, result.rest, @draft)
@@ -216,6 +222,7 @@ pub fn Basket.preview(self) -> Preview {
     needs.selected_can_go_first(@steps, record, slot, @base.value(record, slot))
   }
 
+  proof needs.remainder_stays_numbered(@steps, @next_change)
   proof changes.same_outcome(applied.steps, needs.selected(@steps))
   proof database.keeps_in_step(@base, applied.steps, applied.records)
   proof database.keeps_in_step(applied.records, rest.steps, @draft)
@@ -291,12 +298,14 @@ fn Basket.without(self, ids: Set<ChangeId>) -> Survivors {
   claim changes.can_be_made(@base, result.steps) and changes.are_up_to_date(@base, result.steps)
   claim is_accounted_for(@steps, result.steps, result.losses)
   claim every step in result.steps { step.record < @next_record }
+  claim changes.are_numbered(result.steps, @next_change)
 
   var draft = copy @base, steps = List<Step>()
   var chosen = List<Change>(), also_lost = List<Change>()
   for at, step in @steps {
     invariant changes.leads_to(@base, steps, draft) and changes.are_up_to_date(@base, steps)
     invariant changes.can_be_made(@base, steps)
+    invariant changes.are_numbered(steps, @steps.get(at)?.change.id else @next_change)
     invariant every record: RecordId {
       if changes.is_new(@base, @steps[..at], record) { changes.is_new(@base, steps, record) }
     }

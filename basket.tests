@@ -193,6 +193,14 @@ test "applying a selection and then the rest is the same as applying everything"
   expect basket.base.list() == [record("ann role=editor mail=b"), record("bo role=admin mail=a")]
 }
 
+test "an applied change is gone, and its id isn't used again" {
+  var basket = staff_with([:delete("bo")])
+  basket.tick_all()
+  basket.apply(basket.preview())
+  expect basket.add(:delete("ann")) == 2
+  expect basket.tick([1]) fails NotPending { id: 1 }
+}
+
 test "applying nothing changes nothing" {
   var basket = swapping()
   basket.apply(basket.preview())

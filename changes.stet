@@ -166,6 +166,16 @@ internal spec fn are_same_changes(a: [Step], b: [Step]) -> Bool {
   a.size == b.size and every at in 0..a.size { is_same_change(a[at], b[at]) }
 }
 
+// The ids rise from each step to the next, and are all below a limit.
+internal spec fn are_numbered(steps: [Step], limit: Int) -> Bool {
+  opaque
+
+  (every step in steps { step.change.id < limit })
+    and every later in 0..steps.size, earlier in 0..later {
+      steps[earlier].change.id < steps[later].change.id
+    }
+}
+
 internal spec fn only_marks_differ(a: [Step], b: [Step]) -> Bool {
   a.size == b.size and every at in 0..a.size {
     identical(a[at], Step { ..b[at], change: Change { ..b[at].change, mark: a[at].change.mark } })

@@ -34,3 +34,13 @@ proof fn needs_by_resources(later: Step, earlier: Step) {
     and provides(earlier, :contents(earlier.record))
   if only_slot(later) is some(slot) { prove makes_use_of(later, :slot(later.record, slot)) }
 }
+
+internal proof fn remainder_stays_numbered(steps: [Step], limit: Int) {
+  require changes.are_numbered(steps, limit)
+
+  claim changes.are_numbered(unselected(steps), limit)
+
+  if steps.last() is some(last) {
+    remainder_stays_numbered(steps[..steps.size - 1], last.change.id)
+  }
+}
