@@ -70,6 +70,13 @@ pub type Basket {
   claim changes.are_numbered(@steps, @next_change)
   claim every method { @next_change >= old @next_change }
 
+  // Only `apply` touches the base, and only `add` and `discard` alter what everything leads to.
+  claim every method except [apply] { identical(@base, old @base) }
+  claim every method except [add, discard] { identical(@draft, old @draft) }
+
+  // Ticking and unticking alter nothing about the changes but their marks.
+  claim every method except [add, apply, discard] { changes.only_marks_differ(@steps, old @steps) }
+
   // A creation always gets a record of its own.
   claim every record: RecordId {
     if record >= @next_record { changes.is_new(@base, @steps, record) }
@@ -107,7 +114,6 @@ pub fn Basket.add(edit self, action: Action) -> ignorable ChangeId fails NoRecor
     fails NoRecord
   }
 
-  claim identical(@base, old @base)
   claim if fails { identical(self, old self) }
   claim if succeeds {
     @steps.last() is some(step)
@@ -150,7 +156,8 @@ pub fn Basket.prerequisites(self, id: ChangeId) -> List<Prerequisite> fails NotP
 
 // Selects these changes and all that they need.
 pub fn Basket.tick(edit self, ids: [ChangeId]) fails NotPending {
-  claim changes.only_marks_differ(@steps, old @steps)
+  claim fails == not are_pending(old @steps, ids)
+  claim if fails { identical(self, old self) }
   claim if succeeds {
     every at, step in old @steps {
       (@steps[at].change.mark == :ticked)
@@ -176,11 +183,24 @@ pub fn Basket.tick_all(edit self) {
 
 // Deselects these changes, all that need them, and any that were selected only for their sake.
 pub fn Basket.untick(edit self, ids: [ChangeId]) fails NotPending {
+  claim fails == not are_pending(old @steps, ids)
+  claim if fails { identical(self, old self) }
+  claim if succeeds { needs.are_unticked(@steps, old @steps, Set.of(ids)) }
+
+  // A change that I've just unticked is never applied.
+  claim if succeeds {
+    every step in @steps {
+      if ids.has(step.change.id) { step.change.mark == :unticked }
+    }
+  }
+
   needs.untick(edit @steps, @pending_set(ids))
   proof changes.marks_dont_matter(@base, @steps, old @steps)
 }
 
 pub fn Basket.untick_all(edit self) {
+  claim every step in @steps { step.change.mark == :unticked }
+
   for edit step in @steps { step.change.mark = :unticked }
   proof changes.marks_dont_matter(@base, @steps, old @steps)
 }
@@ -264,7 +284,6 @@ pub fn Basket.losses(self, ids: [ChangeId]) -> Losses fails NotPending {
 // Drops the listed changes, and restates the others, which keep their ticks. Fails and does nothing
 // unless just those would be lost.
 pub fn Basket.discard(edit self, shown: Losses) fails Stale {
-  claim identical(@base, old @base)
   claim if succeeds {
     is_accounted_for(old @steps, @steps, shown)
   } else {
@@ -331,7 +350,16 @@ fn Basket.without(self, ids: Set<ChangeId>) -> Survivors {
   Survivors { steps, draft, losses: Losses { chosen, also_lost } }
 }
 
+spec fn are_pending(steps: [Step], ids: [ChangeId]) -> Bool {
+  every id in ids {
+    any step in steps { step.change.id == id }
+  }
+}
+
 fn Basket.pending_set(self, ids: [ChangeId]) -> Set<ChangeId> fails NotPending {
+  claim fails == not are_pending(@steps, ids)
+  claim if succeeds { identical(result, Set.of(ids)) }
+
   known = Set.of(@steps.map(step => step.change.id))
   if ids.first_where(id => not known.has(id)) is some(id) { fail NotPending { id } }
   Set.of(ids)

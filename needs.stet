@@ -8,7 +8,7 @@ part proofs/needs, proofs/enough
 must only panic explicitly
 
 import ./changes {
-  Change, ChangeId, Step, are_up_to_date, can_be_made, fits, has_name, is_new, is_up_to_date,
+  Change, ChangeId, Mark, Step, are_up_to_date, can_be_made, fits, has_name, is_new, is_up_to_date,
   only_marks_differ, outcome, value_at,
 }
 import ./records { Name, RecordId, Records, Slot }
@@ -73,6 +73,27 @@ internal spec fn is_minimal(steps: [Step]) -> Bool {
 spec fn is_wanted(steps: [Step], step: Step, from: Int) -> Bool {
   any later in max(from, 0)..steps.size {
     steps[later].change.mark != :unticked and directly_needs(steps[later], step)
+  }
+}
+
+// The step at this position is one of these changes, or needs one, however indirectly.
+spec fn rests_on(steps: [Step], at: Int, ids: Set<ChangeId>) -> Bool {
+  decreases at
+
+  0 <= at < steps.size
+    and (ids.has(steps[at].change.id) or any earlier in 0..at {
+      directly_needs(steps[at], steps[earlier]) and rests_on(steps, earlier, ids)
+    })
+}
+
+// Whatever rests on these changes is deselected, and the other ticks are as they were.
+internal spec fn are_unticked(after: [Step], before: [Step], ids: Set<ChangeId>) -> Bool {
+  after.size == before.size and every at in 0..before.size {
+    if rests_on(before, at, ids) {
+      after[at].change.mark == :unticked
+    } else {
+      (after[at].change.mark == :ticked) == (before[at].change.mark == :ticked)
+    }
   }
 }
 
@@ -166,9 +187,35 @@ internal fn mark_needed(edit steps: List<Step>) {
 // Unticks these changes and all that need them, since those would only select them again.
 internal fn untick(edit steps: List<Step>, ids: Set<ChangeId>) {
   claim is_closed(steps) and is_minimal(steps) and only_marks_differ(steps, old steps)
+  claim are_unticked(steps, old steps, ids)
 
   var withdrawn = Set<Resource>()
-  for edit step in steps {
+  for at, edit step in steps {
+    invariant only_marks_differ(steps, old steps)
+    invariant every resource: Resource {
+      withdrawn.has(resource) == any earlier in 0..at {
+        rests_on(old steps, earlier, ids) and provides((old steps)[earlier], resource)
+      }
+    }
+
+    invariant every i in 0..steps.size {
+      steps[i].change.mark
+        == if i < at and rests_on(old steps, i, ids) {
+          Mark.unticked
+        } else {
+          (old steps)[i].change.mark
+        }
+    }
+
+    prove every resource: Resource {
+      makes_use_of(step, resource) == makes_use_of((old steps)[at], resource)
+        and provides(step, resource) == provides((old steps)[at], resource)
+    }
+
+    prove rests_on(old steps, at, ids)
+      == (ids.has(step.change.id)
+        or any resource: Resource { makes_use_of(step, resource) and withdrawn.has(resource) })
+
     if ids.has(step.change.id) or used(step).any(resource => withdrawn.has(resource)) {
       step.change.mark = :unticked
       withdrawn.extend(provided(step))
@@ -176,4 +223,5 @@ internal fn untick(edit steps: List<Step>, ids: Set<ChangeId>) {
   }
 
   mark_needed(edit steps)
+  proof stay_deselected(steps, old steps, ids, 0)
 }

@@ -44,3 +44,29 @@ internal proof fn remainder_stays_numbered(steps: [Step], limit: Int) {
     remainder_stays_numbered(steps[..steps.size - 1], last.change.id)
   }
 }
+
+// Only a step that rests on the same changes could select one that does.
+proof fn stay_deselected(after: [Step], before: [Step], ids: Set<ChangeId>, from: Int) {
+  require only_marks_differ(after, before) and is_minimal(after) and 0 <= from <= before.size
+  require every at in 0..before.size {
+    if rests_on(before, at, ids) { after[at].change.mark != :ticked }
+  }
+
+  decreases before.size - from
+
+  claim every at in from..before.size {
+    if rests_on(before, at, ids) { after[at].change.mark == :unticked }
+  }
+
+  if from == before.size { return }
+  stay_deselected(after, before, ids, from + 1)
+  if rests_on(before, from, ids) {
+    prove every later in from + 1..before.size {
+      if directly_needs(after[later], after[from]) { rests_on(before, later, ids) }
+    } by {
+      prove directly_needs(before[later], before[from])
+    }
+
+    prove not is_wanted(after, after[from], from + 1)
+  }
+}
