@@ -70,6 +70,7 @@ These hold for any records and any changes, for each call that returns.
 - Every pending change has the right key and `before` record, and its prerequisites come from the names that it really takes and frees, after an apply or a discard too.
 - The selection is always the ticked changes, all that they need by the three rules above, and nothing else. A preview applies just those, and keeps each of the others as the same change to the same record.
 - `tick` ticks just the changes that it's given. `untick` deselects those and all that need them, however indirectly, and keeps every other tick. Both fail only for an id that isn't pending, and neither alters anything but marks.
+- `prerequisites` lists just the changes that one needs directly, oldest first, each with a true reason.
 - The prerequisites are enough. Any selection can be made to the base, and then its remainder, without a missing record or a clash of names, so `preview` never panics.
 - A database that holds the base, and makes `preview.applied` in order and by key, ends up with just `preview.records`. Each change finds its `before` record under its key, overwrites no other record and breaks no unique index. In the same way, `remaining()` leads from there to the draft, and `pending()` from the base to the draft. database.stet says what such a database does.
 - `apply` gives the base and the remaining changes that its preview showed. It fails exactly when that preview is out of date, and then changes nothing.
@@ -78,7 +79,6 @@ These hold for any records and any changes, for each call that returns.
 
 ## What's only tested
 - That a discard drops the changes you chose, loses no more than it has to, and keeps the ticks.
-- What `prerequisites` lists.
 - What `list()` returns.
 
 Tests compare the package with a plain model, on long random sessions, and on every portion of every three-change basket that a small set of actions can make.

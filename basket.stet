@@ -150,7 +150,15 @@ pub fn Basket.pending(self) -> List<Change> {
 
 // Returns the changes that this one needs directly, oldest first, and why it needs each.
 pub fn Basket.prerequisites(self, id: ChangeId) -> List<Prerequisite> fails NotPending {
+  claim fails == not are_pending(@steps, [id])
+  claim if succeeds {
+    every i, step in @steps {
+      if step.change.id == id { needs.are_prerequisites(result, step, @steps[..i]) }
+    }
+  }
+
   at = @steps.find_where(step => step.change.id == id) else fail NotPending { id }
+  proof changes.within_one_life(@base, @steps, at)
   needs.prerequisites(@steps[at], @steps[..at])
 }
 

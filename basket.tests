@@ -125,6 +125,11 @@ test "prerequisites are listed with their reasons" {
     ]
 }
 
+test "a prerequisite with two reasons is listed once, for the name that it frees" {
+  basket = staff_with([:rename("bo", "bob"), :rename("bob", "bo")])
+  expect basket.prerequisites(2).map(need => "{need.reason}") == ["it frees the key bo"]
+}
+
 test "unticking releases what was only needed, and keeps what was ticked" {
   var basket = swapping()
   basket.tick([1, 4])

@@ -114,6 +114,15 @@ internal spec fn can_be_made(base: Records, steps: [Step]) -> Bool {
   can_be_made(base, earlier) and fits(base, earlier, last)
 }
 
+// Of the changes to a step's record, none comes before its creation or after its deletion.
+internal spec fn is_within_life(earlier: [Step], step: Step) -> Bool {
+  every other in earlier {
+    if other.record == step.record {
+      other.change.action is not :delete(_) and step.change.action is not :create(_, _)
+    }
+  }
+}
+
 // A step's key, its `before` record and the names that it moves are right for the point that the
 // earlier steps have reached.
 internal spec fn is_up_to_date(base: Records, earlier: [Step], step: Step) -> Bool {

@@ -45,6 +45,28 @@ internal spec fn directly_needs(later: Step, earlier: Step) -> Bool {
     or any name in later.takes { earlier.frees.has(name) }
 }
 
+spec fn is_reason(reason: Reason, later: Step, earlier: Step) -> Bool {
+  match reason {
+    :creates_record => later.record == earlier.record and earlier.change.action is :create(_, _)
+    :frees_name(name) => later.takes.has(name) and earlier.frees.has(name)
+    :is_overwritten => {
+      later.record == earlier.record and match (earlier.change.action, later.change.action) {
+        (_, :delete(_)) | (:rename(_, _), :rename(_, _)) => true
+        (:set_field(_, first, _), :set_field(_, second, _)) => first == second
+        else => false
+      }
+    }
+  }
+}
+
+// The list has just the earlier steps that this one directly needs, each with a true reason.
+internal spec fn are_prerequisites(list: [Prerequisite], step: Step, earlier: [Step]) -> Bool {
+  needed = earlier.filter(other => directly_needs(step, other))
+  list.size == needed.size and every at in 0..list.size {
+    identical(list[at].change, needed[at].change) and is_reason(list[at].reason, step, needed[at])
+  }
+}
+
 internal spec fn selected(steps: [Step]) -> [Step] {
   steps.filter(step => step.change.is_selected())
 }
@@ -136,17 +158,30 @@ fn used(step: Step) -> List<Resource> {
 
 // Returns the steps in `earlier` that a step needs directly, each with its first reason.
 internal fn prerequisites(step: Step, earlier: [Step]) -> List<Prerequisite> {
+  proved require changes.is_within_life(earlier, step)
+
+  claim are_prerequisites(result, step, earlier)
+
   wanted = used(step)
-  earlier.filter_map(candidate => {
+  var found = List<Prerequisite>()
+  for at, candidate in earlier {
+    invariant are_prerequisites(found, step, earlier[..at])
+
     offered = provided(candidate)
-    reason: Reason = match try wanted.first_where(resource => offered.has(resource)) {
+    link = wanted.first_where(resource => offered.has(resource))
+    prove (link is not none) == directly_needs(step, candidate)
+    resource = link else continue
+    reason: Reason = match resource {
       :existence(_) => :creates_record
       :name(name) => :frees_name(name)
       :contents(_) | :slot(_, _) => :is_overwritten
     }
 
-    Prerequisite { change: candidate.change, reason }
-  })
+    prove is_reason(reason, step, candidate)
+    found.push(Prerequisite { change: candidate.change, reason })
+  }
+
+  found
 }
 
 // Marks the steps that the ticked ones need, directly or not, and clears that mark from the rest.

@@ -100,14 +100,6 @@ internal proof fn each_one_fits(base: Records, steps: [Step], at: Int) {
   if at < steps.size - 1 { each_one_fits(base, steps[..steps.size - 1], at) }
 }
 
-internal proof fn any_start_will_do(base: Records, front: [Step], back: [Step]) {
-  require can_be_made(base, front + back) and are_up_to_date(base, front + back)
-
-  claim can_be_made(base, front) and are_up_to_date(base, front)
-
-  if back.size > 0 { any_start_will_do(base, front, back[..back.size - 1]) }
-}
-
 internal spec fn has_no_clash(base: Records, steps: [Step]) -> Bool {
   every a: RecordId, b: RecordId, name: Name {
     if a != b and has_name(base, steps, a, name) { not has_name(base, steps, b, name) }
@@ -130,6 +122,38 @@ internal proof fn names_stay_unique(base: Records, steps: [Step]) {
   } else {
     prove every record: RecordId, name: Name {
       has_name(base, steps, record, name) == base.has_name(record, name)
+    }
+  }
+}
+
+proof fn stays_deleted(base: Records, steps: [Step], record: RecordId) {
+  require can_be_made(base, steps) and value_at(base, steps, record, :key) is not none
+
+  claim every step in steps {
+    step.record != record or step.change.action is not :delete(_)
+  }
+
+  last = steps.last() else return
+  spec earlier = steps[..steps.size - 1]
+  prove fits(base, earlier, last)
+  if value_at(base, earlier, record, :key) is not none {
+    stays_deleted(base, earlier, record)
+  } else {
+    prove is_new(base, earlier, record)
+  }
+}
+
+internal proof fn within_one_life(base: Records, steps: [Step], at: Int) {
+  require can_be_made(base, steps) and 0 <= at < steps.size
+
+  claim is_within_life(steps[..at], steps[at])
+
+  if at < steps.size - 1 {
+    within_one_life(base, steps[..steps.size - 1], at)
+  } else {
+    prove fits(base, steps[..at], steps[at])
+    if steps[at].change.action is not :create(_, _) {
+      stays_deleted(base, steps[..at], steps[at].record)
     }
   }
 }
