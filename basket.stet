@@ -8,6 +8,7 @@ import ./changes { Step }
 import ./database
 import ./needs
 import ./records { RecordId }
+import ./survival
 
 pub type Action = changes.Action
 pub type Change = changes.Change
@@ -286,12 +287,25 @@ pub fn Basket.apply(edit self, shown: Preview) fails Stale {
 
 // Lists what would be lost if these changes were discarded.
 pub fn Basket.losses(self, ids: [ChangeId]) -> Losses fails NotPending {
+  claim fails == not are_pending(@steps, ids)
+  claim if succeeds { are_losses(result, @base, @steps, Set.of(ids)) }
+
   @without(@pending_set(ids)).losses
 }
 
 // Drops the listed changes, and restates the others, which keep their ticks. Fails and does nothing
 // unless just those would be lost.
 pub fn Basket.discard(edit self, shown: Losses) fails Stale {
+  spec ids = Set.of(shown.chosen.map(change => change.id))
+  spec kept = survival.kept(old @base, old @steps, ids, (old @steps).size)
+
+  claim fails == not are_losses(shown, old @base, old @steps, ids)
+  claim if succeeds {
+    changes.are_same_changes(@steps, kept) and every at, step in kept {
+      (@steps[at].change.mark == :ticked) == (step.change.mark == :ticked)
+    }
+  }
+
   claim if succeeds {
     is_accounted_for(old @steps, @steps, shown)
   } else {
@@ -305,6 +319,11 @@ pub fn Basket.discard(edit self, shown: Losses) fails Stale {
   @steps = left.steps
   needs.mark_needed(edit @steps)
   proof changes.marks_dont_matter(@base, @steps, survivors)
+}
+
+spec fn are_losses(losses: Losses, base: Records, steps: [Step], ids: Set<ChangeId>) -> Bool {
+  losses.chosen == survival.chosen(steps, ids)
+    and losses.also_lost == survival.lost(base, steps, ids, steps.size)
 }
 
 // Each step has either been kept, as the same change to the same record, or been listed.
@@ -321,6 +340,13 @@ type Survivors { steps: List<Step>, draft: Records, losses: Losses }
 // Tries the other changes on the base, in order. Following prerequisites would lose too many, since
 // a change can do without one that it only overwrites.
 fn Basket.without(self, ids: Set<ChangeId>) -> Survivors {
+  spec kept = survival.kept(@base, @steps, ids, @steps.size)
+
+  claim changes.are_same_changes(result.steps, kept)
+  claim every at, step in kept { result.steps[at].change.mark == step.change.mark }
+  claim identical(result.losses.chosen, survival.chosen(@steps, ids))
+  claim identical(result.losses.also_lost, survival.lost(@base, @steps, ids, @steps.size))
+
   claim changes.leads_to(@base, result.steps, result.draft)
   claim changes.can_be_made(@base, result.steps) and changes.are_up_to_date(@base, result.steps)
   claim is_accounted_for(@steps, result.steps, result.losses)
@@ -330,6 +356,13 @@ fn Basket.without(self, ids: Set<ChangeId>) -> Survivors {
   var draft = copy @base, steps = List<Step>()
   var chosen = List<Change>(), also_lost = List<Change>()
   for at, step in @steps {
+    invariant changes.are_same_changes(steps, survival.kept(@base, @steps, ids, at))
+    invariant every i, other in survival.kept(@base, @steps, ids, at) {
+      steps[i].change.mark == other.change.mark
+    }
+
+    invariant identical(chosen, survival.chosen(@steps[..at], ids))
+    invariant identical(also_lost, survival.lost(@base, @steps, ids, at))
     invariant changes.leads_to(@base, steps, draft) and changes.are_up_to_date(@base, steps)
     invariant changes.can_be_made(@base, steps)
     invariant changes.are_numbered(steps, @steps.get(at)?.change.id else @next_change)
@@ -338,6 +371,8 @@ fn Basket.without(self, ids: Set<ChangeId>) -> Survivors {
     }
 
     proof changes.each_one_fits(@base, @steps, at)
+    proof changes.refused_unless_it_fits(@base, steps, step, draft)
+    proof changes.same_fit(@base, steps, survival.kept(@base, @steps, ids, at), step, step)
 
     if ids.has(step.change.id) {
       chosen.push(step.change)
