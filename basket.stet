@@ -151,7 +151,7 @@ pub fn Basket.pending(self) -> List<Change> {
 
 // Returns the changes that this one needs directly, oldest first, and why it needs each.
 pub fn Basket.prerequisites(self, id: ChangeId) -> List<Prerequisite> fails NotPending {
-  claim fails == not are_pending(@steps, [id])
+  claim fails == not changes.is_pending(@steps, id)
   claim if succeeds {
     every i, step in @steps {
       if step.change.id == id { needs.are_prerequisites(result, step, @steps[..i]) }
@@ -290,6 +290,10 @@ pub fn Basket.losses(self, ids: [ChangeId]) -> Losses fails NotPending {
   claim fails == not are_pending(@steps, ids)
   claim if succeeds { are_losses(result, @base, @steps, Set.of(ids)) }
 
+  // I never lose a change that's independent of those I chose.
+  claim if succeeds { survival.all_rest_on(result.also_lost, @steps, Set.of(ids)) }
+
+  proof survival.does_no_harm(@base, @steps, Set.of(ids), @next_change)
   @without(@pending_set(ids)).losses
 }
 
@@ -312,8 +316,15 @@ pub fn Basket.discard(edit self, shown: Losses) fails Stale {
     identical(self, old self)
   }
 
+  // A change that I was told would go can never be applied.
+  claim if succeeds {
+    survival.are_gone(shown.chosen, @steps) and survival.are_gone(shown.also_lost, @steps)
+  }
+
   left = @without(Set.of(shown.chosen.map(change => change.id)))
   if left.losses != shown { fail Stale {} }
+
+  proof survival.does_no_harm(@base, @steps, ids, @next_change)
   spec survivors = left.steps
   @draft = left.draft
   @steps = left.steps
@@ -322,8 +333,8 @@ pub fn Basket.discard(edit self, shown: Losses) fails Stale {
 }
 
 spec fn are_losses(losses: Losses, base: Records, steps: [Step], ids: Set<ChangeId>) -> Bool {
-  losses.chosen == survival.chosen(steps, ids)
-    and losses.also_lost == survival.lost(base, steps, ids, steps.size)
+  survival.chosen(steps, ids) == losses.chosen
+    and survival.lost(base, steps, ids, steps.size) == losses.also_lost
 }
 
 // Each step has either been kept, as the same change to the same record, or been listed.
@@ -394,9 +405,7 @@ fn Basket.without(self, ids: Set<ChangeId>) -> Survivors {
 }
 
 spec fn are_pending(steps: [Step], ids: [ChangeId]) -> Bool {
-  every id in ids {
-    any step in steps { step.change.id == id }
-  }
+  every id in ids { changes.is_pending(steps, id) }
 }
 
 fn Basket.pending_set(self, ids: [ChangeId]) -> Set<ChangeId> fails NotPending {

@@ -175,6 +175,10 @@ internal spec fn are_same_changes(a: [Step], b: [Step]) -> Bool {
   a.size == b.size and every at in 0..a.size { is_same_change(a[at], b[at]) }
 }
 
+internal spec fn is_pending(steps: [Step], id: ChangeId) -> Bool {
+  any step in steps { step.change.id == id }
+}
+
 // The ids rise from each step to the next, and are all below a limit.
 internal spec fn are_numbered(steps: [Step], limit: Int) -> Bool {
   opaque

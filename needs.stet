@@ -99,7 +99,7 @@ spec fn is_wanted(steps: [Step], step: Step, from: Int) -> Bool {
 }
 
 // The step at this position is one of these changes, or needs one, however indirectly.
-spec fn rests_on(steps: [Step], at: Int, ids: Set<ChangeId>) -> Bool {
+internal spec fn rests_on(steps: [Step], at: Int, ids: Set<ChangeId>) -> Bool {
   decreases at
 
   0 <= at < steps.size

@@ -1,10 +1,14 @@
 // Which changes outlive a discard, and which are lost. Only claims use this.
 
-import ./changes { Change, ChangeId, Step, fits }
+part proofs/survival
+
+import ./changes {
+  Change, ChangeId, Step, are_up_to_date, can_be_made, fits, is_pending, is_up_to_date,
+}
+import ./needs
 import ./records { Records }
 
-// Of the first `count` steps, those that aren't chosen and can be made after the others that are
-// kept.
+// Of the first `count` steps, those that aren't chosen and can still be made in their turn.
 internal spec fn kept(base: Records, steps: [Step], ids: Set<ChangeId>, count: Int) -> [Step] {
   step = steps.get(count - 1) else return []
   earlier = kept(base, steps, ids, count - 1)
@@ -21,4 +25,19 @@ internal spec fn lost(base: Records, steps: [Step], ids: Set<ChangeId>, count: I
 
 internal spec fn chosen(steps: [Step], ids: Set<ChangeId>) -> [Change] {
   steps.filter(step => ids.has(step.change.id)).map(step => step.change)
+}
+
+spec fn is_listed(list: [Change], id: ChangeId) -> Bool {
+  any change in list { change.id == id }
+}
+
+// Each listed change needs one of these, directly or not.
+internal spec fn all_rest_on(list: [Change], steps: [Step], ids: Set<ChangeId>) -> Bool {
+  every at, step in steps {
+    if is_listed(list, step.change.id) { needs.rests_on(steps, at, ids) }
+  }
+}
+
+internal spec fn are_gone(list: [Change], steps: [Step]) -> Bool {
+  every change in list { not is_pending(steps, change.id) }
 }
