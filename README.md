@@ -74,7 +74,7 @@ These hold for any records and any changes, for each call that returns.
 - The prerequisites are enough. Any selection can be made to the base, and then its remainder, without a missing record or a clash of names, so `preview` never panics.
 - A database that holds the base, and makes `preview.applied` in order and by key, ends up with just `preview.records`. Each change finds its `before` record under its key, overwrites no other record and breaks no unique index. In the same way, `remaining()` leads from there to the draft, and `pending()` from the base to the draft. database.stet says what such a database does.
 - `apply` gives the base and the remaining changes that its preview showed. It fails exactly when that preview is out of date, and then changes nothing.
-- `losses` lists the chosen changes, and just those others that can no longer be made in their turn. `discard` keeps all the rest, in order and with their ticks. It fails exactly when its list is out of date, and then changes nothing.
+- `losses` lists the chosen changes, and just those others that can no longer be made in their turn. `discard` keeps all the rest, in order and with their ticks. It fails exactly when its list is out of date, which a fresh one never is, and then changes nothing.
 - After a discard, every change is either still pending, as the same change to the same record, or was in the list of losses, and never both. Each one that's lost needed a chosen one, directly or not. The base is untouched.
 - No two records share a key or a unique value, in the base, the draft or a preview, or after any single change on the way to them.
 

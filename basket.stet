@@ -55,6 +55,8 @@ pub type Losses {
   pub readonly also_lost: List<Change>,
 }
 
+fn Losses.chosen_ids(self) -> Set<ChangeId> { Set.of(@chosen.map(change => change.id)) }
+
 pub type Basket {
   // The records with only the applied changes.
   pub readonly base: Records,
@@ -289,18 +291,21 @@ pub fn Basket.apply(edit self, shown: Preview) fails Stale {
 pub fn Basket.losses(self, ids: [ChangeId]) -> Losses fails NotPending {
   claim fails == not are_pending(@steps, ids)
   claim if succeeds { are_losses(result, @base, @steps, Set.of(ids)) }
+  claim if succeeds { are_losses(result, @base, @steps, result.chosen_ids()) }
 
   // I never lose a change that's independent of those I chose.
   claim if succeeds { survival.all_rest_on(result.also_lost, @steps, Set.of(ids)) }
 
   proof survival.does_no_harm(@base, @steps, Set.of(ids), @next_change)
-  @without(@pending_set(ids)).losses
+  losses = @without(@pending_set(ids)).losses
+  proof survival.listed_again(@base, @steps, Set.of(ids), losses.chosen_ids())
+  losses
 }
 
 // Drops the listed changes, and restates the others, which keep their ticks. Fails and does nothing
 // unless just those would be lost.
 pub fn Basket.discard(edit self, shown: Losses) fails Stale {
-  spec ids = Set.of(shown.chosen.map(change => change.id))
+  spec ids = shown.chosen_ids()
   spec kept = survival.kept(old @base, old @steps, ids, (old @steps).size)
 
   claim fails == not are_losses(shown, old @base, old @steps, ids)
@@ -321,7 +326,7 @@ pub fn Basket.discard(edit self, shown: Losses) fails Stale {
     survival.are_gone(shown.chosen, @steps) and survival.are_gone(shown.also_lost, @steps)
   }
 
-  left = @without(Set.of(shown.chosen.map(change => change.id)))
+  left = @without(shown.chosen_ids())
   if left.losses != shown { fail Stale {} }
 
   proof survival.does_no_harm(@base, @steps, ids, @next_change)

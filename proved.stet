@@ -1,10 +1,11 @@
 // Rules that span several calls. Nothing imports this file, which is only here to be proved.
 
-import ./basket { Basket, Records, Slot }
+import ./basket { Basket, ChangeId, Records, Slot }
 import ./records { RecordId }
 
 // Applying a selection and then the remainder gives the same records as applying everything.
 pub fn in_two_parts_and_at_once(start: Basket) -> (Records, Records) {
+  claim never panics
   claim succeeds and every record: RecordId, slot: Slot {
     result.0.value(record, slot) == result.1.value(record, slot)
   }
@@ -23,4 +24,13 @@ fn with_everything_applied(start: Basket) -> Records {
   basket.tick_all()
   basket.apply(basket.preview())
   basket.base
+}
+
+// Any pending changes can be discarded: a list of losses that's just been made is never refused.
+pub fn discard_at_once(edit basket: Basket, ids: [ChangeId]) {
+  claim never panics
+  claim succeeds
+
+  losses = basket.losses(ids) catch _ { return }
+  basket.discard(losses)
 }

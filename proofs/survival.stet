@@ -102,3 +102,36 @@ internal proof fn does_no_harm(base: Records, steps: [Step], ids: Set<ChangeId>,
     where_each_id_goes(base, steps, ids, steps.size, id)
   }
 }
+
+proof fn only_pending_ids_matter(
+  base: Records,
+  steps: [Step],
+  a: Set<ChangeId>,
+  b: Set<ChangeId>,
+  count: Int,
+) {
+  require every step in steps { a.has(step.change.id) == b.has(step.change.id) }
+
+  claim identical(kept(base, steps, a, count), kept(base, steps, b, count))
+  claim identical(lost(base, steps, a, count), lost(base, steps, b, count))
+
+  if count > 0 { only_pending_ids_matter(base, steps, a, b, count - 1) }
+}
+
+// The ids that are read back from a list of losses give that list again.
+internal proof fn listed_again(
+  base: Records,
+  steps: [Step],
+  ids: Set<ChangeId>,
+  again: Set<ChangeId>,
+) {
+  require every id: ChangeId { again.has(id) == is_listed(chosen(steps, ids), id) }
+
+  claim identical(chosen(steps, again), chosen(steps, ids))
+  claim identical(lost(base, steps, again, steps.size), lost(base, steps, ids, steps.size))
+
+  prove every step in steps { again.has(step.change.id) == ids.has(step.change.id) }
+
+  filter_same(steps, step => again.has(step.change.id), step => ids.has(step.change.id))
+  only_pending_ids_matter(base, steps, again, ids, steps.size)
+}
