@@ -77,8 +77,9 @@ These hold for any records and any changes, for each call that returns.
 - `losses` lists the chosen changes, and just those others that can no longer be made in their turn. `discard` keeps all the rest, in order and with their ticks. It fails exactly when its list is out of date, which a fresh one never is, and then changes nothing.
 - After a discard, every change is either still pending, as the same change to the same record, or was in the list of losses, and never both. Each one that's lost needed a chosen one, directly or not. The base is untouched.
 - No two records share a key or a unique value, in the base, the draft or a preview, or after any single change on the way to them.
+- `get` finds the record that has a key, and `list()` returns every record and no other, in the order of their keys.
 
 ## What's only tested
-- What `list()` returns.
+- That a record's fields come out in the order of their names.
 
 Tests compare the package with a plain model, on long random sessions, and on every portion of every three-change basket that a small set of actions can make.

@@ -48,6 +48,10 @@ internal spec fn value_in(record: Record?, slot: Slot) -> Text? {
   }
 }
 
+spec fn is_same_record(a: Record, b: Record) -> Bool {
+  a.key == b.key and every field: Text { a.fields.get(field) == b.fields.get(field) }
+}
+
 internal spec fn Records.value(self, id: RecordId, slot: Slot) -> Text? {
   value_in(@rows.get(id), slot)
 }
@@ -136,6 +140,16 @@ pub fn Records.get(self, key: Str) -> Record? {
 
 // Returns the records in the order of their keys.
 pub fn Records.list(self) -> List<Record> {
+  claim result.size == @size()
+  claim every at in 1..result.size { result[at - 1].key <= result[at].key }
+  claim every _, row in @rows {
+    any record in result { is_same_record(record, row) }
+  }
+
+  claim every record in result {
+    any _, row in @rows { is_same_record(record, row) }
+  }
+
   var records = @rows.values().map(in_field_order)
   records.sort_by(record => record.key[..])
   records
@@ -214,8 +228,7 @@ fn hand_over(edit holders: Map<Name, RecordId>, id: RecordId, held: [Name], want
 
 // A Map's order depends on its history. Sorting keeps that from showing which edit came first.
 fn in_field_order(record: Record) -> Record {
-  claim result.key == record.key
-  claim every field: Text { result.fields.get(field) == record.fields.get(field) }
+  claim is_same_record(result, record)
 
   var fields = Fields()
   for field in record.fields.keys().sorted() { fields[field] = record.fields[field] }
