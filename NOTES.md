@@ -17,6 +17,7 @@
 - Keys, field names and values are text, and are compared byte for byte. An empty value is a value, so two records can't both have one in a unique field. Any number may leave that field out.
 - A change that alters nothing, such as setting a field to the value that it has, is recorded and listed like any other.
 - Ticks outlast a discard. What the ticked changes need is then worked out again, so a change that wasn't selected may become needed.
-- A preview goes stale when anything in it would differ, even a mark or a change that would only remain. So does a list of losses.
+- A preview goes stale when anything in it would differ, even a mark or a change that would only remain. A list of losses goes stale when anything in it would differ, even a mark, but not for a change outside it.
+- A discard never reorders changes. One that takes a name is lost if that name would now only be freed after its turn.
 - Changes are never merged. Creating a record and deleting it again leaves two pending changes.
 - A basket lives in memory, and doesn't notice if someone else changes the records that it was started from.

@@ -32,10 +32,22 @@ test "a change that can't be made to the draft is refused, and leaves no trace" 
   expect basket.add(:delete("bo")) fails NoRecord { key: "bo" }
   expect basket.add(:rename("bo", "cy")) fails NoRecord { key: "bo" }
   expect basket.add(:set_field("bo", "role", "x")) fails NoRecord { key: "bo" }
-  expect basket.add(:create("bob", fields(""))) fails NameTaken { .. }
-  expect basket.add(:create("cy", fields("mail=a"))) fails NameTaken { .. }
-  expect basket.add(:rename("ann", "bob")) fails NameTaken { .. }
-  expect basket.add(:set_field("ann", "mail", "b")) fails NameTaken { .. }
+  expect basket.add(:create("bob", fields(""))) fails NameTaken {
+    name: Name { slot: :key, value: "bob" },
+  }
+
+  expect basket.add(:create("cy", fields("mail=a"))) fails NameTaken {
+    name: Name { slot: :field("mail"), value: "a" },
+  }
+
+  expect basket.add(:rename("ann", "bob")) fails NameTaken {
+    name: Name { slot: :key, value: "bob" },
+  }
+
+  expect basket.add(:set_field("ann", "mail", "b")) fails NameTaken {
+    name: Name { slot: :field("mail"), value: "b" },
+  }
+
   expect basket == before
 }
 
@@ -51,6 +63,46 @@ test "a refusal says what's wrong" {
   expect "{NoRecord { key: "bo" }}" == "no record has the key bo"
   expect "{NameTaken { name: Name { slot: :key, value: "bo" } }}" == "another record has the key bo"
   expect "{Name { slot: :field("mail"), value: "a" }}" == "the mail a"
+  expect "{NotPending { id: 7 }}" == "change 7 isn't pending"
+  expect "{Stale {}}" == "the basket has changed since this was shown"
+}
+
+test "an empty value is a name like any other, and a missing one isn't" {
+  var basket = staff_with([:set_field("ann", "mail", "")])
+  expect basket.add(:set_field("bo", "mail", "")) fails NameTaken {
+    name: Name { slot: :field("mail"), value: "" },
+  }
+
+  basket.add(:set_field("ann", "mail", none))
+  basket.add(:set_field("bo", "mail", none))
+  expect basket.prerequisites(3).is_empty()
+
+  basket.add(:set_field("bo", "mail", ""))
+  expect basket.prerequisites(4).map(need => need.change.id) == [2, 3]
+}
+
+test "names are compared byte for byte" {
+  var basket = Basket.new([], ["mail"])
+  for name in ["", " ", "e", "E", "e ", "\u{e9}", "e\u{301}"] {
+    basket.add(:create(name, Map.of_pairs([("mail", name)])))
+  }
+
+  expect basket.draft.size() == 7
+}
+
+test "a unique field may be listed twice, and one that's called key isn't the key" {
+  var basket = Basket.new([record("a key=b"), record("b key=a")], ["key", "key"])
+  basket.add(:rename("a", "c"))
+  basket.add(:set_field("b", "key", none))
+  basket.add(:set_field("c", "key", "a"))
+  expect basket.prerequisites(3).map(need => need.change.id) == [2]
+}
+
+test "a record that's created and deleted again leaves all its changes pending" {
+  basket =
+    staff_with([:create("cy", fields("team=ops")), :set_field("cy", "role", "x"), :delete("cy")])
+  expect lines(basket.pending()) == ["create cy", "edit cy: role (none) -> x", "delete cy"]
+  expect basket.pending()[2].before?.fields.keys() == ["role", "team"]
 }
 
 fn staff_with(actions: [Action]) -> Basket {
@@ -152,6 +204,7 @@ test "an id that isn't pending is refused, along with the rest of its list" {
   basket.tick([3])
   expect basket.tick([1, 9]) fails NotPending { id: 9 }
   expect basket.untick([3, 0]) fails NotPending { id: 0 }
+  expect basket.losses([2, 8, 9]) fails NotPending { id: 8 }
   expect basket.prerequisites(-1) fails NotPending { id: -1 }
   expect basket.selected_ids() == [3]
 }
@@ -228,6 +281,19 @@ test "a preview can't be applied once the basket has moved on" {
   expect basket == before
 }
 
+test "a preview is stale if only a mark has changed, and good again once that's undone" {
+  var basket = swapping()
+  basket.tick([2])
+  shown = basket.preview()
+  basket.tick([1])
+  expect basket.selected_ids() == [1, 2]
+  expect basket.apply(shown) fails Stale {}
+
+  basket.untick_all()
+  basket.tick([2])
+  expect basket.apply(shown) succeeds
+}
+
 test "a preview of another basket's records is refused" {
   var other = Basket.new([record("zed")])
   expect other.apply(staff().preview()) fails Stale {}
@@ -281,6 +347,33 @@ test "a discard is refused if it would now lose something that wasn't listed" {
   basket.add(:set_field("cy", "role", "viewer"))
   expect basket.discard(losses) fails Stale {}
   expect basket.pending().size == 2
+}
+
+test "a list of losses is stale if a mark in it has changed, but not for a change outside it" {
+  var basket = swapping()
+  losses = basket.losses([2])
+  basket.tick([each(2, 4)])
+  before = copy basket
+  expect basket.discard(losses) fails Stale {}
+  expect basket == before
+
+  basket.untick_all()
+  basket.tick([3])
+  basket.add(:create("cy", fields("")))
+  basket.discard(losses)
+  expect basket.pending().map(change => change.id) == [1, 3, 5] and basket.selected_ids() == [3]
+}
+
+test "the ids to discard may be repeated, out of order or none at all" {
+  var basket = swapping()
+  expect basket.losses([3, 1, 3]) == basket.losses([1, 3])
+  basket.discard(basket.losses([]))
+  expect basket == swapping()
+}
+
+test "a change is lost if the name that it takes would only be freed after its turn" {
+  basket = staff_with([:rename("bo", "bob"), :create("bo", fields("")), :delete("bob")])
+  expect lines(basket.losses([1]).also_lost) == ["create bo"]
 }
 
 test "a discarded change is gone, and its id isn't used again" {
