@@ -17,6 +17,16 @@ fn main() {
   everything = basket.draft.list()
 
   if basket.losses([1]).also_lost.size != chain - 1 { panic("the whole chain needs its start") }
+  if basket.prerequisites(chain).size != 1 { panic("each link directly needs just the last one") }
+
+  var shortened = copy basket
+  shortened.tick_all()
+  shortened.untick([chain / 4 + 1])
+  shortened.discard(shortened.losses([chain / 2 + 1]))
+  left = shortened.pending()
+  if left.size != chain / 2 { panic("only the second half is discarded") }
+  if left.count(change => change.is_selected()) != chain / 4 { panic("a quarter stays ticked") }
+
   basket.tick([chain / 2])
   basket.apply(basket.preview())
   if basket.pending().size != chain / 2 { panic("only the first half is applied") }
