@@ -177,7 +177,6 @@ internal fn prerequisites(step: Step, earlier: [Step]) -> List<Prerequisite> {
       :contents(_) | :slot(_, _) => :is_overwritten
     }
 
-    prove is_reason(reason, step, candidate)
     found.push(Prerequisite { change: candidate.change, reason })
   }
 

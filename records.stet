@@ -114,7 +114,6 @@ internal fn Records.new(records: [Record], unique_fields: [Text] = []) -> Record
   var all = Records { unique_fields }
   for id, record in records {
     invariant all.are_just(records[..id]) and all.unique_fields == unique_fields
-    invariant not have_a_clash(records[..id], unique_fields)
 
     all.put(id, record)
   }

@@ -20,7 +20,6 @@ internal proof fn marks_dont_matter(base: Records, a: [Step], b: [Step]) {
     outcome(a, record, slot, start) == outcome(b, record, slot, start)
   }
 
-  same_outcome(a, b)
   can_be_made_again(base, a, b)
   if a.size > 0 { marks_dont_matter(base, a[..a.size - 1], b[..b.size - 1]) }
 }
@@ -36,8 +35,6 @@ internal proof fn stays_up_to_date(
   require leads_to(base, earlier, before) and leads_to(base, earlier + [step], after)
 
   claim are_up_to_date(base, earlier + [step])
-
-  prove is_up_to_date(base, earlier, step)
 }
 
 // Steps make no record but their own.
@@ -60,15 +57,6 @@ internal proof fn refused_unless_it_fits(
   require if step.change.action is :create(_, _) { is_new(base, earlier, step.record) }
 
   claim is_refused(records, step.record, step.change.action) == not fits(base, earlier, step)
-
-  prove every other: RecordId, name: Name {
-    has_name(base, earlier, other, name) == records.has_name(other, name)
-  }
-
-  prove every slot: Slot {
-    value_at(base, earlier + [step], step.record, slot)
-      == written(step.change.action, slot, records.value(step.record, slot))
-  }
 }
 
 internal proof fn same_fit(base: Records, a: [Step], b: [Step], one: Step, other: Step) {
@@ -78,7 +66,6 @@ internal proof fn same_fit(base: Records, a: [Step], b: [Step], one: Step, other
 
   same_outcome(a, b)
   same_outcome(a + [one], b + [other])
-  prove is_new(base, a, one.record) == is_new(base, b, other.record)
 }
 
 internal proof fn can_be_made_again(base: Records, a: [Step], b: [Step]) {
@@ -114,15 +101,6 @@ internal proof fn names_stay_unique(base: Records, steps: [Step]) {
   if steps.last() is some(last) {
     spec earlier = steps[..steps.size - 1]
     names_stay_unique(base, earlier)
-    prove identical(earlier + [last], steps) and fits(base, earlier, last)
-    prove every record: RecordId, name: Name {
-      record == last.record
-        or has_name(base, steps, record, name) == has_name(base, earlier, record, name)
-    }
-  } else {
-    prove every record: RecordId, name: Name {
-      has_name(base, steps, record, name) == base.has_name(record, name)
-    }
   }
 }
 
@@ -150,10 +128,7 @@ internal proof fn within_one_life(base: Records, steps: [Step], at: Int) {
 
   if at < steps.size - 1 {
     within_one_life(base, steps[..steps.size - 1], at)
-  } else {
-    prove fits(base, steps[..at], steps[at])
-    if steps[at].change.action is not :create(_, _) {
-      stays_deleted(base, steps[..at], steps[at].record)
-    }
+  } else if steps[at].change.action is not :create(_, _) {
+    stays_deleted(base, steps[..at], steps[at].record)
   }
 }

@@ -25,9 +25,9 @@ proof fn keys_are_unique(base: Records, steps: [Step]) {
   claim every a: RecordId, b: RecordId, key: Text {
     if value_at(base, steps, a, :key) == key and value_at(base, steps, b, :key) == key { a == b }
   } by {
+    // A key is a name like any other.
     changes.names_stay_unique(base, steps)
     prove changes.has_name(base, steps, a, Name { slot: :key, value: key })
-    prove changes.has_name(base, steps, b, Name { slot: :key, value: key })
   }
 }
 
@@ -48,9 +48,6 @@ proof fn still_mirrors(base: Records, earlier: [Step], step: Step) {
     }
   } by {
     if record != step.record {
-      prove value_at(base, earlier, record, :key) == key
-      prove value_at(base, steps, step.record, :key) != key
-      prove value_at(base, earlier, step.record, :key) != key
       prove stored(base, listed(steps), key, slot) == stored(base, listed(earlier), key, slot)
     }
   }
@@ -61,13 +58,7 @@ proof fn still_mirrors(base: Records, earlier: [Step], step: Step) {
     }
   } by {
     if value_at(base, steps, step.record, :key) != key {
-      prove value_at(base, earlier, step.record, :key) != key
       prove stored(base, listed(earlier), key, slot) is not none
-      prove every record: RecordId {
-        if value_at(base, earlier, record, :key) == key {
-          value_at(base, steps, record, :key) == key
-        }
-      }
     }
   }
 }
@@ -76,14 +67,6 @@ proof fn no_index_breaks(base: Records, steps: [Step]) {
   require mirrors(base, steps) and changes.has_no_clash(base, steps)
 
   claim indexes_hold(base, listed(steps))
-
-  prove every key: Text, name: Name {
-    if is_indexed(base, listed(steps), key, name) {
-      any record: RecordId {
-        value_at(base, steps, record, :key) == key and changes.has_name(base, steps, record, name)
-      }
-    }
-  }
 }
 
 proof fn one_is_accepted(base: Records, earlier: [Step], step: Step) {
@@ -104,8 +87,6 @@ proof fn one_is_accepted(base: Records, earlier: [Step], step: Step) {
     prove changes.has_name(base, earlier + [step], step.record, Name { slot: :key, value: key })
     prove every other: RecordId {
       if other != step.record { value_at(base, earlier, other, :key) != key }
-    } by {
-      prove not changes.has_name(base, earlier, other, Name { slot: :key, value: key })
     }
   }
 }
@@ -117,8 +98,6 @@ proof fn all_are_accepted(base: Records, steps: [Step]) {
 
   last = steps.last() else return
   spec earlier = steps[..steps.size - 1]
-  prove identical(earlier + [last], steps)
-  prove identical(listed(steps), listed(earlier) + [last.change])
   all_are_accepted(base, earlier)
   still_mirrors(base, earlier, last)
   one_is_accepted(base, earlier, last)

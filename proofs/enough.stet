@@ -77,16 +77,6 @@ internal proof fn making_one(
   require differs_by(base, steps, made, left_out) and changes.is_same_change(restated, step)
 
   claim differs_by(base, steps + [step], made + [restated], left_out)
-
-  prove every record: RecordId, slot: Slot {
-    if writes(step, record, slot) {
-      value_at(base, made + [restated], record, slot)
-        == value_at(base, steps + [step], record, slot)
-    } else {
-      value_at(base, made + [restated], record, slot) == value_at(base, made, record, slot)
-        and value_at(base, steps + [step], record, slot) == value_at(base, steps, record, slot)
-    }
-  }
 }
 
 internal proof fn leaving_one_out(
@@ -105,19 +95,6 @@ internal proof fn leaving_one_out(
     writes(step, record, slot)
       or value_at(base, steps + [step], record, slot) == value_at(base, steps, record, slot)
   }
-
-  prove every record: RecordId, name: Name {
-    if has_name(base, steps, record, name) and not has_name(base, steps + [step], record, name) {
-      step.frees.has(name)
-    }
-  }
-
-  prove every record: RecordId {
-    if value_at(base, steps, record, :key) is none
-        and value_at(base, steps + [step], record, :key) is not none {
-      creates_or_deletes(step, record)
-    }
-  }
 }
 
 // A step can be made, whatever else is left out, once those that it directly needs have been.
@@ -135,19 +112,19 @@ internal proof fn prerequisites_are_enough(
   claim fits(base, made, step)
 
   changes.names_stay_unique(base, made)
-  prove every other in left_out { not creates_or_deletes(other, step.record) }
   prove every other: RecordId, name: Name {
     if other != step.record and has_name(base, made, other, name) {
       not has_name(base, made + [step], step.record, name)
     }
   } by {
     if writes(step, step.record, name.slot) and has_name(base, made + [step], step.record, name) {
-      // The step's own record would be as it was, so the step takes the name. Then the other record
-      // had lost it, to a step that this one needs.
+      // Suppose that there were a clash. This slot is as it would be with nothing left out.
       prove every missing in left_out { not writes(missing, step.record, name.slot) }
-      prove not has_name(base, steps, step.record, name)
-        and has_name(base, steps + [step], step.record, name)
+
+      // So the step takes the name, and with nothing left out the other record had lost it.
       prove step.takes.has(name) and not has_name(base, steps, other, name)
+
+      // Then a step that frees it was left out, though this one needs it.
       prove any missing in left_out { missing.frees.has(name) }
     }
   }
@@ -164,18 +141,13 @@ internal proof fn selection_can_be_made(base: Records, front: [Step], back: [Ste
   spec earlier = back[..back.size - 1]
   spec steps = front + earlier
   spec made = front + selected(earlier)
-  prove identical(front + back, steps + [last])
-  prove fits(base, steps, last) and is_up_to_date(base, steps, last)
   selection_can_be_made(base, front, earlier)
   if last.change.is_selected() {
-    prove identical(front + selected(back), made + [last])
-    prove identical(unselected(back), unselected(earlier))
+    // The selection is closed, so it leaves out nothing that this step needs.
     prove every other in unselected(earlier) { not directly_needs(last, other) }
     prerequisites_are_enough(base, steps, made, unselected(earlier), last)
     making_one(base, steps, made, unselected(earlier), last, last)
   } else {
-    prove identical(selected(back), selected(earlier))
-    prove identical(unselected(back), unselected(earlier) + [last])
     leaving_one_out(base, steps, made, unselected(earlier), last)
   }
 }
@@ -194,14 +166,12 @@ proof fn partway(front: [Step], back: [Step], record: RecordId, slot: Slot, star
   if back.last() is some(last) {
     spec earlier = back[..back.size - 1]
     prove identical(front + back, (front + earlier) + [last])
-    closed_in_parts(front + earlier, [last])
     partway(front, earlier, record, slot, start)
     if last.change.is_selected() {
       prove identical(selected(front + back), selected(front + earlier) + [last])
       prove identical(front + selected(back), (front + selected(earlier)) + [last])
       if writes(last, record, slot) {
         closed_in_parts(front, back)
-        prove every step in unselected(front) { not writes(step, record, slot) }
         left_alone(
           unselected(front),
           record,
@@ -209,12 +179,8 @@ proof fn partway(front: [Step], back: [Step], record: RecordId, slot: Slot, star
           outcome(selected(front + back), record, slot, start),
         )
       }
-    } else {
-      prove identical(selected(front + back), selected(front + earlier))
-      prove identical(selected(back), selected(earlier))
     }
   } else {
-    prove identical(front + back, front) and identical(front + selected(back), front)
     selected_can_go_first(front, record, slot, start)
   }
 }
@@ -228,9 +194,6 @@ proof fn closed_in_parts(front: [Step], back: [Step]) {
       earlier.change.is_selected()
     }
   }
-
-  prove every at in 0..front.size { identical(front[at], (front + back)[at]) }
-  prove every at in 0..back.size { identical(back[at], (front + back)[front.size + at]) }
 }
 
 proof fn still_exists(base: Records, front: [Step], back: [Step], record: RecordId) {
@@ -282,7 +245,6 @@ proof fn unique_partway(base: Records, applied: Records, front: [Step], back: [S
 
   claim changes.has_no_clash(applied, unselected(front))
 
-  closed_in_parts(front, back)
   selection_can_be_made(base, front, back)
   changes.names_stay_unique(base, front + selected(back))
   prove every record: RecordId, name: Name {
@@ -314,17 +276,11 @@ proof fn finds_its_record(
   }
 
   changes.each_one_fits(base, steps, earlier.size)
-  prove identical(steps[..earlier.size], earlier) and fits(base, earlier, step)
-  closed_in_parts(earlier + [step], back)
-  prove every later in selected(back) { not directly_needs(later, step) }
   if step.change.action is :create(_, _) {
-    prove is_new(base, earlier, step.record)
     prove is_new(base, selected(steps), step.record)
     changes.others_stay_absent(base, selected(steps))
   } else {
     still_exists(base, earlier, selected(back), step.record)
-    prove identical(earlier + ([step] + back), steps)
-      and identical(selected([step] + back), selected(back))
     partway(earlier, [step] + back, step.record, :key, base.value(step.record, :key))
   }
 }

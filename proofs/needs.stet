@@ -60,13 +60,4 @@ proof fn stay_deselected(after: [Step], before: [Step], ids: Set<ChangeId>, from
 
   if from == before.size { return }
   stay_deselected(after, before, ids, from + 1)
-  if rests_on(before, from, ids) {
-    prove every later in from + 1..before.size {
-      if directly_needs(after[later], after[from]) { rests_on(before, later, ids) }
-    } by {
-      prove directly_needs(before[later], before[from])
-    }
-
-    prove not is_wanted(after, after[from], from + 1)
-  }
 }

@@ -40,10 +40,9 @@ proof fn only_dependents_go(base: Records, steps: [Step], ids: Set<ChangeId>, co
   spec step = steps[last]
   spec made = kept(base, steps, ids, last)
   spec left_out = dropped(base, steps, ids, last)
-  prove identical(steps[..count], steps[..last] + [step])
-  prove fits(base, steps[..last], step) and is_up_to_date(base, steps[..last], step)
   only_dependents_go(base, steps, ids, last)
   if not needs.rests_on(steps, last, ids) {
+    // Each dropped step rests on a chosen one, and so would any step that needed it.
     prove every other in left_out { not needs.directly_needs(step, other) }
     needs.prerequisites_are_enough(base, steps[..last], made, left_out, step)
   }
@@ -103,21 +102,6 @@ internal proof fn does_no_harm(base: Records, steps: [Step], ids: Set<ChangeId>,
   }
 }
 
-proof fn only_pending_ids_matter(
-  base: Records,
-  steps: [Step],
-  a: Set<ChangeId>,
-  b: Set<ChangeId>,
-  count: Int,
-) {
-  require every step in steps { a.has(step.change.id) == b.has(step.change.id) }
-
-  claim identical(kept(base, steps, a, count), kept(base, steps, b, count))
-  claim identical(lost(base, steps, a, count), lost(base, steps, b, count))
-
-  if count > 0 { only_pending_ids_matter(base, steps, a, b, count - 1) }
-}
-
 // The ids that are read back from a list of losses give that list again.
 internal proof fn listed_again(
   base: Records,
@@ -130,8 +114,5 @@ internal proof fn listed_again(
   claim identical(chosen(steps, again), chosen(steps, ids))
   claim identical(lost(base, steps, again, steps.size), lost(base, steps, ids, steps.size))
 
-  prove every step in steps { again.has(step.change.id) == ids.has(step.change.id) }
-
   filter_same(steps, step => again.has(step.change.id), step => ids.has(step.change.id))
-  only_pending_ids_matter(base, steps, again, ids, steps.size)
 }
