@@ -123,6 +123,7 @@ pub fn Basket.add(edit self, action: Action) -> ignorable ChangeId fails NoRecor
       and identical(@steps, old @steps + [step])
       and step.change.id == result
       and result == old @next_change
+      and step.change.mark == :unticked
       and changes.is_same_action(step.change.action, action)
       and (action is :create(_, _) or (old @draft).value(step.record, :key) == action.key())
   }

@@ -22,7 +22,11 @@ pub type Mark = unticked | ticked | needed
 // the earlier changes in that list leave it. `before` is none for a creation.
 pub data Change { id: ChangeId, action: Action, before: Record?, mark: Mark = :unticked }
 
-pub fn Change.is_selected(self) -> Bool { @mark is not :unticked }
+pub fn Change.is_selected(self) -> Bool {
+  claim result == (@mark == :ticked or @mark == :needed)
+
+  @mark is not :unticked
+}
 
 Change is Shown {
   fn text(self) -> Text {
