@@ -63,23 +63,40 @@ A discard loses only the changes that can no longer be made, because their recor
 `add` takes time in proportion to the record's size, and ticking to the number of pending changes. `preview`, `apply`, `losses` and `discard` also copy the records. test/large.stet, with 20,000 chained changes to 100,000 records, takes about a second.
 
 ## What's proved
-These hold for any records and any changes, for each call that returns.
-- Applying a selection and then the remainder leaves every record with the same key and fields as applying everything (proved.stet).
-- `new` keeps the records and unique fields that it's given, and fails only if two records clash. `add` accepts just the changes that can be made, and gives each creation a record of its own.
-- No two changes ever get the same id, even after the first is gone, and the pending ones stay in the order they were added.
-- Every pending change has the right key and `before` record, and its prerequisites come from the names that it really takes and frees, after an apply or a discard too.
-- The selection is always the ticked changes, all that they need by the three rules above, and nothing else. A preview applies just those, and keeps each of the others as the same change to the same record.
-- `tick` ticks just the changes that it's given. `untick` deselects those and all that need them, however indirectly, and keeps every other tick. Both fail only for an id that isn't pending, and neither alters anything but marks.
-- `prerequisites` lists just the changes that one needs directly, oldest first, each with a true reason.
-- The prerequisites are enough. Any selection can be made to the base, and then its remainder, without a missing record or a clash of names, so `preview` never panics.
-- A database that holds the base, and makes `preview.applied` in order and by key, ends up with just `preview.records`. Each change finds its `before` record under its key, overwrites no other record and breaks no unique index. In the same way, `remaining()` leads from there to the draft, and `pending()` from the base to the draft. database.stet says what such a database does.
-- `apply` gives the base and the remaining changes that its preview showed. It fails exactly when that preview is out of date, and then changes nothing.
-- `losses` lists the chosen changes, and just those others that can no longer be made in their turn. `discard` keeps all the rest, in order and with their ticks. It fails exactly when its list is out of date, which a fresh one never is, and then changes nothing.
-- After a discard, every change is either still pending, as the same change to the same record, or was in the list of losses, and never both. Each one that's lost needed a chosen one, directly or not. The base is untouched.
+These hold for any records and any changes.
+
+**Records and changes**
 - No two records share a key or a unique value, in the base, the draft or a preview, or after any single change on the way to them.
-- `get` finds the record that has a key, and `list()` returns every record and no other, in the order of their keys.
+- `new` keeps the records and unique fields that it's given, and fails only if two records clash. `get` finds the record that has a key, and `list()` returns every record and no other, in the order of their keys.
+- `add` accepts just the changes that can be made to the draft, and puts each one last, unticked. Each creation gets a record of its own, and no id is ever used twice.
+- A pending change stays with its record. It has the right key and `before` record, and its prerequisites come from the names that it really takes and frees, after an apply or a discard too.
+
+**Choosing**
+- The selection is always the ticked changes, all that they need by the three rules above, and nothing else.
+- `prerequisites` lists just the changes that one needs directly, oldest first, each with a true reason.
+- `tick` ticks just the changes that it's given. `untick` deselects those and all that need them, however indirectly, and keeps every other tick. Both fail only for an id that isn't pending, and neither alters anything but marks.
+
+**Applying**
+- Applying a selection and then the remainder never fails or panics, and leaves every record with the same key and fields as applying everything (proved.stet).
+- The prerequisites are enough. Any selection can be made to the base, and then its remainder, without a missing record or a clash of names.
+- A preview applies just the selected changes, and keeps all the others.
+- A database that holds the base, and makes `preview.applied` in order and by key, ends up with just `preview.records`. Each change finds its `before` record under its key, overwrites no other record and breaks no unique index. In the same way, `remaining()` leads from there to the draft, and `pending()` from the base to the draft.
+- `apply` gives the base and the remaining changes that its preview showed. It fails exactly when that preview is out of date, and then changes nothing.
+
+**Discarding**
+- `losses` lists the chosen changes, and just those others that can no longer be made in their turn. Each of those needed a chosen one, directly or not. It fails only for an id that isn't pending.
+- `discard` drops every change that was listed, and keeps all the others, in order and with their ticks. The base is untouched.
+- `discard` fails exactly when its list is out of date, and then changes nothing. Making a list and discarding it at once is never refused as stale, and never panics (proved.stet).
+
+## Where the proofs stop
+- The database is the one that database.stet describes: it compares text byte for byte, has just the unique indexes that you declared, and nobody else writes to it. One that ignores case, say, may refuse a change that the basket accepts.
+- The three rules are proved to be enough, but not to be the fewest that would do. An edit needs an earlier edit of the same field even if both set the same value.
+- What's proved of a call holds if it returns. No proof covers running out of memory, or of 64-bit ids.
 
 ## What's only tested
+- Which key, name or id a refusal gives, and how changes, reasons and refusals are worded.
+- Which reason `prerequisites` gives when two are true.
 - That a record's fields come out in the order of their names.
+- That a large basket works, by test/large.stet. Its time is only measured.
 
-Tests compare the package with a plain model, on long random sessions, and on every portion of every three-change basket that a small set of actions can make.
+Tests also compare the package with a plain model, on long random sessions, and on every portion of every three-change basket that a small set of actions can make.
