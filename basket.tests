@@ -67,6 +67,22 @@ test "a refusal says what's wrong" {
   expect "{Stale {}}" == "the basket has changed since this was shown"
 }
 
+test "a value can't pass for a removal, or for another change in the list" {
+  basket = staff_with([
+    :set_field("bo", "role", "(none)"),
+    :set_field("bo", "role", "viewer\ndelete ann"),
+    :set_field("bo", "role", ""),
+    :rename("bo", "bo to bob"),
+  ])
+
+  expect lines(basket.pending()) == [
+    `edit bo: role viewer -> "(none)"`,
+    `edit bo: role "(none)" -> "viewer\u{a}delete ann"`,
+    `edit bo: role "viewer\u{a}delete ann" -> ""`,
+    `rename bo to "bo to bob"`,
+  ]
+}
+
 test "an empty value is a name like any other, and a missing one isn't" {
   var basket = staff_with([:set_field("ann", "mail", "")])
   expect basket.add(:set_field("bo", "mail", "")) fails NameTaken {
