@@ -1,0 +1,80 @@
+// Keys, fields and values can be any text, and what's shown of them mustn't mislead.
+
+import basket { Action, Change, Name, NameTaken, NoRecord, Reason, Record }
+
+// Each text that's one or two of these pieces, which resemble the wording itself and its escapes.
+fn awkward_texts() -> List<Text> {
+  pieces: List<Text> = [
+    "",
+    "a",
+    " ",
+    ": ",
+    " to ",
+    " -> ",
+    "(none)",
+    "key",
+    `"`,
+    `" "`,
+    `\`,
+    "\n",
+    `\u{a}`,
+  ]
+  Set.of(pieces.flat_map(first => pieces.map(second => first + second))).keys()
+}
+
+fn change(action: Action) -> Change { Change { id: 1, action, before: none } }
+
+fn field_edit(key: Str, field: Str, previous: Text?, value: Text?) -> Change {
+  var record = Record { key, fields: Map() }
+  if previous is some(text) { record.fields[field] = text }
+  Change { id: 1, action: :set_field(key, field, value), before: record }
+}
+
+// Puts two texts side by side in each place where a change's line has some.
+fn changes_with(a: Text, b: Text) -> List<Change> {
+  [
+    change(:create(a, Map())),
+    change(:rename(a, b)),
+    change(:delete(a)),
+    field_edit(a, b, none, none),
+    field_edit("a", a, b, none),
+    field_edit("a", a, none, b),
+    field_edit("a", "a", a, b),
+  ]
+}
+
+fn names_with(a: Text, b: Text) -> List<Name> {
+  [Name { slot: :key, value: a }, Name { slot: :field(a), value: b }]
+}
+
+test "changes that differ in a key, a field or a value never read alike" {
+  var meanings = Map<Text, Change>()
+  texts = awkward_texts()
+  for a in texts {
+    for b in texts {
+      for meant in changes_with(a, b) { expect meanings.get_or_insert("{meant}", meant) == meant }
+    }
+  }
+}
+
+test "different names never read alike" {
+  var meanings = Map<Text, Name>()
+  texts = awkward_texts()
+  for a in texts {
+    for b in texts {
+      for meant in names_with(a, b) { expect meanings.get_or_insert("{meant}", meant) == meant }
+    }
+  }
+}
+
+test "no text can start a line, move the cursor or turn the line around" (a: Text, b: Text) {
+  text = a + each("", "\n", "\r", "\u{1b}[2K", "\u{9b}", "\u{2028}", "\u{202e}") + b
+  var shown = changes_with(text, text).map(meant => "{meant}")
+  shown.push("{NoRecord { key: text }}")
+  for name in names_with(text, text) {
+    shown.push("{NameTaken { name }}")
+    shown.push("{Reason.frees_name(name)}")
+  }
+
+  for line in shown { expect not line.chars.any(c => c.is_unsafe_to_print()) }
+}
