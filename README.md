@@ -48,6 +48,8 @@ demo/main.stet is a longer example, which prints what a console would show.
 
 A call that fails changes nothing. It fails with `NoRecord` for an unknown key, `NameTaken` for a key or a unique value that another record has, `NotPending` for an unknown id, and `Stale` if a preview or a list of losses is no longer what the basket would show.
 
+A change, a reason or a failure prints as one line. A key, a field or a value that isn't a single word is put in quotes, as in `edit bo: name (none) -> "Bo Lee"`, with its quotes, backslashes and control characters escaped. A bare `(none)` means that there's no value. A creation's line leaves out its fields, which are in its `action`.
+
 To keep a database in step, call `apply` on a copy of the basket, make each of `preview.applied` to the database, in order and in one transaction, and keep the copy once that commits. Each action names its record by the key that it has at that moment, and none breaks a unique index.
 
 ## What a change needs
@@ -94,7 +96,7 @@ These hold for any records and any changes.
 - What's proved of a call holds if it returns. No proof covers running out of memory, or of 64-bit ids.
 
 ## What's only tested
-- Which key, name or id a refusal gives, and how changes, reasons and refusals are worded.
+- Which key, name or id a refusal gives, and how changes, reasons and refusals are worded and quoted.
 - Which reason `prerequisites` gives when two are true.
 - That a record's fields come out in the order of their names.
 - That a large basket works, by test/large.stet. Its time is only measured.

@@ -63,6 +63,7 @@ test "a refusal says what's wrong" {
   expect "{NoRecord { key: "bo" }}" == "no record has the key bo"
   expect "{NameTaken { name: Name { slot: :key, value: "bo" } }}" == "another record has the key bo"
   expect "{Name { slot: :field("mail"), value: "a" }}" == "the mail a"
+  expect "{Name { slot: :field("key"), value: "a" }}" == "the field key a"
   expect "{NotPending { id: 7 }}" == "change 7 isn't pending"
   expect "{Stale {}}" == "the basket has changed since this was shown"
 }

@@ -5,6 +5,7 @@ part proofs/changes
 must only panic explicitly
 
 import ./records { Fields, Name, NameTaken, Record, RecordId, Records, Slot, is_unique, value_in }
+import ./wording { word, word_or_none }
 
 // A basket numbers its changes from 1, and never uses a number twice.
 pub type ChangeId = Int
@@ -31,13 +32,13 @@ pub fn Change.is_selected(self) -> Bool {
 Change is Shown {
   fn text(self) -> Text {
     match @action {
-      :create(key, _) => "create {key}"
+      :create(key, _) => "create {word(key)}"
       :set_field(key, field, value) => {
         previous = @before?.fields.get(field)
-        "edit {key}: {field} {previous else "(none)"} -> {value else "(none)"}"
+        "edit {word(key)}: {word(field)} {word_or_none(previous)} -> {word_or_none(value)}"
       }
-      :rename(key, new_key) => "rename {key} to {new_key}"
-      :delete(key) => "delete {key}"
+      :rename(key, new_key) => "rename {word(key)} to {word(new_key)}"
+      :delete(key) => "delete {word(key)}"
     }
   }
 }
@@ -45,7 +46,7 @@ Change is Shown {
 pub data NoRecord { key: Text }
 
 NoRecord is Shown {
-  fn text(self) -> Text { "no record has the key {@key}" }
+  fn text(self) -> Text { "no record has the key {word(@key)}" }
 }
 
 // A change, with the record that it's about and the unique names that it moves.

@@ -2,6 +2,8 @@
 
 must only panic explicitly
 
+import ./wording { word }
+
 pub type Fields = Map<Text, Text>
 pub data Record { key: Text, fields: Fields }
 
@@ -14,8 +16,9 @@ pub data Name { slot: Slot, value: Text }
 Name is Shown {
   fn text(self) -> Text {
     match @slot {
-      :key => "the key {@value}"
-      :field(field) => "the {field} {@value}"
+      :key => "the key {word(@value)}"
+      :field("key") => "the field key {word(@value)}"  // This isn't the record's key.
+      :field(field) => "the {word(field)} {word(@value)}"
     }
   }
 }
