@@ -71,6 +71,7 @@ These hold for any records and any changes.
 - No two records share a key or a unique value, in the base, the draft or a preview, or after any single change on the way to them.
 - `new` keeps the records and unique fields that it's given, and fails only if two records clash. `get` finds the record that has a key, and `list()` returns every record and no other, in the order of their keys.
 - `add` accepts just the changes that can be made to the draft, and puts each one last, unticked. Each creation gets a record of its own, and no id is ever used twice.
+- `pending()` and `remaining()` show each of their changes, in order, with its own id and mark.
 - A pending change stays with its record. It has the right key and `before` record, and its prerequisites come from the names that it really takes and frees, after an apply or a discard too.
 
 **Choosing**

@@ -46,7 +46,11 @@ pub type Preview {
 }
 
 // Returns the changes that would stay pending, restated against the preview's records.
-pub fn Preview.remaining(self) -> List<Change> { @rest.map(step => step.change) }
+pub fn Preview.remaining(self) -> List<Change> {
+  claim changes.are_shown(result, @rest)
+
+  @rest.map(step => step.change)
+}
 
 // What discarding some changes would cost. Only `losses` makes one, so it comes before any discard.
 pub type Losses {
@@ -146,6 +150,7 @@ pub fn Basket.add(edit self, action: Action) -> ignorable ChangeId fails NoRecor
 
 // Returns the pending changes, oldest first. Making them to the base in that order gives the draft.
 pub fn Basket.pending(self) -> List<Change> {
+  claim changes.are_shown(result, @steps)
   claim database.arrives_at(@base, result, @draft)
 
   proof database.keeps_in_step(@base, @steps, @draft)

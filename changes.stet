@@ -180,6 +180,12 @@ internal spec fn are_same_changes(a: [Step], b: [Step]) -> Bool {
   a.size == b.size and every at in 0..a.size { is_same_change(a[at], b[at]) }
 }
 
+// A caller's list has each step's change, with its id and its mark. Other claims are about steps,
+// which a caller never sees, so this is what carries them over.
+internal spec fn are_shown(list: [Change], steps: [Step]) -> Bool {
+  list.size == steps.size and every at, step in steps { identical(list[at], step.change) }
+}
+
 internal spec fn is_pending(steps: [Step], id: ChangeId) -> Bool {
   any step in steps { step.change.id == id }
 }
