@@ -62,7 +62,10 @@ Nothing else ties two changes together. An edit and a rename of one record can b
 
 A discard loses only the changes that can no longer be made, because their record is never created or a name that they take is never freed. A change outlives one that it only overwrites.
 
-`add` takes time in proportion to the record's size, and ticking to the number of pending changes. `preview`, `apply`, `losses` and `discard` also copy the records. test/large.stet, with 20,000 chained changes to 100,000 records, takes about a second.
+## What it costs
+Each pending change keeps a whole copy of its record, as `before`. So memory grows with the number of changes times the size of their records: editing every field of a record that has 2,000, and then applying half, takes nearly 2 GB.
+
+`add` takes time in proportion to the record's size. Each call of `tick`, `untick` or `prerequisites` goes through the pending changes, so tick many ids in one call. `preview`, `apply`, `losses` and `discard` copy all the records and all the changes. test/large.stet, with 20,000 chained changes to 100,000 small records, takes about a second.
 
 ## What's proved
 These hold for any records and any changes.
