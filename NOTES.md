@@ -1,29 +1,40 @@
 # Notes
 
 ## Open questions about the spec
-- **What is a "unique name"?** Here it's a record's key, or its value in a field that the caller declares unique, such as an e-mail address.
-- **Can one record refer to another?** The spec has no links, so a change uses only the record that it's about. A field that holds another record's key is plain text, and a rename doesn't update it.
-- **Is a change lost with one that it only overwrites?** Here it isn't. Ticking the later of two edits to a field selects the earlier one, which would otherwise undo it afterward. But discarding the earlier one keeps the later one, which can still be made. The same goes for two renames, and for an edit that's followed by a deletion.
-- **Should a discard warn that it will select other changes?** Here it only lists losses. Rename bo to bob, delete bob, create a new bo, and tick the creation. Discarding the rename loses nothing, but the deletion is then needed, and only the marks and the next preview show that. The alternative is to list newly needed changes with the losses, or to untick the creation.
-- **Should a discard reorder changes to save one?** Here it doesn't. With the same three changes but the deletion last, discarding the rename loses the new bo and all its edits, which are listed first. Moving them after the deletion would keep them.
-- **Is an edit needed by a later one that sets the same value?** Here it is, so ticking the later one selects both, though it alone would give the same records.
-- **Are Ann and ann the same name?** Here they aren't, so creating Ann doesn't need the deletion of ann. A database that ignores case would refuse that selection. The caller can fold the case first, or the basket could take a rule for comparing names.
-- **Can someone else change the records while changes are pending?** Here the basket wouldn't notice, and applying could overwrite their edit unless the caller compares each change's `before` with its database. Nor can a basket be saved, or moved to newer records.
-- **Can one large record get thousands of changes?** Here each change keeps a copy of the whole record, which README.md gives the cost of. Keeping only what a change replaces would cure that, but `before` would no longer be the whole record.
+None.
 
 ## Rules that must always hold
-1. Applying some of my changes and then the rest gives exactly the records that applying them all would.
+1. Applying some of my changes and then the rest gives exactly the records that applying them all would, with links too.
 2. A change is never applied without its prerequisites, and ticking it selects nothing that it doesn't need.
 3. What gets applied is what I saw in the preview.
 4. No change is lost unless I was shown it first, and discarding never touches the applied records.
 5. No two records ever share a key or a unique value, even partway through applying.
 6. A pending change stays with its record, whatever that record is called by then.
+7. No link ever points at a missing record, in the base, the draft or a preview, or partway through applying.
+8. A link stays with the record that I chose, whatever is renamed, applied or discarded.
 
 ## Other rules
-- Keys, field names and values are text, and are compared byte for byte. An empty value is a value, so two records can't both have one in a unique field. Any number may leave that field out.
-- A change that alters nothing, such as setting a field to the value that it has, is recorded and listed like any other.
-- Ticks outlast a discard. What the ticked changes need is then worked out again, so a change that wasn't selected may become needed.
-- A preview goes stale when anything in it would differ, even a mark or a change that would only remain. A list of losses goes stale when anything in it would differ, even a mark, but not for a change outside it.
-- A discard never reorders changes. One that takes a name is lost if that name would now only be freed after its turn.
+**Names and values**
+- A unique name is a record's key, or its value in a field that the caller declares unique, such as an e-mail address.
+- Keys, field names and values are text, and are compared byte for byte. So Ann and ann are different names, and creating Ann doesn't need the deletion of ann.
+- An empty value is a value, so two records can't both have one in a unique field. Any number may leave that field out.
+
+**Links**
+- A link field holds the key of a record, which may be the record itself. A field that isn't declared as a link is plain text, even if it holds a key.
+- A link that names no record is refused as an unknown key. The empty text is a key like any other, so it doesn't clear a link.
+- Renaming a record changes every link to it, in that one change. A link is always shown with the key that its record has at that point.
+- Deleting a record is refused while another record in the draft links to it. The refusal gives every such link, by key and then field.
+- A change that sets a link needs the pending creation of the linked record. A deletion needs every earlier change that takes away another record's link to its record. Setting a link to the record that it already has takes nothing away. If an older reason is true too, that one is given.
+- In a unique link field, no two records link to the same record. A link to itself counts there. A reason or a refusal names the record by its key at the turn of the change that takes it.
+- A discard also loses an edit or a whole creation whose linked record is never created, and a deletion whose record would still be linked to.
+- If a change has several faults, an unknown key is reported before a name that's taken: the change's own key first, and then its links in the order of its fields. At the start, clashes of keys and of plain values are reported before any fault in a link.
+
+**Choosing and discarding**
+- A change that alters nothing, such as setting a field to the value that it has, is recorded and listed like any other. It needs an earlier edit of that field, even one that sets the same value.
 - Changes are never merged. Creating a record and deleting it again leaves two pending changes.
-- A basket lives in memory, and doesn't notice if someone else changes the records that it was started from.
+- Ticks outlast a discard. What the ticked changes need is then worked out again, so a change that wasn't selected may become needed. The marks and the next preview show that, and the list of losses doesn't.
+- A discard never reorders changes. One that takes a name is lost if that name would now only be freed after its turn, and so is a deletion if a link to its record would only go after its turn.
+- A preview goes stale when anything in it would differ, even a mark or a change that would only remain. A list of losses goes stale when anything in it would differ, even a mark, but not for a change outside it.
+
+**Limits**
+- A basket lives in memory, and can't be saved or moved to newer records. It doesn't notice if someone else changes the records that it was started from, so applying could overwrite their edit unless the caller compares each change's `before` with its database.
