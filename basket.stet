@@ -114,9 +114,9 @@ pub fn Basket.new(base: [Record], unique_fields: [Text] = []) -> Basket fails Na
 pub fn Basket.add(edit self, action: Action) -> ignorable ChangeId fails NoRecord | NameTaken {
   // A change is only refused if its key is unknown, or it would take another record's name.
   claim if action is :create(_, _) {
-    fails == changes.clashes(old @draft, old @next_record, action)
+    fails == changes.clashes(old @draft, old @next_record, changes.operation_of(action))
   } else if (old @draft).id_of(action.key()) is some(found) {
-    fails == changes.clashes(old @draft, found, action)
+    fails == changes.clashes(old @draft, found, changes.operation_of(action))
   } else {
     fails NoRecord
   }
@@ -128,7 +128,7 @@ pub fn Basket.add(edit self, action: Action) -> ignorable ChangeId fails NoRecor
       and step.change.id == result
       and result == old @next_change
       and step.change.mark == :unticked
-      and changes.is_same_action(step.change.action, action)
+      and identical(step.change.action, action)
       and (action is :create(_, _) or (old @draft).value(step.record, :key) == action.key())
   }
 
@@ -140,7 +140,7 @@ pub fn Basket.add(edit self, action: Action) -> ignorable ChangeId fails NoRecor
 
   proof changes.others_stay_absent(@base, @steps)
   id = @next_change
-  @steps.push(changes.make(edit @draft, id, record, action))
+  @steps.push(changes.make(edit @draft, id, record, changes.operation_of(action)))
   proof changes.stays_up_to_date(@base, old @steps, @steps[@steps.size - 1], old @draft, @draft)
   proof changes.refused_unless_it_fits(@base, old @steps, @steps[@steps.size - 1], old @draft)
   @next_change += 1
@@ -233,7 +233,7 @@ pub fn Basket.preview(self) -> Preview {
 
   claim every at, step in needs.selected(@steps) {
     result.applied.get(at) is some(change)
-      and changes.is_same_action(change.action, step.change.action)
+      and changes.is_stated(@base, needs.selected(@steps)[..at], step, change.action)
       and change.mark == step.change.mark
   }
 
@@ -402,7 +402,7 @@ fn Basket.without(self, ids: Set<ChangeId>) -> Survivors {
     }
 
     spec before = draft
-    restated = changes.restate(edit draft, step) catch _ {
+    restated = changes.restate(edit draft, step) else {
       also_lost.push(step.change)
       continue
     }

@@ -49,8 +49,22 @@ NoRecord is Shown {
   fn text(self) -> Text { "no record has the key {word(@key)}" }
 }
 
-// A change, with the record that it's about and the unique names that it moves.
-internal data Step { change: Change, record: RecordId, takes: List<Name>, frees: List<Name> }
+// What an action does to its record, without the keys that another change can alter.
+internal type Operation =
+  | create(Record)
+  | set_field(field: Text, value: Text?)
+  | rename(new_key: Text)
+  | delete
+
+// An operation on a record. The first two fields never change, and the rest follow from them and
+// from the earlier steps: how it's stated, and the unique names that it moves.
+internal data Step {
+  record: RecordId,
+  operation: Operation,
+  change: Change,
+  takes: List<Name>,
+  frees: List<Name>,
+}
 
 // Returns the key of the record that the action is about.
 pub fn Action.key(self) -> Str {
@@ -59,19 +73,29 @@ pub fn Action.key(self) -> Str {
   }
 }
 
-// Returns what a slot of the action's own record holds afterward, given what it held before.
-spec fn written(action: Action, slot: Slot, before: Text?) -> Text? {
-  match action {
-    :create(key, fields) => value_in(Record { key, fields }, slot)
-    :set_field(_, field, value) => if slot == :field(field) { value } else { before }
-    :rename(_, new_key) => if slot == :key { new_key } else { before }
-    :delete(_) => none
+// Returns the text that the action puts in a slot of its record, if it puts any.
+internal fn Action.given(self, slot: Slot) -> Text? {
+  match (self, slot) {
+    (:create(key, _), :key) | (:rename(_, key), :key) => key
+    (:create(_, fields), :field(field)) => fields.get(field)
+    (:set_field(_, edited, value), :field(field)) if edited == field => value
+    else => none
+  }
+}
+
+// Returns what a slot of the operation's own record holds afterward, given what it held before.
+internal spec fn written(operation: Operation, slot: Slot, before: Text?) -> Text? {
+  match operation {
+    :create(record) => value_in(record, slot)
+    :set_field(field, value) => if slot == :field(field) { value } else { before }
+    :rename(new_key) => if slot == :key { new_key } else { before }
+    :delete => none
   }
 }
 
 // The same, for any record, after a step.
 internal spec fn value_after(step: Step, record: RecordId, slot: Slot, before: Text?) -> Text? {
-  if step.record == record { written(step.change.action, slot, before) } else { before }
+  if step.record == record { written(step.operation, slot, before) } else { before }
 }
 
 // The same, after a list of steps.
@@ -100,7 +124,7 @@ internal spec fn is_new(base: Records, steps: [Step], record: RecordId) -> Bool 
 internal spec fn fits(base: Records, earlier: [Step], step: Step) -> Bool {
   opaque
 
-  has_record = if step.change.action is :create(_, _) {
+  has_record = if step.operation is :create(_) {
     is_new(base, earlier, step.record)
   } else {
     value_at(base, earlier, step.record, :key) is not none
@@ -123,18 +147,24 @@ internal spec fn can_be_made(base: Records, steps: [Step]) -> Bool {
 internal spec fn is_within_life(earlier: [Step], step: Step) -> Bool {
   every other in earlier {
     if other.record == step.record {
-      other.change.action is not :delete(_) and step.change.action is not :create(_, _)
+      other.operation is not :delete and step.operation is not :create(_)
     }
   }
 }
 
-// A step's key, its `before` record and the names that it moves are right for the point that the
+// The action is what the step does, with the keys that the earlier steps leave.
+internal spec fn is_stated(base: Records, earlier: [Step], step: Step, action: Action) -> Bool {
+  is_same_kind(action, step.operation)
+    and (action is :create(_, _) or value_at(base, earlier, step.record, :key) == action.key())
+    and every slot: Slot { action.given(slot) == written(step.operation, slot, none) }
+}
+
+// A step's action, its `before` record and the names that it moves are right for the point that the
 // earlier steps have reached.
 internal spec fn is_up_to_date(base: Records, earlier: [Step], step: Step) -> Bool {
   opaque
 
-  (step.change.action is :create(_, _)
-      or value_at(base, earlier, step.record, :key) == step.change.action.key())
+  is_stated(base, earlier, step, step.change.action)
     and (every slot: Slot {
       value_in(step.change.before, slot) == value_at(base, earlier, step.record, slot)
     })
@@ -157,23 +187,17 @@ internal spec fn leads_to(base: Records, steps: [Step], after: Records) -> Bool 
   }
 }
 
-// Two actions are the same, apart from the key by which they find their record.
-internal spec fn is_same_action(a: Action, b: Action) -> Bool {
-  match (a, b) {
-    (:create(_, _), _) => identical(a, b)
-    (:set_field(_, field, value), :set_field(_, other_field, other_value)) => {
-      field == other_field and value == other_value
-    }
-    (:rename(_, new_key), :rename(_, other_key)) => new_key == other_key
-    (:delete(_), :delete(_)) => true
+// Both are creations, edits of one field, renames or deletions.
+spec fn is_same_kind(action: Action, operation: Operation) -> Bool {
+  match (action, operation) {
+    (:set_field(_, field, _), :set_field(other_field, _)) => field == other_field
+    (:create(_, _), :create(_)) | (:rename(_, _), :rename(_)) | (:delete(_), :delete) => true
     else => false
   }
 }
 
 internal spec fn is_same_change(a: Step, b: Step) -> Bool {
-  a.change.id == b.change.id
-    and a.record == b.record
-    and is_same_action(a.change.action, b.change.action)
+  a.change.id == b.change.id and a.record == b.record and identical(a.operation, b.operation)
 }
 
 internal spec fn are_same_changes(a: [Step], b: [Step]) -> Bool {
@@ -208,8 +232,10 @@ internal spec fn only_marks_differ(a: [Step], b: [Step]) -> Bool {
 
 // The step says what its record was in `before`, and which names it has gained or lost in `after`.
 internal spec fn describes(step: Step, before: Records, after: Records) -> Bool {
-  (step.change.action is :create(_, _)
-      or before.value(step.record, :key) == step.change.action.key())
+  action = step.change.action
+  is_same_kind(action, step.operation)
+    and (action is :create(_, _) or before.value(step.record, :key) == action.key())
+    and (every slot: Slot { action.given(slot) == written(step.operation, slot, none) })
     and (every slot: Slot {
       value_in(step.change.before, slot) == before.value(step.record, slot)
     })
@@ -220,32 +246,47 @@ internal spec fn describes(step: Step, before: Records, after: Records) -> Bool 
     }
 }
 
-// The action would give a record a name that another one has.
-internal spec fn clashes(records: Records, record: RecordId, action: Action) -> Bool {
+// The operation would give a record a name that another one has.
+internal spec fn clashes(records: Records, record: RecordId, operation: Operation) -> Bool {
   any other: RecordId, name: Name {
     other != record
       and records.has_name(other, name)
-      and written(action, name.slot, records.value(record, name.slot)) == name.value
+      and written(operation, name.slot, records.value(record, name.slot)) == name.value
   }
 }
 
-internal spec fn is_refused(records: Records, record: RecordId, action: Action) -> Bool {
-  (action is not :create(_, _) and records.value(record, :key) is none)
-    or clashes(records, record, action)
+internal spec fn is_refused(records: Records, record: RecordId, operation: Operation) -> Bool {
+  (operation is not :create(_) and records.value(record, :key) is none)
+    or clashes(records, record, operation)
+}
+
+internal fn operation_of(action: Action) -> Operation {
+  match action {
+    :create(key, fields) => :create(Record { key, fields })
+    :set_field(_, field, value) => :set_field(field, value)
+    :rename(_, new_key) => :rename(new_key)
+    :delete(_) => :delete
+  }
 }
 
 // Makes a change to a record, and states it in terms of what the record was just before. A refusal
 // changes nothing.
-internal fn make(edit records: Records, id: ChangeId, record: RecordId, action: Action) -> Step
-    fails NoRecord | NameTaken {
-  claim fails == is_refused(old records, record, action)
+internal fn make(
+  edit records: Records,
+  id: ChangeId,
+  record: RecordId,
+  take operation: Operation,
+) -> Step fails NameTaken {
+  proved require operation is :create(_) or records.value(record, :key) is not none
+
+  claim fails == is_refused(old records, record, operation)
   claim if fails { identical(records, old records) }
   claim records.unique_fields == (old records).unique_fields
   claim if succeeds {
     result.change.id == id and result.change.mark == :unticked and result.record == record
   }
 
-  claim if succeeds { is_same_action(result.change.action, action) }
+  claim if succeeds { identical(result.operation, operation) }
   claim if succeeds {
     every other: RecordId, slot: Slot {
       records.value(other, slot)
@@ -256,25 +297,31 @@ internal fn make(edit records: Records, id: ChangeId, record: RecordId, action: 
   claim if succeeds { describes(result, old records, records) }
 
   before = records.row(record)
-  (restated, after) = effect(action, before)
+  after = effect(operation, before)
   prove every slot: Slot {
-    value_in(after, slot) == written(action, slot, records.value(record, slot))
+    value_in(after, slot) == written(operation, slot, records.value(record, slot))
   }
 
   held = records.names(before)
   holds = records.names(after)
   records.put(record, after)
   Step {
-    change: Change { id, action: restated, before },
+    change: Change { id, action: stated(operation, before), before },
     record,
+    operation,
     takes: holds.filter(name => not held.has(name)),
     frees: held.filter(name => not holds.has(name)),
   }
 }
 
 // Makes a step again, to records that may have changed since, and keeps its id and its mark.
-internal fn restate(edit records: Records, step: Step) -> Step fails NoRecord | NameTaken {
-  var restated = make(edit records, step.change.id, step.record, step.change.action)
+// Returns none, and changes nothing, if it can no longer be made.
+internal fn restate(edit records: Records, step: Step) -> Step? {
+  if step.operation is not :create(_) and not records.has(step.record) { return none }
+  var restated = make(edit records, step.change.id, step.record, step.operation) catch _ {
+    return none
+  }
+
   restated.change.mark = step.change.mark
   restated
 }
@@ -299,10 +346,8 @@ internal fn replay(base: Records, steps: [Step]) -> Replayed {
     spec before = records
     proof each_one_fits(base, steps, at)
     proof refused_unless_it_fits(base, steps[..at], step, records)
-    made = restate(edit records, step) catch _ {
-      panic("a change can be made once its prerequisites have been")
-    }
-
+    made = restate(edit records, step)
+      else panic("a change can be made once its prerequisites have been")
     proof stays_up_to_date(base, restated, made, before, records)
     restated.push(made)
   }
@@ -311,27 +356,32 @@ internal fn replay(base: Records, steps: [Step]) -> Replayed {
   Replayed { steps: restated, records }
 }
 
-// Returns the action with the record's present key, and the record that it leaves.
-fn effect(action: Action, before: Record?) -> (Action, Record?) fails NoRecord {
-  match action {
-    :create(key, fields) => (action, Record { key, fields })
-    :set_field(key, field, value) => {
-      var record = before else fail NoRecord { key }
+// Returns the record that an operation leaves.
+fn effect(operation: Operation, before: Record?) -> Record? {
+  match operation {
+    :create(record) => record
+    :set_field(field, value) => {
+      var record = try before
       if value is some(text) {
         record.fields[field] = text
       } else {
         record.fields.swap_remove(field)
       }
 
-      (:set_field(record.key, field, value), record)
+      record
     }
-    :rename(key, new_key) => {
-      record = before else fail NoRecord { key }
-      (:rename(record.key, new_key), Record { ..record, key: new_key })
-    }
-    :delete(key) => {
-      record = before else fail NoRecord { key }
-      (:delete(record.key), none)
-    }
+    :rename(new_key) => Record { ..try before, key: new_key }
+    :delete => none
+  }
+}
+
+// Returns the operation as an action, with its record's present key.
+fn stated(operation: Operation, before: Record?) -> Action {
+  match (operation, before) {
+    (:create(record), _) => :create(record.key, record.fields)
+    (:set_field(field, value), some(record)) => :set_field(record.key, field, value)
+    (:rename(new_key), some(record)) => :rename(record.key, new_key)
+    (:delete, some(record)) => :delete(record.key)
+    (_, none) => panic("only a creation has no record before it")
   }
 }

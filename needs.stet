@@ -34,10 +34,10 @@ pub data Prerequisite { change: Change, reason: Reason }
 
 // The rule itself, which the resources below are a faster way to follow.
 internal spec fn directly_needs(later: Step, earlier: Step) -> Bool {
-  overlaps = match (earlier.change.action, later.change.action) {
-    (:create(_, _) | :delete(_), _) | (_, :create(_, _) | :delete(_)) => true
-    (:set_field(_, first, _), :set_field(_, second, _)) => first == second
-    (:rename(_, _), :rename(_, _)) => true
+  overlaps = match (earlier.operation, later.operation) {
+    (:create(_) | :delete, _) | (_, :create(_) | :delete) => true
+    (:set_field(first, _), :set_field(second, _)) => first == second
+    (:rename(_), :rename(_)) => true
     else => false
   }
 
@@ -47,12 +47,12 @@ internal spec fn directly_needs(later: Step, earlier: Step) -> Bool {
 
 spec fn is_reason(reason: Reason, later: Step, earlier: Step) -> Bool {
   match reason {
-    :creates_record => later.record == earlier.record and earlier.change.action is :create(_, _)
+    :creates_record => later.record == earlier.record and earlier.operation is :create(_)
     :frees_name(name) => later.takes.has(name) and earlier.frees.has(name)
     :is_overwritten => {
-      later.record == earlier.record and match (earlier.change.action, later.change.action) {
-        (_, :delete(_)) | (:rename(_, _), :rename(_, _)) => true
-        (:set_field(_, first, _), :set_field(_, second, _)) => first == second
+      later.record == earlier.record and match (earlier.operation, later.operation) {
+        (_, :delete) | (:rename(_), :rename(_)) => true
+        (:set_field(first, _), :set_field(second, _)) => first == second
         else => false
       }
     }
@@ -123,10 +123,10 @@ type Resource = existence(RecordId) | contents(RecordId) | slot(RecordId, Slot) 
 
 // Returns the one slot that a step writes, or none if it writes the whole record.
 fn only_slot(step: Step) -> Slot? {
-  match step.change.action {
-    :set_field(_, field, _) => :field(field)
-    :rename(_, _) => :key
-    :create(_, _) | :delete(_) => none
+  match step.operation {
+    :set_field(field, _) => :field(field)
+    :rename(_) => :key
+    :create(_) | :delete => none
   }
 }
 

@@ -163,6 +163,8 @@ internal fn Records.id_of(self, key: Str) -> RecordId? {
   @holders.get(Name { slot: :key, value: key })
 }
 
+internal fn Records.has(self, id: RecordId) -> Bool { @rows.has(id) }
+
 internal fn Records.row(self, id: RecordId) -> Record? {
   claim every slot: Slot { value_in(result, slot) == @value(id, slot) }
 

@@ -54,9 +54,9 @@ internal proof fn refused_unless_it_fits(
   records: Records,
 ) {
   require leads_to(base, earlier, records)
-  require if step.change.action is :create(_, _) { is_new(base, earlier, step.record) }
+  require if step.operation is :create(_) { is_new(base, earlier, step.record) }
 
-  claim is_refused(records, step.record, step.change.action) == not fits(base, earlier, step)
+  claim is_refused(records, step.record, step.operation) == not fits(base, earlier, step)
 }
 
 internal proof fn same_fit(base: Records, a: [Step], b: [Step], one: Step, other: Step) {
@@ -107,9 +107,7 @@ internal proof fn names_stay_unique(base: Records, steps: [Step]) {
 proof fn stays_deleted(base: Records, steps: [Step], record: RecordId) {
   require can_be_made(base, steps) and value_at(base, steps, record, :key) is not none
 
-  claim every step in steps {
-    step.record != record or step.change.action is not :delete(_)
-  }
+  claim every step in steps { step.record != record or step.operation is not :delete }
 
   last = steps.last() else return
   spec earlier = steps[..steps.size - 1]
@@ -128,7 +126,7 @@ internal proof fn within_one_life(base: Records, steps: [Step], at: Int) {
 
   if at < steps.size - 1 {
     within_one_life(base, steps[..steps.size - 1], at)
-  } else if steps[at].change.action is not :create(_, _) {
+  } else if steps[at].operation is not :create(_) {
     stays_deleted(base, steps[..at], steps[at].record)
   }
 }

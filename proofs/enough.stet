@@ -269,14 +269,14 @@ proof fn finds_its_record(
   require can_be_made(base, steps) and is_closed(steps) and not step.change.is_selected()
   require changes.leads_to(base, selected(steps), applied)
 
-  claim if step.change.action is :create(_, _) {
+  claim if step.operation is :create(_) {
     is_new(applied, unselected(earlier), step.record)
   } else {
     value_at(applied, unselected(earlier), step.record, :key) is not none
   }
 
   changes.each_one_fits(base, steps, earlier.size)
-  if step.change.action is :create(_, _) {
+  if step.operation is :create(_) {
     prove is_new(base, selected(steps), step.record)
     changes.others_stay_absent(base, selected(steps))
   } else {
