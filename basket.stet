@@ -14,15 +14,17 @@ pub type Action = changes.Action
 pub type Change = changes.Change
 pub type ChangeId = changes.ChangeId
 pub type Fields = records.Fields
+pub type Link = records.Link
 pub type Mark = changes.Mark
 pub type Name = records.Name
 pub type NameTaken = records.NameTaken
-pub type NoRecord = changes.NoRecord
+pub type NoRecord = records.NoRecord
 pub type Prerequisite = needs.Prerequisite
 pub type Reason = needs.Reason
 pub type Record = records.Record
 pub type Records = records.Records
 pub type Slot = records.Slot
+pub type StillLinked = records.StillLinked
 
 pub data NotPending { id: ChangeId }
 
@@ -97,7 +99,7 @@ pub type Basket {
 
 // Starts an empty basket. Fails if two of the records share a key, or a value in one of the unique
 // fields.
-pub fn Basket.new(base: [Record], unique_fields: [Text] = []) -> Basket fails NameTaken {
+pub fn Basket.new(base: [Record], unique_fields: [Text] = []) -> Basket fails NameTaken | NoRecord {
   claim fails == records.have_a_clash(base, unique_fields)
   claim if succeeds {
     result.base.are_just(base)
@@ -111,12 +113,14 @@ pub fn Basket.new(base: [Record], unique_fields: [Text] = []) -> Basket fails Na
 
 // Adds a pending change. Its key is looked up in the draft, so it sees the changes before it. A
 // refusal leaves the basket as it was.
-pub fn Basket.add(edit self, action: Action) -> ignorable ChangeId fails NoRecord | NameTaken {
-  // A change is only refused if its key is unknown, or it would take another record's name.
+pub fn Basket.add(edit self, action: Action) -> ignorable ChangeId
+    fails NoRecord | NameTaken | StillLinked {
+  // A change is only refused if its key or a link is unknown, if it would take another record's
+  // name, or if it would delete a record that another one links to.
   claim if action is :create(_, _) {
-    fails == changes.clashes(old @draft, old @next_record, changes.operation_of(action))
+    fails == changes.must_refuse(old @draft, old @next_record, action)
   } else if (old @draft).id_of(action.key()) is some(found) {
-    fails == changes.clashes(old @draft, found, changes.operation_of(action))
+    fails == changes.must_refuse(old @draft, found, action)
   } else {
     fails NoRecord
   }
@@ -129,7 +133,7 @@ pub fn Basket.add(edit self, action: Action) -> ignorable ChangeId fails NoRecor
       and result == old @next_change
       and step.change.mark == :unticked
       and identical(step.change.action, action)
-      and (action is :create(_, _) or (old @draft).value(step.record, :key) == action.key())
+      and (action is :create(_, _) or (old @draft).key(step.record) == action.key())
   }
 
   record = if action is :create(_, _) {
@@ -140,7 +144,8 @@ pub fn Basket.add(edit self, action: Action) -> ignorable ChangeId fails NoRecor
 
   proof changes.others_stay_absent(@base, @steps)
   id = @next_change
-  @steps.push(changes.make(edit @draft, id, record, changes.operation_of(action)))
+  operation = changes.resolve(@draft, record, action)
+  @steps.push(changes.make(edit @draft, id, record, operation))
   proof changes.stays_up_to_date(@base, old @steps, @steps[@steps.size - 1], old @draft, @draft)
   proof changes.refused_unless_it_fits(@base, old @steps, @steps[@steps.size - 1], old @draft)
   @next_change += 1

@@ -4,7 +4,10 @@ part proofs/changes
 
 must only panic explicitly
 
-import ./records { Fields, Name, NameTaken, Record, RecordId, Records, Slot, is_unique, value_in }
+import ./records {
+  Fields, NameId, NameTaken, NoRecord, Record, RecordId, Records, Row, Slot, StillLinked, Value,
+  as_text, is_unique, suits, text_in, value_in,
+}
 import ./wording { word, word_or_none }
 
 // A basket numbers its changes from 1, and never uses a number twice.
@@ -43,16 +46,10 @@ Change is Shown {
   }
 }
 
-pub data NoRecord { key: Text }
-
-NoRecord is Shown {
-  fn text(self) -> Text { "no record has the key {word(@key)}" }
-}
-
 // What an action does to its record, without the keys that another change can alter.
 internal type Operation =
-  | create(Record)
-  | set_field(field: Text, value: Text?)
+  | create(Row)
+  | set_field(field: Text, value: Value?)
   | rename(new_key: Text)
   | delete
 
@@ -62,8 +59,8 @@ internal data Step {
   record: RecordId,
   operation: Operation,
   change: Change,
-  takes: List<Name>,
-  frees: List<Name>,
+  takes: List<NameId>,
+  frees: List<NameId>,
 }
 
 // Returns the key of the record that the action is about.
@@ -84,32 +81,54 @@ internal fn Action.given(self, slot: Slot) -> Text? {
 }
 
 // Returns what a slot of the operation's own record holds afterward, given what it held before.
-internal spec fn written(operation: Operation, slot: Slot, before: Text?) -> Text? {
+internal spec fn written(operation: Operation, slot: Slot, before: Value?) -> Value? {
   match operation {
-    :create(record) => value_in(record, slot)
+    :create(row) => value_in(row, slot)
     :set_field(field, value) => if slot == :field(field) { value } else { before }
-    :rename(new_key) => if slot == :key { new_key } else { before }
+    :rename(new_key) => if slot == :key { :text(new_key) } else { before }
     :delete => none
   }
 }
 
 // The same, for any record, after a step.
-internal spec fn value_after(step: Step, record: RecordId, slot: Slot, before: Text?) -> Text? {
+internal spec fn value_after(step: Step, record: RecordId, slot: Slot, before: Value?) -> Value? {
   if step.record == record { written(step.operation, slot, before) } else { before }
 }
 
 // The same, after a list of steps.
-internal spec fn outcome(steps: [Step], record: RecordId, slot: Slot, start: Text?) -> Text? {
+internal spec fn outcome(steps: [Step], record: RecordId, slot: Slot, start: Value?) -> Value? {
   last = steps.last() else return start
   value_after(last, record, slot, outcome(steps[..steps.size - 1], record, slot, start))
 }
 
 // The same, starting from some records.
-internal spec fn value_at(base: Records, steps: [Step], record: RecordId, slot: Slot) -> Text? {
+internal spec fn value_at(base: Records, steps: [Step], record: RecordId, slot: Slot) -> Value? {
   outcome(steps, record, slot, base.value(record, slot))
 }
 
-internal spec fn has_name(base: Records, steps: [Step], record: RecordId, name: Name) -> Bool {
+internal spec fn key_at(base: Records, steps: [Step], record: RecordId) -> Text? {
+  as_text(value_at(base, steps, record, :key))
+}
+
+// Returns what a caller sees of a value after these steps. For a link, that's its record's key.
+internal spec fn reading_at(base: Records, steps: [Step], value: Value?) -> Text? {
+  if value is some(:link(target)) { key_at(base, steps, target) } else { as_text(value) }
+}
+
+internal spec fn text_at(base: Records, steps: [Step], record: RecordId, slot: Slot) -> Text? {
+  reading_at(base, steps, value_at(base, steps, record, slot))
+}
+
+// After these steps, every link has its record. Link fields hold only links, and other slots none.
+internal spec fn links_hold(base: Records, steps: [Step]) -> Bool {
+  every record: RecordId, slot: Slot {
+    value = value_at(base, steps, record, slot)
+    suits(base.link_fields, slot, value)
+      and if value is some(:link(target)) { value_at(base, steps, target, :key) is not none }
+  }
+}
+
+internal spec fn has_name(base: Records, steps: [Step], record: RecordId, name: NameId) -> Bool {
   is_unique(base.unique_fields, name.slot)
     and value_at(base, steps, record, name.slot) == name.value
 }
@@ -119,8 +138,8 @@ internal spec fn is_new(base: Records, steps: [Step], record: RecordId) -> Bool 
   base.value(record, :key) is none and every step in steps { step.record != record }
 }
 
-// A step can be made after the earlier ones: it finds its record, or creates a new one, and leaves
-// it with no name that another record has.
+// A step can be made after the earlier ones: it finds its record, or creates a new one, leaves no
+// link broken, and leaves its record with no name that another one has.
 internal spec fn fits(base: Records, earlier: [Step], step: Step) -> Bool {
   opaque
 
@@ -130,7 +149,7 @@ internal spec fn fits(base: Records, earlier: [Step], step: Step) -> Bool {
     value_at(base, earlier, step.record, :key) is not none
   }
 
-  has_record and every other: RecordId, name: Name {
+  has_record and links_hold(base, earlier + [step]) and every other: RecordId, name: NameId {
     if other != step.record and has_name(base, earlier, other, name) {
       not has_name(base, earlier + [step], step.record, name)
     }
@@ -152,11 +171,13 @@ internal spec fn is_within_life(earlier: [Step], step: Step) -> Bool {
   }
 }
 
-// The action is what the step does, with the keys that the earlier steps leave.
+// The action is what the step does, and names each record by the key that it has in that turn.
 internal spec fn is_stated(base: Records, earlier: [Step], step: Step, action: Action) -> Bool {
   is_same_kind(action, step.operation)
-    and (action is :create(_, _) or value_at(base, earlier, step.record, :key) == action.key())
-    and every slot: Slot { action.given(slot) == written(step.operation, slot, none) }
+    and (action is :create(_, _) or key_at(base, earlier, step.record) == action.key())
+    and every slot: Slot {
+      action.given(slot) == reading_at(base, earlier + [step], written(step.operation, slot, none))
+    }
 }
 
 // A step's action, its `before` record and the names that it moves are right for the point that the
@@ -166,9 +187,9 @@ internal spec fn is_up_to_date(base: Records, earlier: [Step], step: Step) -> Bo
 
   is_stated(base, earlier, step, step.change.action)
     and (every slot: Slot {
-      value_in(step.change.before, slot) == value_at(base, earlier, step.record, slot)
+      text_in(step.change.before, slot) == text_at(base, earlier, step.record, slot)
     })
-    and every name: Name {
+    and every name: NameId {
       had = has_name(base, earlier, step.record, name)
       has = has_name(base, earlier + [step], step.record, name)
       step.takes.has(name) == (has and not had) and step.frees.has(name) == (had and not has)
@@ -182,9 +203,11 @@ internal spec fn are_up_to_date(base: Records, steps: [Step]) -> Bool {
 }
 
 internal spec fn leads_to(base: Records, steps: [Step], after: Records) -> Bool {
-  after.unique_fields == base.unique_fields and every record: RecordId, slot: Slot {
-    after.value(record, slot) == outcome(steps, record, slot, base.value(record, slot))
-  }
+  after.unique_fields == base.unique_fields
+    and after.link_fields == base.link_fields
+    and every record: RecordId, slot: Slot {
+      after.value(record, slot) == outcome(steps, record, slot, base.value(record, slot))
+    }
 }
 
 // Both are creations, edits of one field, renames or deletions.
@@ -234,12 +257,12 @@ internal spec fn only_marks_differ(a: [Step], b: [Step]) -> Bool {
 internal spec fn describes(step: Step, before: Records, after: Records) -> Bool {
   action = step.change.action
   is_same_kind(action, step.operation)
-    and (action is :create(_, _) or before.value(step.record, :key) == action.key())
-    and (every slot: Slot { action.given(slot) == written(step.operation, slot, none) })
+    and (action is :create(_, _) or before.key(step.record) == action.key())
     and (every slot: Slot {
-      value_in(step.change.before, slot) == before.value(step.record, slot)
+      action.given(slot) == after.reading(written(step.operation, slot, none))
     })
-    and every name: Name {
+    and before.shows(step.record, step.change.before)
+    and every name: NameId {
       had = before.has_name(step.record, name)
       has = after.has_name(step.record, name)
       step.takes.has(name) == (has and not had) and step.frees.has(name) == (had and not has)
@@ -248,22 +271,55 @@ internal spec fn describes(step: Step, before: Records, after: Records) -> Bool 
 
 // The operation would give a record a name that another one has.
 internal spec fn clashes(records: Records, record: RecordId, operation: Operation) -> Bool {
-  any other: RecordId, name: Name {
+  any other: RecordId, name: NameId {
     other != record
       and records.has_name(other, name)
       and written(operation, name.slot, records.value(record, name.slot)) == name.value
   }
 }
 
-internal spec fn is_refused(records: Records, record: RecordId, operation: Operation) -> Bool {
-  (operation is not :create(_) and records.value(record, :key) is none)
-    or clashes(records, record, operation)
+// The operation writes links just in link fields.
+internal spec fn is_suited(link_fields: [Text], operation: Operation) -> Bool {
+  every slot: Slot { suits(link_fields, slot, written(operation, slot, none)) }
 }
 
-internal fn operation_of(action: Action) -> Operation {
+// The operation's own record is there, unless it creates it, and so is each one that it links to.
+internal spec fn finds_all(records: Records, record: RecordId, operation: Operation) -> Bool {
+  (operation is :create(_) or records.value(record, :key) is not none)
+    and every slot: Slot { records.finds(record, written(operation, slot, none)) }
+}
+
+internal spec fn is_refused(records: Records, record: RecordId, operation: Operation) -> Bool {
+  not finds_all(records, record, operation)
+    or clashes(records, record, operation)
+    or (operation is :delete and records.is_linked_to(record))
+}
+
+// The same, for an action on a record that's there, in the keys and the text that a caller sees.
+internal spec fn must_refuse(records: Records, record: RecordId, action: Action) -> Bool {
+  names_no_record = any field in records.link_fields {
+    action.given(:field(field)) is some(key)
+      and records.id_of(key) is none
+      and not (action is :create(own_key, _) and own_key == key)
+  }
+
+  takes_a_name = any other: RecordId, slot: Slot {
+    other != record
+      and is_unique(records.unique_fields, slot)
+      and action.given(slot) is not none
+      and action.given(slot) == records.text(other, slot)
+  }
+
+  names_no_record or takes_a_name or (action is :delete(_) and records.is_linked_to(record))
+}
+
+// Looks up the links in an action on this record. Fails if one of them names no record.
+internal fn resolve(records: Records, record: RecordId, action: Action) -> Operation
+    fails NoRecord {
   match action {
-    :create(key, fields) => :create(Record { key, fields })
-    :set_field(_, field, value) => :set_field(field, value)
+    :create(key, fields) => :create(records.resolve(record, key, fields))
+    :set_field(_, field, some(text)) => :set_field(field, records.resolve_field(field, text))
+    :set_field(_, field, none) => :set_field(field, none)
     :rename(_, new_key) => :rename(new_key)
     :delete(_) => :delete
   }
@@ -276,12 +332,13 @@ internal fn make(
   id: ChangeId,
   record: RecordId,
   take operation: Operation,
-) -> Step fails NameTaken {
-  proved require operation is :create(_) or records.value(record, :key) is not none
+) -> Step fails NameTaken | StillLinked {
+  proved require finds_all(records, record, operation) and is_suited(records.link_fields, operation)
 
   claim fails == is_refused(old records, record, operation)
   claim if fails { identical(records, old records) }
   claim records.unique_fields == (old records).unique_fields
+  claim records.link_fields == (old records).link_fields
   claim if succeeds {
     result.change.id == id and result.change.mark == :unticked and result.record == record
   }
@@ -296,17 +353,17 @@ internal fn make(
 
   claim if succeeds { describes(result, old records, records) }
 
-  before = records.row(record)
-  after = effect(operation, before)
+  before = records.record(record)
+  after = effect(operation, records.row(record))
   prove every slot: Slot {
     value_in(after, slot) == written(operation, slot, records.value(record, slot))
   }
 
-  held = records.names(before)
+  held = records.names(records.row(record))
   holds = records.names(after)
-  records.put(record, after)
+  if take after is some(row) { records.put(record, row) } else { records.remove(record) }
   Step {
-    change: Change { id, action: stated(operation, before), before },
+    change: Change { id, action: stated(operation, before, records), before },
     record,
     operation,
     takes: holds.filter(name => not held.has(name)),
@@ -318,12 +375,29 @@ internal fn make(
 // Returns none, and changes nothing, if it can no longer be made.
 internal fn restate(edit records: Records, step: Step) -> Step? {
   if step.operation is not :create(_) and not records.has(step.record) { return none }
+  if step.linked().any(target => target != step.record and not records.has(target)) { return none }
   var restated = make(edit records, step.change.id, step.record, step.operation) catch _ {
     return none
   }
 
   restated.change.mark = step.change.mark
   restated
+}
+
+// Returns the records that a step sets links to.
+internal fn Step.linked(self) -> List<RecordId> {
+  claim every target: RecordId { result.has(target) == sets_link(self, target) }
+
+  match @operation {
+    :create(row) =>
+      row.fields.filter_map((_, value) => if value is :link(target) { target } else { none })
+    :set_field(_, some(:link(target))) => [target]
+    else => []
+  }
+}
+
+internal spec fn sets_link(step: Step, target: RecordId) -> Bool {
+  any slot: Slot { written(step.operation, slot, none) == Value.link(target) }
 }
 
 // Some steps as they're stated against a base, and the records that they lead to.
@@ -357,29 +431,31 @@ internal fn replay(base: Records, steps: [Step]) -> Replayed {
 }
 
 // Returns the record that an operation leaves.
-fn effect(operation: Operation, before: Record?) -> Record? {
+fn effect(operation: Operation, before: Row?) -> Row? {
   match operation {
-    :create(record) => record
+    :create(row) => row
     :set_field(field, value) => {
-      var record = try before
-      if value is some(text) {
-        record.fields[field] = text
-      } else {
-        record.fields.swap_remove(field)
-      }
-
-      record
+      var row = try before
+      if value is some(kept) { row.fields[field] = kept } else { row.fields.swap_remove(field) }
+      row
     }
-    :rename(new_key) => Record { ..try before, key: new_key }
+    :rename(new_key) => Row { ..try before, key: new_key }
     :delete => none
   }
 }
 
-// Returns the operation as an action, with its record's present key.
-fn stated(operation: Operation, before: Record?) -> Action {
+// Returns an operation as an action. Its links are shown by the records that it leads to, since a
+// creation may link to itself.
+fn stated(operation: Operation, before: Record?, after: Records) -> Action {
   match (operation, before) {
-    (:create(record), _) => :create(record.key, record.fields)
-    (:set_field(field, value), some(record)) => :set_field(record.key, field, value)
+    (:create(row), _) => {
+      var fields = Fields()
+      for field, value in row.fields { fields[field] = after.show(value) }
+      :create(row.key, fields)
+    }
+    (:set_field(field, value), some(record)) => {
+      :set_field(record.key, field, value.map(kept => after.show(kept)))
+    }
     (:rename(new_key), some(record)) => :rename(record.key, new_key)
     (:delete, some(record)) => :delete(record.key)
     (_, none) => panic("only a creation has no record before it")

@@ -3,15 +3,17 @@
 
 part proofs/database
 
-import ./changes { Change, Step, are_up_to_date, can_be_made, fits, is_up_to_date, value_at }
-import ./records { Name, Record, RecordId, Records, Slot, is_unique, value_in }
+import ./changes {
+  Change, Step, are_up_to_date, can_be_made, fits, is_up_to_date, key_at, text_at, value_at,
+}
+import ./records { Name, NameId, Record, RecordId, Records, Slot, is_unique, text_in }
 
 // Returns what the record with this key has in a slot, once the changes have been made in order.
 spec fn stored(start: Records, list: [Change], key: Text, slot: Slot) -> Text? {
-  last = list.last() else return start.value_by_key(key, slot)
+  last = list.last() else return start.text_by_key(key, slot)
   earlier = list[..list.size - 1]
   match last.action {
-    :create(target, fields) if target == key => value_in(Record { key, fields }, slot)
+    :create(target, fields) if target == key => text_in(Record { key, fields }, slot)
     :set_field(target, field, value) if target == key and slot == :field(field) => value
     :rename(target, new_key) if new_key == key => {
       if slot == :key { key } else { stored(start, earlier, target, slot) }
@@ -36,7 +38,7 @@ spec fn is_accepted(start: Records, earlier: [Change], change: Change) -> Bool {
   }
 
   keys_are_right and indexes_hold(start, earlier + [change]) and every slot: Slot {
-    value_in(change.before, slot) == stored(start, earlier, change.action.key(), slot)
+    text_in(change.before, slot) == stored(start, earlier, change.action.key(), slot)
   }
 }
 
@@ -60,7 +62,6 @@ spec fn are_accepted(start: Records, list: [Change]) -> Bool {
 internal spec fn arrives_at(start: Records, list: [Change], end: Records) -> Bool {
   opaque
 
-  are_accepted(start, list) and every key: Text, slot: Slot {
-    stored(start, list, key, slot) == end.value_by_key(key, slot)
-  }
+  are_accepted(start, list)
+    and every key: Text, slot: Slot { stored(start, list, key, slot) == end.text_by_key(key, slot) }
 }

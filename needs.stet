@@ -11,7 +11,7 @@ import ./changes {
   Change, ChangeId, Mark, Step, are_up_to_date, can_be_made, fits, has_name, is_new, is_up_to_date,
   only_marks_differ, outcome, value_at,
 }
-import ./records { Name, RecordId, Records, Slot }
+import ./records { Name, NameId, RecordId, Records, Slot, Value }
 
 // What an earlier change does that makes a later one need it.
 pub type Reason =
@@ -48,7 +48,10 @@ internal spec fn directly_needs(later: Step, earlier: Step) -> Bool {
 spec fn is_reason(reason: Reason, later: Step, earlier: Step) -> Bool {
   match reason {
     :creates_record => later.record == earlier.record and earlier.operation is :create(_)
-    :frees_name(name) => later.takes.has(name) and earlier.frees.has(name)
+    :frees_name(name) => {
+      later.change.action.given(name.slot) == name.value
+        and any taken in later.takes { taken.slot == name.slot and earlier.frees.has(taken) }
+    }
     :is_overwritten => {
       later.record == earlier.record and match (earlier.operation, later.operation) {
         (_, :delete) | (:rename(_), :rename(_)) => true
@@ -119,7 +122,7 @@ internal spec fn are_unticked(after: [Step], before: [Step], ids: Set<ChangeId>)
   }
 }
 
-type Resource = existence(RecordId) | contents(RecordId) | slot(RecordId, Slot) | name(Name)
+type Resource = existence(RecordId) | contents(RecordId) | slot(RecordId, Slot) | name(NameId)
 
 // Returns the one slot that a step writes, or none if it writes the whole record.
 fn only_slot(step: Step) -> Slot? {
@@ -173,7 +176,11 @@ internal fn prerequisites(step: Step, earlier: [Step]) -> List<Prerequisite> {
     resource = link else continue
     reason: Reason = match resource {
       :existence(_) => :creates_record
-      :name(name) => :frees_name(name)
+      :name(name) => {
+        // A linked record may have had another key when it was freed, so this is the taker's word.
+        value = step.change.action.given(name.slot) else panic("a change gives the names it takes")
+        :frees_name(Name { slot: name.slot, value })
+      }
       :contents(_) | :slot(_, _) => :is_overwritten
     }
 

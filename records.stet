@@ -1,4 +1,4 @@
-// A set of keyed records, in which no two share a unique name.
+// A set of keyed records, in which no two share a unique name and no link is broken.
 
 must only panic explicitly
 
@@ -29,21 +29,75 @@ NameTaken is Shown {
   fn text(self) -> Text { "another record has {@name}" }
 }
 
+pub data NoRecord { key: Text }
+
+NoRecord is Shown {
+  fn text(self) -> Text { "no record has the key {word(@key)}" }
+}
+
+// Where a link is: the key of the record that holds it, and its field there.
+pub data Link { key: Text, field: Text }
+
+// The record can't be deleted while other records have these links to it. They're sorted by key
+// and then by field.
+pub data StillLinked { key: Text, links: List<Link> } where links.size > 0
+
+StillLinked is Shown {
+  fn text(self) -> Text {
+    first = "the field {word(@links[0].field)} of {word(@links[0].key)}"
+    "{word(@key)} is still linked to by {first} ({@links.size.with_noun("link")} in all)"
+  }
+}
+
 // Identifies a record for its whole life, whereas its key can change and then be reused.
 internal type RecordId = Int
 
+// What a slot stores. A link holds its record's id, and only gets a key when it's shown, so a
+// rename has nothing else to update.
+internal type Value = text(Text) | link(RecordId)
+
+// A Record, a Name and a Link as they're stored.
+internal data Row { key: Text, fields: Map<Text, Value> }
+internal data NameId { slot: Slot, value: Value }
+data LinkId { holder: RecordId, field: Text }
+
+// For each record that others link to, where those links are.
+type Incoming = Map<RecordId, Set<LinkId>>
+
 pub type Records {
   internal readonly unique_fields: List<Text>,
-  rows: Map<RecordId, Record> = Map(),
-  holders: Map<Name, RecordId> = Map(),
+  internal readonly link_fields: List<Text>,
+  rows: Map<RecordId, Row> = Map(),
+  holders: Map<NameId, RecordId> = Map(),
+  incoming: Incoming = Map(),
 }
-  // The index says exactly who holds each name.
-  claim every id: RecordId, name: Name {
+  // No link points at a missing record. Link fields hold only links, and other slots hold none.
+  claim every id: RecordId, slot: Slot {
+    value = value_in(@rows.get(id), slot)
+    suits(@link_fields, slot, value) and if value is some(:link(target)) { @rows.has(target) }
+  }
+
+  // The indexes say exactly who holds each name, and who else links to each record.
+  claim every id: RecordId, name: NameId {
     (@holders.get(name) == id) == holds(@unique_fields, @rows.get(id), name)
   }
 
-// Returns what a record has in a slot. A record that doesn't exist has nothing in any.
-internal spec fn value_in(record: Record?, slot: Slot) -> Text? {
+  claim every target: RecordId, link: LinkId {
+    is_listed(@incoming, target, link)
+      == (link.holder != target and links_by(@rows.get(link.holder), link.field, target))
+  }
+
+// Returns what a record stores in a slot. A record that doesn't exist has nothing in any.
+internal spec fn value_in(row: Row?, slot: Slot) -> Value? {
+  held = try row
+  match slot {
+    :key => :text(held.key)
+    :field(field) => held.fields.get(field)
+  }
+}
+
+// The same, for a record as a caller sees it.
+internal spec fn text_in(record: Record?, slot: Slot) -> Text? {
   held = try record
   match slot {
     :key => held.key
@@ -51,26 +105,42 @@ internal spec fn value_in(record: Record?, slot: Slot) -> Text? {
   }
 }
 
-spec fn is_same_record(a: Record, b: Record) -> Bool {
-  a.key == b.key and every field: Text { a.fields.get(field) == b.fields.get(field) }
+internal spec fn as_text(value: Value?) -> Text? {
+  if value is some(:text(text)) { text } else { none }
 }
 
-internal spec fn Records.value(self, id: RecordId, slot: Slot) -> Text? {
+internal spec fn Records.value(self, id: RecordId, slot: Slot) -> Value? {
   value_in(@rows.get(id), slot)
 }
 
-// Returns what the record with this key has in a slot, or none if there's no such record.
-internal spec fn Records.value_by_key(self, key: Text, slot: Slot) -> Text? {
-  claim every id: RecordId {
-    if @value(id, :key) == key { result == @value(id, slot) }
-  }
+internal spec fn Records.key(self, id: RecordId) -> Text? { as_text(@value(id, :key)) }
 
-  claim result is none or any id: RecordId { @value(id, :key) == key }
-
-  @value(try @holders.get(Name { slot: :key, value: key }), slot)
+// Returns what a caller sees of a value. For a link, that's the key that its record has now.
+internal spec fn Records.reading(self, value: Value?) -> Text? {
+  if value is some(:link(target)) { @key(target) } else { as_text(value) }
 }
 
-internal spec fn Records.has_name(self, id: RecordId, name: Name) -> Bool {
+internal spec fn Records.text(self, id: RecordId, slot: Slot) -> Text? {
+  @reading(@value(id, slot))
+}
+
+// Returns what the record with this key shows in a slot, or none if there's no such record.
+internal spec fn Records.text_by_key(self, key: Text, slot: Slot) -> Text? {
+  claim every id: RecordId {
+    if @key(id) == key { result == @text(id, slot) }
+  }
+
+  claim result is none or any id: RecordId { @key(id) == key }
+
+  @text(try @holders.get(NameId { slot: :key, value: :text(key) }), slot)
+}
+
+// The record is the one with this id, as a caller should see it.
+internal spec fn Records.shows(self, id: RecordId, record: Record?) -> Bool {
+  every slot: Slot { text_in(record, slot) == @text(id, slot) }
+}
+
+internal spec fn Records.has_name(self, id: RecordId, name: NameId) -> Bool {
   holds(@unique_fields, @rows.get(id), name)
 }
 
@@ -81,20 +151,58 @@ internal spec fn is_unique(unique_fields: [Text], slot: Slot) -> Bool {
   }
 }
 
-spec fn holds(unique_fields: [Text], record: Record?, name: Name) -> Bool {
-  is_unique(unique_fields, name.slot) and value_in(record, name.slot) == name.value
+internal spec fn is_link(link_fields: [Text], slot: Slot) -> Bool {
+  slot is :field(field) and link_fields.has(field)
+}
+
+// The value is of the kind that the slot holds.
+internal spec fn suits(link_fields: [Text], slot: Slot, value: Value?) -> Bool {
+  value is none or (value is some(:link(_))) == is_link(link_fields, slot)
+}
+
+// If the value is a link, it's to one of these records or to its own holder.
+internal spec fn Records.finds(self, holder: RecordId, value: Value?) -> Bool {
+  if value is some(:link(target)) { target == holder or @value(target, :key) is not none }
+}
+
+// Another record links to this one.
+internal spec fn Records.is_linked_to(self, target: RecordId) -> Bool {
+  any holder: RecordId, slot: Slot {
+    holder != target and @value(holder, slot) == Value.link(target)
+  }
+}
+
+spec fn holds(unique_fields: [Text], row: Row?, name: NameId) -> Bool {
+  is_unique(unique_fields, name.slot) and value_in(row, name.slot) == name.value
+}
+
+spec fn links_by(row: Row?, field: Text, target: RecordId) -> Bool {
+  value_in(row, :field(field)) == Value.link(target)
+}
+
+spec fn is_listed(incoming: Incoming, target: RecordId, link: LinkId) -> Bool {
+  incoming.get(target) is some(links) and links.has(link)
 }
 
 // Two of the records share a key, or a value in a unique field.
 internal spec fn have_a_clash(records: [Record], unique_fields: [Text]) -> Bool {
-  any later in 0..records.size, earlier in 0..later, name: Name {
-    holds(unique_fields, records[later], name) and holds(unique_fields, records[earlier], name)
+  any later in 0..records.size, earlier in 0..later, slot: Slot {
+    is_unique(unique_fields, slot)
+      and text_in(records[later], slot) is not none
+      and text_in(records[later], slot) == text_in(records[earlier], slot)
+  }
+}
+
+// One of the records has a link that names none of them.
+internal spec fn have_a_broken_link(records: [Record], link_fields: [Text]) -> Bool {
+  any holder in records, field in link_fields {
+    holder.fields.get(field) is some(key) and not any record in records { record.key == key }
   }
 }
 
 // These are just the listed records, and each one's id is its position.
 internal spec fn Records.are_just(self, records: [Record]) -> Bool {
-  every id: RecordId, slot: Slot { @value(id, slot) == value_in(records.get(id), slot) }
+  every id: RecordId { @shows(id, records.get(id)) }
 }
 
 // No two records share a key, or a value in a unique field.
@@ -102,120 +210,224 @@ pub proof fn names_are_unique(all: Records, a: RecordId, b: RecordId, slot: Slot
   require a != b and all.value(a, slot) is not none
   require if slot is :field(field) { all.unique_fields.has(field) }
 
-  claim all.value(a, slot) != all.value(b, slot)
+  claim all.value(a, slot) != all.value(b, slot) and all.text(a, slot) != all.text(b, slot)
 
-  if all.value(a, slot) is some(value) { prove all.holders.get(Name { slot, value }) == a }
+  if all.value(a, slot) is some(value) { prove all.holders.get(NameId { slot, value }) == a }
 }
 
-// Fails if two of the records share a key, or a value in one of the unique fields.
-internal fn Records.new(records: [Record], unique_fields: [Text] = []) -> Records fails NameTaken {
-  claim fails == have_a_clash(records, unique_fields)
+// Fails if two of the records share a key or a value in one of the unique fields, or if a link
+// names none of them.
+internal fn Records.new(
+  records: [Record],
+  unique_fields: [Text] = [],
+  link_fields: [Text] = [],
+) -> Records fails NameTaken | NoRecord {
+  claim fails == (have_a_clash(records, unique_fields) or have_a_broken_link(records, link_fields))
   claim if succeeds {
-    result.are_just(records) and result.unique_fields == unique_fields
+    result.are_just(records)
+      and result.unique_fields == unique_fields
+      and result.link_fields == link_fields
   }
 
-  var all = Records { unique_fields }
-  for id, record in records {
-    invariant all.are_just(records[..id]) and all.unique_fields == unique_fields
+  // A link may name a later record, so they all go in without their links first.
+  var all = Records { unique_fields, link_fields }
+  for id, record in records { all.put(id, without_links(record, link_fields)) }
+  if link_fields.is_empty() { return all }
 
-    all.put(id, record)
-  }
-
+  for id, record in records { all.put(id, all.resolve(id, record.key, record.fields)) }
   all
+}
+
+fn without_links(record: Record, link_fields: [Text]) -> Row {
+  var fields = Map<Text, Value>()
+  for field, text in record.fields {
+    if not link_fields.has(field) { fields[field] = :text(text) }
+  }
+
+  Row { key: record.key, fields }
 }
 
 pub fn Records.size(self) -> Int { @rows.size }
 
 pub fn Records.get(self, key: Str) -> Record? {
   claim if result is some(record) {
-    record.key == key and any id: RecordId { @value(id, :key) == key }
+    record.key == key and any id: RecordId { @key(id) == key }
   }
 
-  claim every id: RecordId, slot: Slot {
-    if @value(id, :key) == key { value_in(result, slot) == @value(id, slot) }
+  claim every id: RecordId {
+    if @key(id) == key { @shows(id, result) }
   }
 
-  claim every slot: Slot { value_in(result, slot) == @value_by_key(key, slot) }
+  claim every slot: Slot { text_in(result, slot) == @text_by_key(key, slot) }
 
-  @row(try @id_of(key))
+  @record(try @id_of(key))
 }
 
 // Returns the records in the order of their keys.
 pub fn Records.list(self) -> List<Record> {
   claim result.size == @size()
   claim every at in 1..result.size { result[at - 1].key <= result[at].key }
-  claim every _, row in @rows {
-    any record in result { is_same_record(record, row) }
+  claim every id, _ in @rows {
+    any record in result { @shows(id, record) }
   }
 
   claim every record in result {
-    any _, row in @rows { is_same_record(record, row) }
+    any id, _ in @rows { @shows(id, record) }
   }
 
-  var records = @rows.values().map(in_field_order)
+  var records = @rows.keys().map(id => @in_field_order(id))
   records.sort_by(record => record.key[..])
   records
 }
 
 internal fn Records.id_of(self, key: Str) -> RecordId? {
-  claim every id: RecordId { (result == id) == (@value(id, :key) == key) }
+  claim every id: RecordId { (result == id) == (@key(id) == key) }
 
-  @holders.get(Name { slot: :key, value: key })
+  @holders.get(NameId { slot: :key, value: :text(key) })
 }
 
-internal fn Records.has(self, id: RecordId) -> Bool { @rows.has(id) }
+internal fn Records.has(self, id: RecordId) -> Bool {
+  claim result == (@value(id, :key) is not none)
 
-internal fn Records.row(self, id: RecordId) -> Record? {
+  @rows.has(id)
+}
+
+internal fn Records.row(self, id: RecordId) -> read Row? {
   claim every slot: Slot { value_in(result, slot) == @value(id, slot) }
 
-  in_field_order(try @rows.get(id))
+  @rows.get(id)
+}
+
+internal fn Records.record(self, id: RecordId) -> Record? {
+  claim @shows(id, result)
+
+  if @rows.has(id) { @in_field_order(id) } else { none }
+}
+
+// A Map's order depends on its history. Sorting keeps that from showing which edit came first.
+fn Records.in_field_order(self, id: RecordId) -> Record {
+  proved require @rows.has(id)
+
+  claim @shows(id, result)
+
+  row = @rows[id]
+  var fields = Fields()
+  for field in row.fields.keys().sorted() { fields[field] = @show(row.fields[field]) }
+  Record { key: row.key, fields }
+}
+
+internal fn Records.show(self, value: Value) -> Text {
+  proved require @reading(value) is not none
+
+  claim result == @reading(value)
+
+  match value {
+    :text(text) => text
+    :link(target) => @rows[target].key
+  }
+}
+
+// Returns what to store for a text in this field. Fails if it's a link that names no record.
+internal fn Records.resolve_field(self, field: Str, text: Str) -> Value fails NoRecord {
+  claim fails == (@link_fields.has(field) and @id_of(text) is none)
+  claim if succeeds {
+    @reading(result) == text and suits(@link_fields, :field(field), result)
+  }
+
+  if not @link_fields.has(field) { return :text(text) }
+  :link(@id_of(text) else fail NoRecord { key: text })
+}
+
+// Returns what to store for a whole record, which may link to its own key.
+internal fn Records.resolve(self, id: RecordId, key: Str, fields: Fields) -> Row fails NoRecord {
+  var values = Map<Text, Value>()
+  for field, text in fields {
+    is_own = @link_fields.has(field) and text == key
+    values[field] = if is_own { :link(id) } else { @resolve_field(field, text) }
+  }
+
+  Row { key, fields: values }
 }
 
 // Returns the unique names that a record holds.
-internal fn Records.names(self, record: Record?) -> List<Name> {
-  claim every name: Name { result.has(name) == holds(@unique_fields, record, name) }
+internal fn Records.names(self, row: Row?) -> List<NameId> {
+  claim every name: NameId { result.has(name) == holds(@unique_fields, row, name) }
 
-  held = record else return []
-  var names: List<Name> = [Name { slot: :key, value: held.key }]
+  held = row else return []
+  var names: List<NameId> = [NameId { slot: :key, value: :text(held.key) }]
   for field in @unique_fields {
-    if held.fields.get(field) is some(value) { names.push(Name { slot: :field(field), value }) }
+    if held.fields.get(field) is some(value) { names.push(NameId { slot: :field(field), value }) }
   }
 
   names
 }
 
-// Adds or replaces a record, or removes it if it's none. A refusal changes nothing.
-internal fn Records.put(edit self, id: RecordId, record: Record?) fails NameTaken {
-  claim fails == any other: RecordId, name: Name {
-    other != id
-      and holds(@unique_fields, record, name)
-      and holds(@unique_fields, (old @rows).get(other), name)
+// Adds or replaces a record. A refusal changes nothing.
+internal fn Records.put(edit self, id: RecordId, take row: Row) fails NameTaken {
+  proved require every slot: Slot {
+    suits(@link_fields, slot, value_in(row, slot)) and @finds(id, value_in(row, slot))
+  }
+
+  claim fails == any other: RecordId, name: NameId {
+    other != id and holds(@unique_fields, row, name) and (old self).has_name(other, name)
   }
 
   claim if fails { identical(self, old self) }
-  claim @unique_fields == old @unique_fields
+  claim @unique_fields == old @unique_fields and @link_fields == old @link_fields
   claim if succeeds {
     every other: RecordId, slot: Slot {
       @value(other, slot)
-        == if other == id { value_in(record, slot) } else { (old self).value(other, slot) }
+        == if other == id { value_in(row, slot) } else { (old self).value(other, slot) }
     }
   }
 
-  wanted = @names(record)
+  wanted = @names(row)
   for name in wanted {
     if @holders.get(name) is some(holder) and holder != id {
-      prove holds(@unique_fields, record, name) and holds(@unique_fields, @rows.get(holder), name)
-      fail NameTaken { name }
+      prove holds(@unique_fields, row, name) and holds(@unique_fields, @rows.get(holder), name)
+      fail NameTaken { name: Name { slot: name.slot, value: @show(name.value) } }
     }
   }
 
   hand_over(edit @holders, id, @names(@rows.get(id)), wanted)
-  if record is some(kept) { @rows[id] = kept } else { @rows.swap_remove(id) }
+  if @rows.get(id) is some(previous) { unlist_links(edit @incoming, id, previous, @link_fields) }
+  list_links(edit @incoming, id, row, @link_fields)
+  @rows[id] = row
+}
+
+// Removes a record, unless another one links to it. A refusal changes nothing.
+internal fn Records.remove(edit self, id: RecordId) fails StillLinked {
+  claim fails == (old self).is_linked_to(id)
+  claim if fails { identical(self, old self) }
+  claim @unique_fields == old @unique_fields and @link_fields == old @link_fields
+  claim if succeeds {
+    every other: RecordId, slot: Slot {
+      @value(other, slot) == if other == id { none } else { (old self).value(other, slot) }
+    }
+  }
+
+  row = @rows.get(id) else return
+  links = @links_to(id)
+  if not links.is_empty() { fail StillLinked { key: row.key, links } }
+
+  hand_over(edit @holders, id, @names(row), [])
+  unlist_links(edit @incoming, id, row, @link_fields)
+  @rows.swap_remove(id)
+}
+
+// Returns the other records' links to this one, sorted by key and then by field.
+fn Records.links_to(self, target: RecordId) -> List<Link> {
+  claim result.is_empty() == not @is_linked_to(target)
+
+  incoming = @incoming.get(target) else return []
+  var links = incoming.keys().map(link => Link { key: @rows[link.holder].key, field: link.field })
+  links.sort_by(link => (link.key[..], link.field[..]))
+  links
 }
 
 // Frees the names that a record held, and gives it the ones that it wants.
-fn hand_over(edit holders: Map<Name, RecordId>, id: RecordId, held: [Name], wanted: [Name]) {
-  claim every name: Name {
+fn hand_over(edit holders: Map<NameId, RecordId>, id: RecordId, held: [NameId], wanted: [NameId]) {
+  claim every name: NameId {
     holders.get(name)
       == if wanted.has(name) {
         some(id)
@@ -230,11 +442,40 @@ fn hand_over(edit holders: Map<Name, RecordId>, id: RecordId, held: [Name], want
   for name in wanted { holders[name] = id }
 }
 
-// A Map's order depends on its history. Sorting keeps that from showing which edit came first.
-fn in_field_order(record: Record) -> Record {
-  claim is_same_record(result, record)
+// Adds a record's links to the index, except for those to itself.
+fn list_links(edit incoming: Incoming, holder: RecordId, row: Row, link_fields: [Text]) {
+  claim every target: RecordId, link: LinkId {
+    is_listed(incoming, target, link)
+      == (is_listed(old incoming, target, link)
+        or (link.holder == holder
+          and holder != target
+          and link_fields.has(link.field)
+          and links_by(row, link.field, target)))
+  }
 
-  var fields = Fields()
-  for field in record.fields.keys().sorted() { fields[field] = record.fields[field] }
-  Record { key: record.key, fields }
+  for field in link_fields {
+    if row.fields.get(field) is some(:link(target)) and target != holder {
+      incoming.get_or_insert(target, Set()).add(LinkId { holder, field })
+    }
+  }
+}
+
+// Takes a record's links out of the index.
+fn unlist_links(edit incoming: Incoming, holder: RecordId, row: Row, link_fields: [Text]) {
+  claim every target: RecordId, link: LinkId {
+    is_listed(incoming, target, link)
+      == (is_listed(old incoming, target, link)
+        and not (link.holder == holder
+          and link_fields.has(link.field)
+          and links_by(row, link.field, target)))
+  }
+
+  for field in link_fields {
+    some(:link(target)) = row.fields.get(field) else continue
+    edit links = incoming.get(target) else continue
+    links.swap_remove(LinkId { holder, field })
+
+    // An empty entry would make the same records compare as different, and a preview as stale.
+    if links.is_empty() { incoming.swap_remove(target) }
+  }
 }

@@ -27,14 +27,44 @@ test "each unique field has its own names, and may be left out" {
   expect Records.new(all, ["mail", "badge"]).size() == 3
 }
 
+fn Records.put_text(edit self, id: RecordId, text: Str) {
+  given = record(text)
+  @put(id, @resolve(id, given.key, given.fields))
+}
+
 test "replacing or removing a record frees its names, and a refusal changes nothing" {
   var all = Records.new([record("ann mail=a"), record("bo mail=b")], ["mail"])
-  expect all.put(1, record("cy mail=a")) fails NameTaken { .. }
+  expect all.put_text(1, "cy mail=a") fails NameTaken { .. }
   expect all.get("bo") == record("bo mail=b") and all.get("cy") is none
 
-  all.put(0, record("di mail=d"))
-  all.put(1, record("ann mail=a"))
-  all.put(0, none)
-  all.put(2, record("di mail=d x=1"))
+  all.put_text(0, "di mail=d")
+  all.put_text(1, "ann mail=a")
+  all.remove(0)
+  all.put_text(2, "di mail=d x=1")
   expect all.list() == [record("ann mail=a"), record("di mail=d x=1")]
+}
+
+test "a link may name a later record or its own, and is shown by that record's present key" {
+  var all = Records.new([record("ann boss=bo pal=bo"), record("bo boss=bo")], [], ["boss"])
+  all.put_text(1, "bob boss=bob")
+  all.put_text(2, "bo")
+  expect all.list() == [record("ann boss=bob pal=bo"), record("bo"), record("bob boss=bob")]
+}
+
+test "a record can't be removed until the other records' links to it have gone" {
+  start = [record("ops lead=ops"), record("bo team=ops lead=ops"), record("ann team=ops")]
+  var all = Records.new(start, link_fields: ["team", "lead"])
+  expect all.remove(0) fails StillLinked {
+    key: "ops",
+    links: [
+      Link { key: "ann", field: "team" },
+      Link { key: "bo", field: "lead" },
+      Link { key: "bo", field: "team" },
+    ],
+  }
+
+  all.remove(1)
+  all.put_text(2, "ann")
+  all.remove(0)
+  expect all.list() == [record("ann")]
 }

@@ -5,7 +5,7 @@ part of changes
 internal proof fn same_outcome(a: [Step], b: [Step]) {
   require are_same_changes(a, b)
 
-  claim every record: RecordId, slot: Slot, start: Text? {
+  claim every record: RecordId, slot: Slot, start: Value? {
     outcome(a, record, slot, start) == outcome(b, record, slot, start)
   }
 
@@ -16,7 +16,7 @@ internal proof fn marks_dont_matter(base: Records, a: [Step], b: [Step]) {
   require only_marks_differ(a, b) and can_be_made(base, b) and are_up_to_date(base, b)
 
   claim can_be_made(base, a) and are_up_to_date(base, a)
-  claim every record: RecordId, slot: Slot, start: Text? {
+  claim every record: RecordId, slot: Slot, start: Value? {
     outcome(a, record, slot, start) == outcome(b, record, slot, start)
   }
 
@@ -88,7 +88,7 @@ internal proof fn each_one_fits(base: Records, steps: [Step], at: Int) {
 }
 
 internal spec fn has_no_clash(base: Records, steps: [Step]) -> Bool {
-  every a: RecordId, b: RecordId, name: Name {
+  every a: RecordId, b: RecordId, name: NameId {
     if a != b and has_name(base, steps, a, name) { not has_name(base, steps, b, name) }
   }
 }

@@ -9,13 +9,13 @@ spec fn mirrors(base: Records, steps: [Step]) -> Bool {
   opaque
 
   (every key: Text, slot: Slot, record: RecordId {
-    if value_at(base, steps, record, :key) == key {
-      stored(base, listed(steps), key, slot) == value_at(base, steps, record, slot)
+    if key_at(base, steps, record) == key {
+      stored(base, listed(steps), key, slot) == text_at(base, steps, record, slot)
     }
   })
     and every key: Text, slot: Slot {
       stored(base, listed(steps), key, slot) is none
-        or any record: RecordId { value_at(base, steps, record, :key) == key }
+        or any record: RecordId { key_at(base, steps, record) == key }
     }
 }
 
@@ -23,11 +23,11 @@ proof fn keys_are_unique(base: Records, steps: [Step]) {
   require can_be_made(base, steps)
 
   claim every a: RecordId, b: RecordId, key: Text {
-    if value_at(base, steps, a, :key) == key and value_at(base, steps, b, :key) == key { a == b }
+    if key_at(base, steps, a) == key and key_at(base, steps, b) == key { a == b }
   } by {
     // A key is a name like any other.
     changes.names_stay_unique(base, steps)
-    prove changes.has_name(base, steps, a, Name { slot: :key, value: key })
+    prove changes.has_name(base, steps, a, NameId { slot: :key, value: :text(key) })
   }
 }
 
@@ -43,8 +43,8 @@ proof fn still_mirrors(base: Records, earlier: [Step], step: Step) {
   changes.others_stay_absent(base, earlier)
   prove identical(listed(steps), listed(earlier) + [step.change])
   prove every key: Text, slot: Slot, record: RecordId {
-    if value_at(base, steps, record, :key) == key {
-      stored(base, listed(steps), key, slot) == value_at(base, steps, record, slot)
+    if key_at(base, steps, record) == key {
+      stored(base, listed(steps), key, slot) == text_at(base, steps, record, slot)
     }
   } by {
     if record != step.record {
@@ -54,10 +54,10 @@ proof fn still_mirrors(base: Records, earlier: [Step], step: Step) {
 
   prove every key: Text, slot: Slot {
     if stored(base, listed(steps), key, slot) is not none {
-      any record: RecordId { value_at(base, steps, record, :key) == key }
+      any record: RecordId { key_at(base, steps, record) == key }
     }
   } by {
-    if value_at(base, steps, step.record, :key) != key {
+    if key_at(base, steps, step.record) != key {
       prove stored(base, listed(earlier), key, slot) is not none
     }
   }
@@ -83,10 +83,14 @@ proof fn one_is_accepted(base: Records, earlier: [Step], step: Step) {
   }
 
   changes.others_stay_absent(base, earlier)
-  if value_at(base, earlier + [step], step.record, :key) is some(key) {
-    prove changes.has_name(base, earlier + [step], step.record, Name { slot: :key, value: key })
+  if key_at(base, earlier + [step], step.record) is some(key) {
+    prove changes.has_name(base, earlier + [step], step.record, NameId {
+      slot: :key,
+      value: :text(key),
+    })
+
     prove every other: RecordId {
-      if other != step.record { value_at(base, earlier, other, :key) != key }
+      if other != step.record { key_at(base, earlier, other) != key }
     }
   }
 }
@@ -115,6 +119,6 @@ internal proof fn keeps_in_step(base: Records, steps: [Step], end: Records) {
   }
 
   prove every key: Text, slot: Slot {
-    stored(base, listed(steps), key, slot) == end.value_by_key(key, slot)
+    stored(base, listed(steps), key, slot) == end.text_by_key(key, slot)
   }
 }

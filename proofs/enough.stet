@@ -8,7 +8,12 @@ part of needs
 
 // The selected steps can go ahead of the others, since any two that write one slot keep their
 // order.
-internal proof fn selected_can_go_first(steps: [Step], record: RecordId, slot: Slot, start: Text?) {
+internal proof fn selected_can_go_first(
+  steps: [Step],
+  record: RecordId,
+  slot: Slot,
+  start: Value?,
+) {
   require is_closed(steps)
 
   claim outcome(unselected(steps), record, slot, outcome(selected(steps), record, slot, start))
@@ -26,7 +31,7 @@ spec fn writes(step: Step, record: RecordId, slot: Slot) -> Bool {
   step.record == record and (only_slot(step) is none or only_slot(step) == slot)
 }
 
-proof fn left_alone(steps: [Step], record: RecordId, slot: Slot, start: Text?) {
+proof fn left_alone(steps: [Step], record: RecordId, slot: Slot, start: Value?) {
   require every step in steps { not writes(step, record, slot) }
 
   claim outcome(steps, record, slot, start) == start
@@ -47,7 +52,7 @@ internal spec fn differs_by(base: Records, steps: [Step], made: [Step], left_out
   }
 
   // A name is only still in use if a step that frees it was left out.
-  names = every record: RecordId, name: Name {
+  names = every record: RecordId, name: NameId {
     if has_name(base, made, record, name) and not has_name(base, steps, record, name) {
       any step in left_out { step.frees.has(name) }
     }
@@ -112,7 +117,7 @@ internal proof fn prerequisites_are_enough(
   claim fits(base, made, step)
 
   changes.names_stay_unique(base, made)
-  prove every other: RecordId, name: Name {
+  prove every other: RecordId, name: NameId {
     if other != step.record and has_name(base, made, other, name) {
       not has_name(base, made + [step], step.record, name)
     }
@@ -153,7 +158,7 @@ internal proof fn selection_can_be_made(base: Records, front: [Step], back: [Ste
 }
 
 // Partway through the remainder, the records are as if the front had simply been selected too.
-proof fn partway(front: [Step], back: [Step], record: RecordId, slot: Slot, start: Text?) {
+proof fn partway(front: [Step], back: [Step], record: RecordId, slot: Slot, start: Value?) {
   require is_closed(front + back)
 
   claim outcome(
@@ -227,7 +232,7 @@ internal proof fn remainder_can_be_made(
     prove identical(unselected(front), unselected(earlier) + [step])
     finds_its_record(base, applied, earlier, step, back)
     unique_partway(base, applied, front, back)
-    prove every other: RecordId, name: Name {
+    prove every other: RecordId, name: NameId {
       if other != step.record and has_name(applied, unselected(earlier), other, name) {
         not has_name(applied, unselected(earlier) + [step], step.record, name)
       }
@@ -247,7 +252,7 @@ proof fn unique_partway(base: Records, applied: Records, front: [Step], back: [S
 
   selection_can_be_made(base, front, back)
   changes.names_stay_unique(base, front + selected(back))
-  prove every record: RecordId, name: Name {
+  prove every record: RecordId, name: NameId {
     has_name(applied, unselected(front), record, name)
       == has_name(base, front + selected(back), record, name)
   } by {
