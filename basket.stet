@@ -72,7 +72,7 @@ pub type Basket {
   next_change: ChangeId,
   next_record: RecordId,
 }
-  // The draft is always what the pending changes make of the base, and has the same unique fields.
+  // The draft is always what the pending changes make of the base, and has the same kinds of field.
   claim changes.leads_to(@base, @steps, @draft)
 
   // No two changes get the same id, even once the first has been applied or discarded.
@@ -97,22 +97,25 @@ pub type Basket {
   // The selection is always the ticked changes, all that they need, and nothing else.
   claim needs.is_closed(@steps) and needs.is_minimal(@steps)
 
-// Starts an empty basket. Fails if two of the records share a key, or a value in one of the unique
-// fields.
-pub fn Basket.new(base: [Record], unique_fields: [Text] = []) -> Basket fails NameTaken | NoRecord {
-  claim fails == records.have_a_clash(base, unique_fields)
+// Starts an empty basket. A link field holds the key of a record. Fails if two of the records share
+// a key or a value in one of the unique fields, or if a link names none of them.
+pub fn Basket.new(base: [Record], unique_fields: [Text] = [], link_fields: [Text] = []) -> Basket
+    fails NameTaken | NoRecord {
+  claim fails
+    == (records.have_a_clash(base, unique_fields) or records.have_a_broken_link(base, link_fields))
   claim if succeeds {
     result.base.are_just(base)
       and result.base.unique_fields == unique_fields
+      and result.base.link_fields == link_fields
       and result.steps.is_empty()
   }
 
-  start = Records.new(base, unique_fields)
+  start = Records.new(base, unique_fields, link_fields)
   Basket { base: start, draft: start, steps: [], next_change: 1, next_record: base.size }
 }
 
-// Adds a pending change. Its key is looked up in the draft, so it sees the changes before it. A
-// refusal leaves the basket as it was.
+// Adds a pending change. Its key and its links are looked up in the draft, so it sees the changes
+// before it. A refusal leaves the basket as it was.
 pub fn Basket.add(edit self, action: Action) -> ignorable ChangeId
     fails NoRecord | NameTaken | StillLinked {
   // A change is only refused if its key or a link is unknown, if it would take another record's

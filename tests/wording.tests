@@ -1,6 +1,6 @@
 // Keys, fields and values can be any text, and what's shown of them mustn't mislead.
 
-import basket { Action, Change, Name, NameTaken, NoRecord, Reason, Record }
+import basket { Action, Change, Link, Name, NameTaken, NoRecord, Reason, Record, StillLinked }
 
 // Each text that's one or two of these pieces, which resemble the wording itself and its escapes.
 fn awkward_texts() -> List<Text> {
@@ -67,10 +67,28 @@ test "different names never read alike" {
   }
 }
 
+fn refusals_with(a: Text, b: Text) -> List<StillLinked> {
+  [
+    StillLinked { key: a, links: [Link { key: "a", field: b }] },
+    StillLinked { key: "a", links: [Link { key: a, field: b }] },
+  ]
+}
+
+test "refusals to delete that name different records or links never read alike" {
+  var meanings = Map<Text, StillLinked>()
+  texts = awkward_texts()
+  for a in texts {
+    for b in texts {
+      for meant in refusals_with(a, b) { expect meanings.get_or_insert("{meant}", meant) == meant }
+    }
+  }
+}
+
 test "no text can start a line, move the cursor or turn the line around" (a: Text, b: Text) {
   text = a + each("", "\n", "\r", "\u{1b}[2K", "\u{9b}", "\u{2028}", "\u{202e}") + b
   var shown = changes_with(text, text).map(meant => "{meant}")
   shown.push("{NoRecord { key: text }}")
+  for refusal in refusals_with(text, text) { shown.push("{refusal}") }
   for name in names_with(text, text) {
     shown.push("{NameTaken { name }}")
     shown.push("{Reason.frees_name(name)}")

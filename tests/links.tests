@@ -1,0 +1,206 @@
+// Records that link to one another.
+
+import basket { Action, Basket, Link, Name, NameTaken, NoRecord, Record, Stale, StillLinked }
+import ../helpers { fields, lines, record }
+
+fn started_from(records: [Record]) -> Basket {
+  Basket.new(records, unique_fields: ["desk"], link_fields: ["team", "manager", "desk"])
+}
+
+fn office_with(actions: [Action]) -> Basket {
+  var basket = started_from([
+    record("ops"),
+    record("dev"),
+    record("d1"),
+    record("ann team=ops manager=ann"),
+    record("bo team=ops desk=d1"),
+  ])
+
+  for action in actions { basket.add(action) }
+  basket
+}
+
+// Returns the refusal's line, and checks that it left no trace.
+fn refusal(start: Basket, action: Action) -> Text {
+  var basket = copy start
+  _ = basket.add(action) catch e {
+    expect "{basket.draft.list()}" == "{start.draft.list()}" and basket.pending() == start.pending()
+    return "{e}"
+  }
+
+  "accepted"
+}
+
+fn lost_with(basket: Basket, id: Int) -> List<Int> {
+  basket.losses([id]).also_lost.map(change => change.id)
+}
+
+test "a link that names no record is refused" {
+  basket = office_with([])
+  expect refusal(basket, :set_field("bo", "team", "nope")) == "no record has the key nope"
+  expect refusal(basket, :create("cy", fields("team=nope"))) == "no record has the key nope"
+  expect refusal(basket, :set_field("bo", "team", "")) == `no record has the key ""`
+  expect refusal(basket, :set_field("bo", "role", "nope")) == "accepted"
+  expect started_from([record("bo team=ops")]) fails NoRecord { key: "ops" }
+}
+
+test "a link is looked up in the draft" {
+  basket = office_with([:rename("ops", "infra"), :delete("dev"), :create("", fields(""))])
+  expect refusal(basket, :set_field("bo", "team", "ops")) == "no record has the key ops"
+  expect refusal(basket, :set_field("bo", "team", "dev")) == "no record has the key dev"
+  expect refusal(basket, :set_field("bo", "team", each("infra", ""))) == "accepted"
+}
+
+test "an unknown key is reported before a name that's taken" {
+  basket = office_with([])
+  expect refusal(basket, :set_field("cy", "team", "nope")) == "no record has the key cy"
+  expect refusal(basket, :create("bo", fields("manager=x team=y"))) == "no record has the key x"
+  expect refusal(basket, :create("bo", fields("manager=bo"))) == "another record has the key bo"
+  expect started_from([record("bo team=ops"), record("bo")]) fails NameTaken { .. }
+}
+
+test "links may form a circle, whose records then can't be deleted" {
+  basket = started_from([record("ann manager=bo"), record("bo manager=ann")])
+  expect refusal(basket, :delete("ann"))
+    == "ann is still linked to by the field manager of bo (1 link in all)"
+  expect refusal(basket, :delete("bo"))
+    == "bo is still linked to by the field manager of ann (1 link in all)"
+}
+
+test "a deletion is refused with every other record's link, under the keys in the draft" {
+  var basket = office_with([])
+  expect basket.add(:delete("ops")) fails StillLinked {
+    key: "ops",
+    links: [Link { key: "ann", field: "team" }, Link { key: "bo", field: "team" }],
+  }
+
+  expect refusal(basket, :delete("ann")) == "accepted"  // She's her own manager.
+
+  basket.add(:rename("bo", "al"))
+  basket.add(:rename("ops", "infra"))
+  expect refusal(basket, :delete("infra"))
+    == "infra is still linked to by the field team of al (2 links in all)"
+}
+
+fn team_renamed() -> Basket {
+  office_with([
+    :rename("ops", "infra"),
+    :create("cy", fields("team=infra")),
+    :set_field("ann", "team", "dev"),
+  ])
+}
+
+test "a rename changes every link to its record, as one change" {
+  basket = team_renamed()
+  expect basket.draft.get("bo") == record("bo team=infra desk=d1")
+  expect basket.base.get("bo") == record("bo team=ops desk=d1")
+  expect lines(basket.pending())
+    == ["rename ops to infra", "create cy", "edit ann: team infra -> dev"]
+}
+
+test "a rename can be applied after the changes that link to its record" {
+  var basket = team_renamed()
+  basket.tick([2, 3])
+  expect basket.pending()[0].mark == :unticked
+
+  preview = basket.preview()
+  expect preview.records.get("cy") == record("cy team=ops")
+  expect preview.records.get("bo") == record("bo team=ops desk=d1")
+  expect preview.applied[0].action == :create("cy", fields("team=ops"))
+  expect "{preview.applied[1]}" == "edit ann: team ops -> dev"
+
+  basket.apply(preview)
+  basket.tick_all()
+  basket.apply(basket.preview())
+  expect basket.base.get("cy") == record("cy team=infra")
+  expect basket.base.get("bo") == record("bo team=infra desk=d1")
+}
+
+test "a rename can be applied before the changes that link to its record" {
+  var basket =
+    office_with([:set_field("bo", "team", "dev"), :rename("dev", "web"), :rename("ops", "dev")])
+  basket.tick([3])
+  basket.apply(basket.preview())
+  expect lines(basket.pending()) == ["edit bo: team dev -> web"]
+}
+
+test "discarding a rename restates the links to its record" {
+  var basket = team_renamed()
+  expect lost_with(basket, 1).is_empty()
+  basket.discard(basket.losses([1]))
+  expect basket.pending()[0].action == :create("cy", fields("team=ops"))
+  expect basket.pending()[1].before == record("ann team=ops manager=ann")
+}
+
+test "a record's links to itself follow it, from its creation on" {
+  basket =
+    office_with([:create("cy", fields("team=dev manager=cy")), :rename("cy", "di"), :delete("di")])
+  expect basket.pending()[0].action is :create("cy", given) and given.keys() == ["team", "manager"]
+  expect basket.pending().map(change => change.before)
+    == [none, some(record("cy team=dev manager=cy")), some(record("di team=dev manager=di"))]
+}
+
+fn team_created() -> Basket {
+  office_with([
+    :create("sec", fields("")),
+    :set_field("bo", "team", "sec"),
+    :create("cy", fields("team=sec manager=cy")),
+  ])
+}
+
+test "an edit or a whole creation is lost if its linked record is never created" {
+  expect lost_with(team_created(), 1) == [2, 3]
+}
+
+fn key_reused() -> Basket {
+  office_with([:rename("ops", "old"), :create("ops", fields("")), :set_field("bo", "team", "ops")])
+}
+
+test "a link never passes to another record that has its key" {
+  basket = key_reused()
+  expect "{basket.pending()[2]}" == "edit bo: team old -> ops"
+  expect lost_with(basket, 1) == [2, 3]
+}
+
+fn team_emptied() -> Basket {
+  office_with([
+    :set_field("ann", "team", "dev"),
+    :delete("bo"),
+    :set_field("dev", "color", "red"),
+    :delete("ops"),
+  ])
+}
+
+test "a deletion is lost if its record would still be linked to in its turn" {
+  var basket = team_emptied()
+  expect lost_with(basket, 1) == [4]
+  basket.add(:delete("ann"))
+  expect lost_with(basket, 1) == [4]
+}
+
+test "no two records link to the same one by a unique field, whatever it's called" {
+  basket = office_with([:rename("d1", "d2"), :create("d1", fields("desk=d1"))])
+  expect refusal(basket, :set_field("ann", "desk", "d2")) == "another record has the desk d2"
+  expect refusal(basket, :set_field("ann", "desk", "d1")) == "another record has the desk d1"
+  expect refusal(basket, :set_field("ann", "team", "d2")) == "accepted"
+  expect started_from([record("a desk=b"), record("b desk=b")]) fails NameTaken {
+    name: Name { slot: :field("desk"), value: "b" },
+  }
+}
+
+test "a list of losses is stale once a link in it would be shown by another key" {
+  var basket = team_renamed()
+  losses = basket.losses([2])
+  basket.discard(basket.losses([1]))
+  expect basket.discard(losses) fails Stale {}
+}
+
+test "a preview isn't stale for a link that has come and gone" {
+  var basket = office_with([])
+  shown = basket.preview()
+  basket.add(:set_field("bo", "team", "dev"))
+  basket.add(:set_field("bo", "team", "ops"))
+  basket.tick_all()
+  basket.apply(basket.preview())
+  expect basket.apply(shown) succeeds
+}
