@@ -54,13 +54,15 @@ internal type Operation =
   | delete
 
 // An operation on a record. The first two fields never change, and the rest follow from them and
-// from the earlier steps: how it's stated, and the unique names that it moves.
+// from the earlier steps: how it's stated, the unique names that it moves, and the other records
+// that it takes a link away from.
 internal data Step {
   record: RecordId,
   operation: Operation,
   change: Change,
   takes: List<NameId>,
   frees: List<NameId>,
+  unlinks: List<RecordId>,
 }
 
 // Returns the key of the record that the action is about.
@@ -180,14 +182,26 @@ internal spec fn is_stated(base: Records, earlier: [Step], step: Step, action: A
     }
 }
 
-// A step's action, its `before` record and the names that it moves are right for the point that the
-// earlier steps have reached.
+// The slot of the step's record linked to another record, and the step ends that.
+internal spec fn takes_link_away(step: Step, target: RecordId, slot: Slot, before: Value?) -> Bool {
+  target != step.record
+    and before == Value.link(target)
+    and written(step.operation, slot, before) != before
+}
+
+// A step's action, its `before` record, and the names and links that it moves are right for the
+// point that the earlier steps have reached.
 internal spec fn is_up_to_date(base: Records, earlier: [Step], step: Step) -> Bool {
   opaque
 
   is_stated(base, earlier, step, step.change.action)
     and (every slot: Slot {
       text_in(step.change.before, slot) == text_at(base, earlier, step.record, slot)
+    })
+    and (every target: RecordId {
+      step.unlinks.has(target) == any slot: Slot {
+        takes_link_away(step, target, slot, value_at(base, earlier, step.record, slot))
+      }
     })
     and every name: NameId {
       had = has_name(base, earlier, step.record, name)
@@ -253,7 +267,7 @@ internal spec fn only_marks_differ(a: [Step], b: [Step]) -> Bool {
   }
 }
 
-// The step says what its record was in `before`, and which names it has gained or lost in `after`.
+// The step says what its record was in `before`, and what it has gained or lost in `after`.
 internal spec fn describes(step: Step, before: Records, after: Records) -> Bool {
   action = step.change.action
   is_same_kind(action, step.operation)
@@ -262,6 +276,11 @@ internal spec fn describes(step: Step, before: Records, after: Records) -> Bool 
       action.given(slot) == after.reading(written(step.operation, slot, none))
     })
     and before.shows(step.record, step.change.before)
+    and (every target: RecordId {
+      step.unlinks.has(target) == any slot: Slot {
+        takes_link_away(step, target, slot, before.value(step.record, slot))
+      }
+    })
     and every name: NameId {
       had = before.has_name(step.record, name)
       has = after.has_name(step.record, name)
@@ -361,6 +380,7 @@ internal fn make(
 
   held = records.names(records.row(record))
   holds = records.names(after)
+  unlinks = records.unlinked_by(record, after)
   if take after is some(row) { records.put(record, row) } else { records.remove(record) }
   Step {
     change: Change { id, action: stated(operation, before, records), before },
@@ -368,6 +388,7 @@ internal fn make(
     operation,
     takes: holds.filter(name => not held.has(name)),
     frees: held.filter(name => not holds.has(name)),
+    unlinks,
   }
 }
 

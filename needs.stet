@@ -19,6 +19,8 @@ pub type Reason =
   | frees_name(Name)
   // If the earlier change were left for afterward, it would undo the later one or find no record.
   | is_overwritten
+  | creates_linked_record
+  | removes_link
 
 Reason is Shown {
   fn text(self) -> Text {
@@ -26,6 +28,8 @@ Reason is Shown {
       :creates_record => "it creates the record"
       :frees_name(name) => "it frees {name}"
       :is_overwritten => "it would be overwritten"
+      :creates_linked_record => "it creates the linked record"
+      :removes_link => "it removes a link to the record"
     }
   }
 }
@@ -42,6 +46,8 @@ internal spec fn directly_needs(later: Step, earlier: Step) -> Bool {
   }
 
   (later.record == earlier.record and overlaps)
+    or (earlier.operation is :create(_) and changes.sets_link(later, earlier.record))
+    or (later.operation is :delete and earlier.unlinks.has(later.record))
     or any name in later.takes { earlier.frees.has(name) }
 }
 
@@ -59,6 +65,9 @@ spec fn is_reason(reason: Reason, later: Step, earlier: Step) -> Bool {
         else => false
       }
     }
+    :creates_linked_record =>
+      earlier.operation is :create(_) and changes.sets_link(later, earlier.record)
+    :removes_link => later.operation is :delete and earlier.unlinks.has(later.record)
   }
 }
 
@@ -122,7 +131,13 @@ internal spec fn are_unticked(after: [Step], before: [Step], ids: Set<ChangeId>)
   }
 }
 
-type Resource = existence(RecordId) | contents(RecordId) | slot(RecordId, Slot) | name(NameId)
+type Resource =
+  | existence(RecordId)
+  | contents(RecordId)
+  | slot(RecordId, Slot)
+  | name(NameId)
+  | link_target(RecordId)
+  | link_removal(RecordId)
 
 // Returns the one slot that a step writes, or none if it writes the whole record.
 fn only_slot(step: Step) -> Slot? {
@@ -143,6 +158,8 @@ fn provided(step: Step) -> List<Resource> {
     none => :existence(step.record)
   })
 
+  if step.operation is :create(_) { resources.push(:link_target(step.record)) }
+  resources.append(step.unlinks.map(target => Resource.link_removal(target)))
   resources
 }
 
@@ -156,6 +173,9 @@ fn used(step: Step) -> List<Resource> {
     none => :contents(step.record)
   })
 
+  // These come last, since the first resource that two steps share gives the reason.
+  resources.append(step.linked().map(target => Resource.link_target(target)))
+  if step.operation is :delete { resources.push(:link_removal(step.record)) }
   resources
 }
 
@@ -171,9 +191,9 @@ internal fn prerequisites(step: Step, earlier: [Step]) -> List<Prerequisite> {
     invariant are_prerequisites(found, step, earlier[..at])
 
     offered = provided(candidate)
-    link = wanted.first_where(resource => offered.has(resource))
-    prove (link is not none) == directly_needs(step, candidate)
-    resource = link else continue
+    shared = wanted.first_where(resource => offered.has(resource))
+    prove (shared is not none) == directly_needs(step, candidate)
+    resource = shared else continue
     reason: Reason = match resource {
       :existence(_) => :creates_record
       :name(name) => {
@@ -182,6 +202,8 @@ internal fn prerequisites(step: Step, earlier: [Step]) -> List<Prerequisite> {
         :frees_name(Name { slot: name.slot, value })
       }
       :contents(_) | :slot(_, _) => :is_overwritten
+      :link_target(_) => :creates_linked_record
+      :link_removal(_) => :removes_link
     }
 
     found.push(Prerequisite { change: candidate.change, reason })

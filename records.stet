@@ -362,6 +362,25 @@ internal fn Records.names(self, row: Row?) -> List<NameId> {
   names
 }
 
+// Returns the other records that this one would lose a link to, if it were replaced by `row`.
+internal fn Records.unlinked_by(self, id: RecordId, row: Row?) -> List<RecordId> {
+  claim every target: RecordId {
+    result.has(target) == any slot: Slot {
+      target != id
+        and @value(id, slot) == Value.link(target)
+        and value_in(row, slot) != Value.link(target)
+    }
+  }
+
+  var targets = List<RecordId>()
+  for field in @link_fields {
+    some(:link(target)) = @rows.get(id)?.fields.get(field) else continue
+    if target != id and row?.fields.get(field) != Value.link(target) { targets.push(target) }
+  }
+
+  targets
+}
+
 // Adds or replaces a record. A refusal changes nothing.
 internal fn Records.put(edit self, id: RecordId, take row: Row) fails NameTaken {
   proved require every slot: Slot {

@@ -8,6 +8,8 @@ spec fn provides(step: Step, resource: Resource) -> Bool {
     :contents(record) => record == step.record
     :slot(record, slot) => record == step.record and only_slot(step) == slot
     :name(name) => step.frees.has(name)
+    :link_target(record) => record == step.record and step.operation is :create(_)
+    :link_removal(record) => step.unlinks.has(record)
   }
 }
 
@@ -17,6 +19,8 @@ spec fn makes_use_of(step: Step, resource: Resource) -> Bool {
     :contents(record) => record == step.record and only_slot(step) is none
     :slot(record, slot) => record == step.record and only_slot(step) == slot
     :name(name) => step.takes.has(name)
+    :link_target(record) => changes.sets_link(step, record)
+    :link_removal(record) => record == step.record and step.operation is :delete
   }
 }
 

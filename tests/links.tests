@@ -204,3 +204,89 @@ test "a preview isn't stale for a link that has come and gone" {
   basket.apply(basket.preview())
   expect basket.apply(shown) succeeds
 }
+
+fn selected(basket: Basket) -> List<Int> {
+  basket.pending().filter(change => change.is_selected()).map(change => change.id)
+}
+
+fn needs(basket: Basket, id: Int) -> List<Text> {
+  basket.prerequisites(id).map(need => "{need.change.id}: {need.reason}")
+}
+
+test "a change that sets a link needs the creation of the linked record" {
+  var basket = team_created()
+  expect needs(basket, each(2, 3)) == ["1: it creates the linked record"]
+  basket.tick([2])
+  expect selected(basket) == [1, 2]
+  basket.untick([1])
+  expect selected(basket).is_empty()
+}
+
+test "a link to a new record needs whatever that record needs" {
+  var basket = key_reused()
+  basket.tick([3])
+  expect selected(basket) == [1, 2, 3]
+  expect basket.preview().records.get("ann") == record("ann team=old manager=ann")
+  expect basket.preview().records.get("bo") == record("bo team=ops desk=d1")
+}
+
+test "a deletion needs the changes that take away links to its record" {
+  var basket = team_emptied()
+  expect needs(basket, 4)
+    == ["1: it removes a link to the record", "2: it removes a link to the record"]
+  basket.tick([4])
+  expect selected(basket) == [1, 2, 4]
+  basket.untick([2])
+  expect selected(basket).is_empty()
+}
+
+test "after a discard, a deletion needs whichever change takes the link away now" {
+  var basket = office_with([
+    :set_field("ann", "team", "dev"),
+    :set_field("ann", "team", none),
+    :delete("bo"),
+    :delete("ops"),
+  ])
+
+  expect basket.prerequisites(4).map(need => need.change.id) == [1, 3]
+  expect lost_with(basket, 1).is_empty()
+  basket.discard(basket.losses([1]))
+  expect basket.prerequisites(4).map(need => need.change.id) == [2, 3]
+}
+
+test "a link is taken away even if its holder keeps another, but not by being set again" {
+  basket = office_with([
+    :create("cy", fields("team=dev manager=dev")),
+    :set_field("cy", "team", "dev"),
+    :set_field("cy", "team", none),
+    :set_field("cy", "manager", none),
+    :delete("dev"),
+  ])
+
+  expect basket.prerequisites(5).map(need => need.change.id) == [3, 4]
+}
+
+test "a record's links to itself give the older reasons" {
+  basket = office_with([
+    :create("cy", fields("")),
+    :set_field("cy", "manager", "cy"),
+    :set_field("ann", "manager", none),
+    :delete("ann"),
+  ])
+
+  expect needs(basket, 2) == ["1: it creates the record"]
+  expect needs(basket, 4) == ["3: it would be overwritten"]
+}
+
+test "a unique link needs the change that frees it, and not the rename of its record" {
+  rename = Action.rename("d1", "d2")
+  leave = Action.set_field("bo", "desk", none)
+  (first, second, freeing) = each((rename, leave, 2), (leave, rename, 1))
+  var basket = office_with([first, second, :set_field("ann", "desk", "d2")])
+  expect needs(basket, 3) == ["{freeing}: it frees the desk d2"]
+
+  basket.tick([3])
+  expect selected(basket) == [freeing, 3]
+  expect lines(basket.preview().applied)
+    == ["edit bo: desk d1 -> (none)", "edit ann: desk (none) -> d1"]
+}
