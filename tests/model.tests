@@ -1,14 +1,24 @@
 // A slow, plain basket, written from the spec. It shares only data types with the package.
 
-import basket { Action, Mark, Record }
+import basket { Action, Link, Mark, Record }
 
 // The model tells records apart by `born`: the id of the change that created one, or a negative
-// number for one that was there at the start.
+// number for one that was there at the start. A row holds its links as keys, as a database would,
+// and an entry remembers which record was chosen for each link that it sets.
 pub data Row { born: Int, record: Record }
-pub data Entry { id: Int, born: Int, action: Action, is_ticked: Bool = false }
+
+pub data Entry {
+  id: Int,
+  born: Int,
+  action: Action,
+  chosen: Map<Text, Int>,
+  is_ticked: Bool = false,
+}
+
 pub data Model { base: List<Row>, entries: List<Entry> = [], added: Int = 0 }
 
-pub const unique_fields: List<Text> = ["mail", "badge"]
+pub const unique_fields: List<Text> = ["mail", "badge", "desk"]
+pub const link_fields: List<Text> = ["boss", "desk"]
 
 pub fn rows_of(records: [Record]) -> List<Row> {
   List.filled_by(records.size, at => Row { born: -1 - at, record: records[at] })
@@ -18,19 +28,32 @@ pub fn records_of(rows: [Row]) -> List<Record> {
   rows.map(row => row.record).sorted_by(record => record.key[..])
 }
 
-// Lists every unique name in use, once for each record that has it.
+fn born_with(rows: [Row], key: Str) -> Int? { rows.first_where(row => row.record.key == key)?.born }
+
+// Returns the record that a field of one record links to.
+fn linked(rows: [Row], born: Int, field: Str) -> Int? {
+  holder = try rows.first_where(row => row.born == born)
+  born_with(rows, try holder.record.fields.get(field))
+}
+
+// Lists every unique name in use, once for each record that has it. A link counts as its record.
 fn names(rows: [Row]) -> List<Text> {
   var found = rows.map(row => "key {row.record.key}")
   for row in rows {
     for field, value in row.record.fields {
-      if unique_fields.has(field) { found.push("{field} {value}") }
+      if not unique_fields.has(field) { continue }
+      if link_fields.has(field) and born_with(rows, value) is some(born) {
+        found.push("{field} {born}")
+      } else {
+        found.push("{field} {value}")
+      }
     }
   }
 
   found
 }
 
-// Returns none if a change finds no record, or leaves two with the same name.
+// Returns none if a change finds no record, breaks a link or leaves two with the same name.
 pub fn run(start: [Row], entries: [Entry]) -> List<Row>? {
   var rows = copy start
   for entry in entries {
@@ -39,14 +62,35 @@ pub fn run(start: [Row], entries: [Entry]) -> List<Row>? {
       :create(key, fields) => rows.push(Row { born: entry.born, record: Record { key, fields } })
       :set_field(_, field, some(value)) => rows[try at].record.fields[field] = value
       :set_field(_, field, none) => rows[try at].record.fields.swap_remove(field)
-      :rename(_, new_key) => rows[try at].record.key = new_key
+      :rename(_, new_key) => rename(edit rows, try at, new_key)
       :delete(_) => _ = rows.remove(try at)
     }
 
-    if Set.of(names(rows)).size < names(rows).size { return none }
+    for field, born in entry.chosen {
+      key = copy (try rows.first_where(row => row.born == born)).record.key
+      rows[try rows.find_where(row => row.born == entry.born)].record.fields[field] = key
+    }
+
+    in_use = names(rows)
+    if has_broken_link(rows) or Set.of(in_use).size < in_use.size { return none }
   }
 
   rows
+}
+
+fn rename(edit rows: List<Row>, at: Int, new_key: Str) {
+  old_key = replace(edit rows[at].record.key, new_key)
+  for edit row in rows {
+    for field in link_fields {
+      if row.record.fields.get(field) == old_key { row.record.fields[field] = new_key }
+    }
+  }
+}
+
+fn has_broken_link(rows: [Row]) -> Bool {
+  rows.any(row => link_fields.any(field => {
+    row.record.fields.get(field) is some(key) and born_with(rows, key) is none
+  }))
 }
 
 // Returns the rows after the first `count` pending changes.
@@ -54,17 +98,45 @@ pub fn Model.after(self, count: Int) -> List<Row> {
   run(@base, @entries[..count]) else panic("the pending changes can be made in order")
 }
 
-// Returns whether the change was accepted.
-pub fn Model.add(edit self, action: Action) -> Bool {
-  id = @added + 1
-  born = match action {
-    :create(_, _) => id
-    :set_field(key, _, _) | :rename(key, _) | :delete(key) => {
-      @after(@entries.size).first_where(row => row.record.key == key)?.born else return false
+// Returns the other records' links to this key in the draft, by key and then by field.
+pub fn Model.links_to(self, key: Str) -> List<Link> {
+  var links = List<Link>()
+  for record in records_of(@after(@entries.size)) {
+    for field in link_fields.sorted() {
+      if record.key != key and record.fields.get(field) == key {
+        links.push(Link { key: record.key, field })
+      }
     }
   }
 
-  entries = @entries + [Entry { id, born, action }]
+  links
+}
+
+// Returns whether the change was accepted.
+pub fn Model.add(edit self, action: Action) -> Bool {
+  id = @added + 1
+  draft = @after(@entries.size)
+  born = match action {
+    :create(_, _) => id
+    :set_field(key, _, _) | :rename(key, _) | :delete(key) => {
+      born_with(draft, key) else return false
+    }
+  }
+
+  var chosen = Map<Text, Int>()
+  for field in link_fields {
+    match action {
+      :create(own_key, fields) if fields.get(field) is some(key) => {
+        chosen[field] = if key == own_key { id } else { born_with(draft, key) else return false }
+      }
+      :set_field(_, edited, some(key)) if edited == field => {
+        chosen[field] = born_with(draft, key) else return false
+      }
+      else => {}
+    }
+  }
+
+  entries = @entries + [Entry { id, born, action, chosen }]
   if run(@base, entries) is none { return false }
   @entries = entries
   @added = id
@@ -78,6 +150,16 @@ pub fn Model.needs(self, later: Int, earlier: Int) -> Bool {
       (:create(_, _), _) | (_, :delete(_)) | (:rename(_, _), :rename(_, _)) => return true
       (:set_field(_, a, _), :set_field(_, b, _)) if a == b => return true
       else => {}
+    }
+  }
+
+  (first, second) = (@entries[earlier], @entries[later])
+  if first.action is :create(_, _) and second.chosen.values().has(first.born) { return true }
+  if second.action is :delete(_) {
+    (before, after) = (@after(earlier), @after(earlier + 1))
+    for field in link_fields {
+      was_linked = linked(before, first.born, field) == second.born
+      if was_linked and linked(after, first.born, field) != second.born { return true }
     }
   }
 

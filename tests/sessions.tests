@@ -1,9 +1,9 @@
 // Runs whole sessions on a basket and on the model, and checks the rules after every command.
 
-import basket { Action, Basket, Change, Record }
+import basket { Action, Basket, Change, Record, StillLinked }
 import random
 import ../helpers { fields, record }
-import ./model { Model, records_of, rows_of, unique_fields }
+import ./model { Model, link_fields, records_of, rows_of, unique_fields }
 
 // A basket and a model that have been given the same commands.
 type Pair { real: Basket, model: Model }
@@ -13,11 +13,23 @@ fn Pair.new() -> Pair {
   Pair { real: Basket.new(start, unique_fields), model: Model { base: rows_of(start) } }
 }
 
+fn Pair.with_links() -> Pair {
+  start = [record("a boss=b desk=a"), record("b")]
+  Pair {
+    real: Basket.new(start, unique_fields, link_fields),
+    model: Model { base: rows_of(start) },
+  }
+}
+
 fn Pair.ids(self) -> List<Int> { @real.pending().map(change => change.id) }
 
 fn Pair.add(edit self, action: Action) -> ignorable Bool {
   var is_accepted = true
-  _ = @real.add(action) catch _ { is_accepted = false }
+  _ = @real.add(action) catch e {
+    is_accepted = false
+    if e is StillLinked(refusal) { expect refusal.links == @model.links_to(action.key()) }
+  }
+
   expect is_accepted == @model.add(action)
   is_accepted
 }
@@ -81,7 +93,8 @@ fn Pair.expect_agreement(self) {
   }
 }
 
-// Makes changes by key, one at a time, as a caller would to a database with unique indexes.
+// Makes changes by key, one at a time, as a caller would to a database with unique indexes and
+// foreign keys.
 fn carried_out(start: [Record], changes: [Change]) -> List<Record> {
   var database = Model { base: rows_of(start) }
   for change in changes {
@@ -108,10 +121,35 @@ fn actions_on(keys: [Text]) -> List<Action> {
   actions
 }
 
+// The same for links, of which `desk` is unique.
+fn link_actions_on(keys: [Text]) -> List<Action> {
+  var actions = List<Action>()
+  for key in keys {
+    actions.push(:create(key, fields("")))
+    actions.push(:delete(key))
+    for field in link_fields { actions.push(:set_field(key, field, none)) }
+    for other in keys {
+      actions.push(:create(key, fields("boss={other} desk={other}")))
+      actions.push(:rename(key, other))
+      for field in link_fields { actions.push(:set_field(key, field, other)) }
+    }
+  }
+
+  actions
+}
+
 test "every portion of every basket of three changes can be applied or discarded" {
   set_time_limit(120s)
-  actions = actions_on(["a", "b", "c"])
-  var pairs: List<Pair> = [Pair.new()]
+  try_every_portion(Pair.new(), actions_on(["a", "b", "c"]))
+}
+
+test "with links too, every portion of every basket of three changes can be applied or discarded" {
+  set_time_limit(120s)
+  try_every_portion(Pair.with_links(), link_actions_on(["a", "b", "c"]))
+}
+
+fn try_every_portion(start: Pair, actions: [Action]) {
+  var pairs: List<Pair> = [start]
   for _ in 0..3 {
     pairs = pairs.flat_map(pair => actions.filter_map(action => {
       var longer = copy pair
@@ -135,8 +173,17 @@ test "every portion of every basket of three changes can be applied or discarded
 
 test "a long session agrees with the model" (seed: u32) {
   set_time_limit(120s)
-  actions = actions_on(["a", "b", "c", "d"])
-  var pair = Pair.new(), rng = random.new(seed)
+  run_session(Pair.new(), actions_on(["a", "b", "c", "d"]), seed)
+}
+
+test "a long session with links agrees with the model" (seed: u32) {
+  set_time_limit(120s)
+  keys: List<Text> = ["a", "b", "c", "d"]
+  run_session(Pair.with_links(), actions_on(keys) + link_actions_on(keys), seed)
+}
+
+fn run_session(take start: Pair, actions: [Action], seed: u32) {
+  var pair = start, rng = random.new(seed)
   for _ in 0..6 {
     for _ in 0..rng.below(24) { pair.add(actions[rng.below(actions.size)]) }
     for _ in 0..3 {
