@@ -271,11 +271,16 @@ pub fn Basket.preview(self) -> Preview {
   proof changes.same_outcome(applied.steps, needs.selected(@steps))
   proof database.keeps_in_step(@base, applied.steps, applied.records)
   proof database.keeps_in_step(applied.records, rest.steps, @draft)
-  Preview {
-    applied: applied.steps.map(step => step.change),
-    records: applied.records,
-    rest: rest.steps,
-  }
+  Preview { applied: into_changes(applied.steps), records: applied.records, rest: rest.steps }
+}
+
+// Moves each change out of its step, where `map` would copy it.
+fn into_changes(take steps: List<Step>) -> List<Change> {
+  claim identical(result, (old steps).map(step => step.change))
+
+  var list = List<Change>()
+  for step in take steps { list.push(step.change) }
+  list
 }
 
 // Applies the selected changes to the base, and restates the others against it. Fails and does

@@ -159,7 +159,7 @@ fn provided(step: Step) -> List<Resource> {
   })
 
   if step.operation is :create(_) { resources.push(:link_target(step.record)) }
-  resources.append(step.unlinks.map(target => Resource.link_removal(target)))
+  for target in step.unlinks { resources.push(:link_removal(target)) }
   resources
 }
 
@@ -174,7 +174,7 @@ fn used(step: Step) -> List<Resource> {
   })
 
   // These come last, since the first resource that two steps share gives the reason.
-  resources.append(step.linked().map(target => Resource.link_target(target)))
+  for target in step.linked() { resources.push(:link_target(target)) }
   if step.operation is :delete { resources.push(:link_removal(step.record)) }
   resources
 }

@@ -408,7 +408,8 @@ internal fn Records.put(edit self, id: RecordId, take row: Row) fails NameTaken 
     }
   }
 
-  hand_over(edit @holders, id, @names(@rows.get(id)), wanted)
+  held = @names(@rows.get(id))
+  if held != wanted { hand_over(edit @holders, id, held, wanted) }
   if @rows.get(id) is some(previous) { unlist_links(edit @incoming, id, previous, @link_fields) }
   list_links(edit @incoming, id, row, @link_fields)
   @rows[id] = row
