@@ -128,6 +128,13 @@ pub fn Basket.add(edit self, action: Action) -> ignorable ChangeId
     fails NoRecord
   }
 
+  claim if fails StillLinked(refusal) {
+    action is :delete(key)
+      and refusal.key == key
+      and @draft.id_of(key) is some(target)
+      and @draft.are_links_to(refusal.links, target)
+  }
+
   claim if fails { identical(self, old self) }
   claim if succeeds {
     @steps.last() is some(step)
@@ -135,7 +142,8 @@ pub fn Basket.add(edit self, action: Action) -> ignorable ChangeId
       and step.change.id == result
       and result == old @next_change
       and step.change.mark == :unticked
-      and identical(step.change.action, action)
+      and step.change.action == action
+      and changes.is_resolved(old @draft, step.record, action, step.operation)
       and (action is :create(_, _) or (old @draft).key(step.record) == action.key())
   }
 
@@ -148,7 +156,9 @@ pub fn Basket.add(edit self, action: Action) -> ignorable ChangeId
   proof changes.others_stay_absent(@base, @steps)
   id = @next_change
   operation = changes.resolve(@draft, record, action)
+  proof changes.refused_as_shown(@draft, record, action, operation)
   @steps.push(changes.make(edit @draft, id, record, operation))
+  proof changes.stated_as_given(old @draft, @draft, action, @steps[@steps.size - 1])
   proof changes.stays_up_to_date(@base, old @steps, @steps[@steps.size - 1], old @draft, @draft)
   proof changes.refused_unless_it_fits(@base, old @steps, @steps[@steps.size - 1], old @draft)
   @next_change += 1
@@ -176,6 +186,7 @@ pub fn Basket.prerequisites(self, id: ChangeId) -> List<Prerequisite> fails NotP
 
   at = @steps.find_where(step => step.change.id == id) else fail NotPending { id }
   proof changes.within_one_life(@base, @steps, at)
+  proof changes.names_are_given(@base, @steps, at)
   needs.prerequisites(@steps[at], @steps[..at])
 }
 
@@ -269,6 +280,7 @@ pub fn Basket.preview(self) -> Preview {
 
   proof needs.remainder_stays_numbered(@steps, @next_change)
   proof changes.same_outcome(applied.steps, needs.selected(@steps))
+  proof changes.each_is_stated(@base, applied.steps, needs.selected(@steps))
   proof database.keeps_in_step(@base, applied.steps, applied.records)
   proof database.keeps_in_step(applied.records, rest.steps, @draft)
   Preview { applied: into_changes(applied.steps), records: applied.records, rest: rest.steps }

@@ -6,7 +6,7 @@ must only panic explicitly
 
 import ./records {
   Fields, NameId, NameTaken, NoRecord, Record, RecordId, Records, Row, Slot, StillLinked, Value,
-  as_text, is_unique, suits, text_in, value_in,
+  as_text, is_link, is_readable, is_unique, names_are_unique, read_alike, suits, text_in, value_in,
 }
 import ./wording { word, word_or_none }
 
@@ -173,6 +173,14 @@ internal spec fn is_within_life(earlier: [Step], step: Step) -> Bool {
   }
 }
 
+// The step's action has a value for each name that it takes, and says just that if it isn't a link.
+internal spec fn gives_its_names(step: Step) -> Bool {
+  every name in step.takes {
+    step.change.action.given(name.slot) is some(given)
+      and if name.value is :text(text) { given == text }
+  }
+}
+
 // The action is what the step does, and names each record by the key that it has in that turn.
 internal spec fn is_stated(base: Records, earlier: [Step], step: Step, action: Action) -> Bool {
   is_same_kind(action, step.operation)
@@ -224,11 +232,12 @@ internal spec fn leads_to(base: Records, steps: [Step], after: Records) -> Bool 
     }
 }
 
-// Both are creations, edits of one field, renames or deletions.
+// Both are renames, deletions, edits of one field, or creations with the same fields in order.
 spec fn is_same_kind(action: Action, operation: Operation) -> Bool {
   match (action, operation) {
     (:set_field(_, field, _), :set_field(other_field, _)) => field == other_field
-    (:create(_, _), :create(_)) | (:rename(_, _), :rename(_)) | (:delete(_), :delete) => true
+    (:create(_, fields), :create(row)) => fields.keys() == row.fields.keys()
+    (:rename(_, _), :rename(_)) | (:delete(_), :delete) => true
     else => false
   }
 }
@@ -264,6 +273,12 @@ internal spec fn are_numbered(steps: [Step], limit: Int) -> Bool {
 internal spec fn only_marks_differ(a: [Step], b: [Step]) -> Bool {
   a.size == b.size and every at in 0..a.size {
     identical(a[at], Step { ..b[at], change: Change { ..b[at].change, mark: a[at].change.mark } })
+  }
+}
+
+spec fn is_made(step: Step, before: Records, after: Records) -> Bool {
+  every record: RecordId, slot: Slot {
+    after.value(record, slot) == value_after(step, record, slot, before.value(record, slot))
   }
 }
 
@@ -316,25 +331,54 @@ internal spec fn is_refused(records: Records, record: RecordId, operation: Opera
 
 // The same, for an action on a record that's there, in the keys and the text that a caller sees.
 internal spec fn must_refuse(records: Records, record: RecordId, action: Action) -> Bool {
-  names_no_record = any field in records.link_fields {
+  names_no_record(records, action)
+    or takes_a_name(records, record, action)
+    or (action is :delete(_) and records.is_linked_to(record))
+}
+
+spec fn names_no_record(records: Records, action: Action) -> Bool {
+  any field in records.link_fields {
     action.given(:field(field)) is some(key)
       and records.id_of(key) is none
       and not (action is :create(own_key, _) and own_key == key)
   }
+}
 
-  takes_a_name = any other: RecordId, slot: Slot {
+spec fn takes_a_name(records: Records, record: RecordId, action: Action) -> Bool {
+  any other: RecordId, slot: Slot {
     other != record
       and is_unique(records.unique_fields, slot)
       and action.given(slot) is not none
       and action.given(slot) == records.text(other, slot)
   }
+}
 
-  names_no_record or takes_a_name or (action is :delete(_) and records.is_linked_to(record))
+// The operation does what the action says. Each link is to the record that has its key now, or to
+// the new record if that's its key.
+internal spec fn is_resolved(
+  records: Records,
+  record: RecordId,
+  action: Action,
+  operation: Operation,
+) -> Bool {
+  is_same_kind(action, operation) and every slot: Slot {
+    value = written(operation, slot, none)
+    if action is :create(key, _)
+        and is_link(records.link_fields, slot)
+        and action.given(slot) == key {
+      value == Value.link(record)
+    } else {
+      records.stands_for(value, slot, action.given(slot))
+    }
+  }
 }
 
 // Looks up the links in an action on this record. Fails if one of them names no record.
 internal fn resolve(records: Records, record: RecordId, action: Action) -> Operation
     fails NoRecord {
+  claim fails == names_no_record(records, action)
+  claim if succeeds { is_resolved(records, record, action, result) }
+
   match action {
     :create(key, fields) => :create(records.resolve(record, key, fields))
     :set_field(_, field, some(text)) => :set_field(field, records.resolve_field(field, text))
@@ -356,6 +400,12 @@ internal fn make(
 
   claim fails == is_refused(old records, record, operation)
   claim if fails { identical(records, old records) }
+  claim if fails StillLinked(refusal) {
+    operation is :delete
+      and records.key(record) == refusal.key
+      and records.are_links_to(refusal.links, record)
+  }
+
   claim records.unique_fields == (old records).unique_fields
   claim records.link_fields == (old records).link_fields
   claim if succeeds {
@@ -363,13 +413,7 @@ internal fn make(
   }
 
   claim if succeeds { identical(result.operation, operation) }
-  claim if succeeds {
-    every other: RecordId, slot: Slot {
-      records.value(other, slot)
-        == value_after(result, other, slot, (old records).value(other, slot))
-    }
-  }
-
+  claim if succeeds { is_made(result, old records, records) }
   claim if succeeds { describes(result, old records, records) }
 
   before = records.record(record)
@@ -378,10 +422,24 @@ internal fn make(
     value_in(after, slot) == written(operation, slot, records.value(record, slot))
   }
 
+  prove every slot: Slot {
+    suits(records.link_fields, slot, value_in(after, slot))
+      and records.finds(record, value_in(after, slot))
+  } by {
+    is_readable(records, record, slot)
+  }
+
   held = records.names(records.row(record))
   holds = records.names(after)
   unlinks = records.unlinked_by(record, after)
   if take after is some(row) { records.put(record, row) } else { records.remove(record) }
+  prove every slot: Slot {
+    written(operation, slot, none) is none
+      or records.reading(written(operation, slot, none)) is not none
+  } by {
+    is_readable(records, record, slot)
+  }
+
   Step {
     change: Change { id, action: stated(operation, before, records), before },
     record,
@@ -395,6 +453,20 @@ internal fn make(
 // Makes a step again, to records that may have changed since, and keeps its id and its mark.
 // Returns none, and changes nothing, if it can no longer be made.
 internal fn restate(edit records: Records, step: Step) -> Step? {
+  proved require is_suited(records.link_fields, step.operation)
+
+  claim (result is none) == is_refused(old records, step.record, step.operation)
+  claim records.unique_fields == (old records).unique_fields
+  claim records.link_fields == (old records).link_fields
+  claim if result is some(made) {
+    is_same_change(made, step)
+      and made.change.mark == step.change.mark
+      and describes(made, old records, records)
+      and is_made(step, old records, records)
+  } else {
+    identical(records, old records)
+  }
+
   if step.operation is not :create(_) and not records.has(step.record) { return none }
   if step.linked().any(target => target != step.record and not records.has(target)) { return none }
   var restated = make(edit records, step.change.id, step.record, step.operation) catch _ {
@@ -409,12 +481,29 @@ internal fn restate(edit records: Records, step: Step) -> Step? {
 internal fn Step.linked(self) -> List<RecordId> {
   claim every target: RecordId { result.has(target) == sets_link(self, target) }
 
+  var targets = List<RecordId>()
   match @operation {
-    :create(row) =>
-      row.fields.filter_map((_, value) => if value is :link(target) { target } else { none })
-    :set_field(_, some(:link(target))) => [target]
-    else => []
+    :create(row) => {
+      for field, value in row.fields {
+        invariant every target in targets { sets_link(self, target) }
+        invariant every done: Text, target: RecordId {
+          if not _rest.has(done) and row.fields.get(done) == Value.link(target) {
+            targets.has(target)
+          }
+        }
+
+        prove written(@operation, :field(field), none) == value
+        if value is :link(target) { targets.push(target) }
+      }
+    }
+    :set_field(field, some(:link(target))) => {
+      prove written(@operation, :field(field), none) == Value.link(target)
+      targets.push(target)
+    }
+    else => {}
   }
+
+  targets
 }
 
 internal spec fn sets_link(step: Step, target: RecordId) -> Bool {
@@ -468,13 +557,29 @@ fn effect(operation: Operation, before: Row?) -> Row? {
 // Returns an operation as an action. Its links are shown by the records that it leads to, since a
 // creation may link to itself.
 fn stated(operation: Operation, before: Record?, after: Records) -> Action {
+  proved require operation is :create(_) or before is not none
+  proved require every slot: Slot {
+    written(operation, slot, none) is none
+      or after.reading(written(operation, slot, none)) is not none
+  }
+
+  claim is_same_kind(result, operation) and (operation is :create(_) or before?.key == result.key())
+  claim every slot: Slot {
+    result.given(slot) == after.reading(written(operation, slot, none))
+  }
+
   match (operation, before) {
     (:create(row), _) => {
       var fields = Fields()
-      for field, value in row.fields { fields[field] = after.show(value) }
+      for field, value in row.fields {
+        prove written(operation, :field(field), none) == value
+        fields[field] = after.show(value)
+      }
+
       :create(row.key, fields)
     }
     (:set_field(field, value), some(record)) => {
+      prove written(operation, :field(field), none) == value
       :set_field(record.key, field, value.map(kept => after.show(kept)))
     }
     (:rename(new_key), some(record)) => :rename(record.key, new_key)

@@ -4,9 +4,11 @@
 part proofs/database
 
 import ./changes {
-  Change, Step, are_up_to_date, can_be_made, fits, is_up_to_date, key_at, text_at, value_at,
+  Action, Change, Step, are_up_to_date, can_be_made, fits, is_up_to_date, key_at, text_at, value_at,
 }
-import ./records { Name, NameId, Record, RecordId, Records, Slot, is_unique, text_in }
+import ./records {
+  Name, NameId, Record, RecordId, Records, Slot, Value, is_link, is_unique, suits, text_in,
+}
 
 // Returns what the record with this key has in a slot, once the changes have been made in order.
 spec fn stored(start: Records, list: [Change], key: Text, slot: Slot) -> Text? {
@@ -15,8 +17,11 @@ spec fn stored(start: Records, list: [Change], key: Text, slot: Slot) -> Text? {
   match last.action {
     :create(target, fields) if target == key => text_in(Record { key, fields }, slot)
     :set_field(target, field, value) if target == key and slot == :field(field) => value
-    :rename(target, new_key) if new_key == key => {
-      if slot == :key { key } else { stored(start, earlier, target, slot) }
+    :rename(_, new_key) if new_key == key and slot == :key => key
+    :rename(target, new_key) if new_key == key or target != key => {
+      // The record moves to its new key, and every link to the old one is updated along with it.
+      held = stored(start, earlier, if new_key == key { target } else { key }, slot)
+      if is_link(start.link_fields, slot) and held == target { new_key } else { held }
     }
     :rename(target, _) | :delete(target) if target == key => none
     else => stored(start, earlier, key, slot)
@@ -24,7 +29,7 @@ spec fn stored(start: Records, list: [Change], key: Text, slot: Slot) -> Text? {
 }
 
 // The change finds its `before` record under its key, overwrites no other record, and breaks no
-// unique index.
+// unique index and no foreign key.
 spec fn is_accepted(start: Records, earlier: [Change], change: Change) -> Bool {
   opaque
 
@@ -37,9 +42,12 @@ spec fn is_accepted(start: Records, earlier: [Change], change: Change) -> Bool {
     }
   }
 
-  keys_are_right and indexes_hold(start, earlier + [change]) and every slot: Slot {
-    text_in(change.before, slot) == stored(start, earlier, change.action.key(), slot)
-  }
+  keys_are_right
+    and indexes_hold(start, earlier + [change])
+    and foreign_keys_hold(start, earlier + [change])
+    and every slot: Slot {
+      text_in(change.before, slot) == stored(start, earlier, change.action.key(), slot)
+    }
 }
 
 spec fn is_indexed(start: Records, list: [Change], key: Text, name: Name) -> Bool {
@@ -49,6 +57,14 @@ spec fn is_indexed(start: Records, list: [Change], key: Text, name: Name) -> Boo
 spec fn indexes_hold(start: Records, list: [Change]) -> Bool {
   every a: Text, b: Text, name: Name {
     if is_indexed(start, list, a, name) and is_indexed(start, list, b, name) { a == b }
+  }
+}
+
+spec fn foreign_keys_hold(start: Records, list: [Change]) -> Bool {
+  every key: Text, slot: Slot, linked: Text {
+    if is_link(start.link_fields, slot) and stored(start, list, key, slot) == linked {
+      stored(start, list, linked, :key) == linked
+    }
   }
 }
 

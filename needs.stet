@@ -11,7 +11,7 @@ import ./changes {
   Change, ChangeId, Mark, Step, are_up_to_date, can_be_made, fits, has_name, is_new, is_up_to_date,
   only_marks_differ, outcome, value_at,
 }
-import ./records { Name, NameId, RecordId, Records, Slot, Value }
+import ./records { Name, NameId, RecordId, Records, Slot, Value, suits }
 
 // What an earlier change does that makes a later one need it.
 pub type Reason =
@@ -181,7 +181,7 @@ fn used(step: Step) -> List<Resource> {
 
 // Returns the steps in `earlier` that a step needs directly, each with its first reason.
 internal fn prerequisites(step: Step, earlier: [Step]) -> List<Prerequisite> {
-  proved require changes.is_within_life(earlier, step)
+  proved require changes.is_within_life(earlier, step) and changes.gives_its_names(step)
 
   claim are_prerequisites(result, step, earlier)
 

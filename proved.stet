@@ -8,6 +8,7 @@ pub fn in_two_parts_and_at_once(start: Basket) -> (Records, Records) {
   claim never panics
   claim succeeds and every record: RecordId, slot: Slot {
     result.0.value(record, slot) == result.1.value(record, slot)
+      and result.0.text(record, slot) == result.1.text(record, slot)
   }
 
   var in_parts = copy start

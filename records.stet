@@ -1,5 +1,7 @@
 // A set of keyed records, in which no two share a unique name and no link is broken.
 
+part proofs/records
+
 must only panic explicitly
 
 import ./wording { word }
@@ -109,6 +111,8 @@ internal spec fn as_text(value: Value?) -> Text? {
   if value is some(:text(text)) { text } else { none }
 }
 
+spec fn as_value(text: Text?) -> Value? { :text(try text) }
+
 internal spec fn Records.value(self, id: RecordId, slot: Slot) -> Value? {
   value_in(@rows.get(id), slot)
 }
@@ -172,6 +176,32 @@ internal spec fn Records.is_linked_to(self, target: RecordId) -> Bool {
   }
 }
 
+// The list has just the other records' links to this one, sorted by key and then by field.
+internal spec fn Records.are_links_to(self, links: [Link], target: RecordId) -> Bool {
+  (every link in links {
+    any holder: RecordId {
+      holder != target
+        and @key(holder) == link.key
+        and @value(holder, :field(link.field)) == Value.link(target)
+    }
+  })
+    and (every holder: RecordId, field: Text {
+      if holder != target and @value(holder, :field(field)) == Value.link(target) {
+        any link in links { @key(holder) == link.key and link.field == field }
+      }
+    })
+    and every at in 1..links.size {
+      (links[at - 1].key, links[at - 1].field) <= (links[at].key, links[at].field)
+    }
+}
+
+// The row has a name that a record other than this one holds.
+spec fn Records.would_clash(self, id: RecordId, row: Row) -> Bool {
+  any other: RecordId, name: NameId {
+    other != id and holds(@unique_fields, row, name) and @has_name(other, name)
+  }
+}
+
 spec fn holds(unique_fields: [Text], row: Row?, name: NameId) -> Bool {
   is_unique(unique_fields, name.slot) and value_in(row, name.slot) == name.value
 }
@@ -213,6 +243,9 @@ pub proof fn names_are_unique(all: Records, a: RecordId, b: RecordId, slot: Slot
   claim all.value(a, slot) != all.value(b, slot) and all.text(a, slot) != all.text(b, slot)
 
   if all.value(a, slot) is some(value) { prove all.holders.get(NameId { slot, value }) == a }
+  is_readable(all, a, slot)
+  is_readable(all, b, slot)
+  read_alike(all, slot, all.value(a, slot), all.value(b, slot))
 }
 
 // Fails if two of the records share a key or a value in one of the unique fields, or if a link
@@ -231,14 +264,51 @@ internal fn Records.new(
 
   // A link may name a later record, so they all go in without their links first.
   var all = Records { unique_fields, link_fields }
-  for id, record in records { all.put(id, without_links(record, link_fields)) }
-  if link_fields.is_empty() { return all }
+  for id, record in records {
+    invariant all.unique_fields == unique_fields and all.link_fields == link_fields
+    invariant all.are_loaded(records[..id], 0)
 
-  for id, record in records { all.put(id, all.resolve(id, record.key, record.fields)) }
+    row = without_links(record, link_fields)
+    proof clash_is_listed(all, records, id, row)
+    spec before = all
+    spec added = row
+    all.put(id, row)
+    proof one_more_loaded(before, all, records, id, added)
+  }
+
+  if not link_fields.is_empty() {
+    for id, record in records {
+      invariant all.unique_fields == unique_fields and all.link_fields == link_fields
+      invariant all.are_loaded(records, id)
+
+      proof keys_are_loaded(all, records, id)
+      row = all.resolve(id, record.key, record.fields)
+      prove every slot: Slot {
+        all.reading(value_in(row, slot)) == text_in(record, slot)
+          and suits(link_fields, slot, value_in(row, slot))
+          and all.finds(id, value_in(row, slot))
+      }
+
+      proof clash_is_listed(all, records, id, row)
+      spec before = all
+      spec added = row
+      all.put(id, row)
+      proof one_more_linked(before, all, records, id, added)
+    }
+  }
+
+  prove all.are_just(records)
+  proof has_no_fault(all, records)
   all
 }
 
 fn without_links(record: Record, link_fields: [Text]) -> Row {
+  claim result.key == record.key
+  claim every field: Text {
+    result.fields.get(field)
+      == if link_fields.has(field) { none } else { as_value(record.fields.get(field)) }
+  }
+
   var fields = Map<Text, Value>()
   for field, text in record.fields {
     if not link_fields.has(field) { fields[field] = :text(text) }
@@ -312,7 +382,17 @@ fn Records.in_field_order(self, id: RecordId) -> Record {
 
   row = @rows[id]
   var fields = Fields()
-  for field in row.fields.keys().sorted() { fields[field] = @show(row.fields[field]) }
+  names = row.fields.keys().sorted()
+  prove every field: Text { names.has(field) == row.fields.has(field) }
+  for at, field in names {
+    invariant every other: Text {
+      fields.get(other) == if names[..at].has(other) { @text(id, :field(other)) } else { none }
+    }
+
+    proof is_readable(self, id, :field(field))
+    fields[field] = @show(row.fields[field])
+  }
+
   Record { key: row.key, fields }
 }
 
@@ -327,12 +407,15 @@ internal fn Records.show(self, value: Value) -> Text {
   }
 }
 
+// The value is what this slot would store for the text.
+internal spec fn Records.stands_for(self, value: Value?, slot: Slot, text: Text?) -> Bool {
+  (value is none) == (text is none) and @reading(value) == text and suits(@link_fields, slot, value)
+}
+
 // Returns what to store for a text in this field. Fails if it's a link that names no record.
 internal fn Records.resolve_field(self, field: Str, text: Str) -> Value fails NoRecord {
   claim fails == (@link_fields.has(field) and @id_of(text) is none)
-  claim if succeeds {
-    @reading(result) == text and suits(@link_fields, :field(field), result)
-  }
+  claim if succeeds { @stands_for(result, :field(field), text) }
 
   if not @link_fields.has(field) { return :text(text) }
   :link(@id_of(text) else fail NoRecord { key: text })
@@ -340,6 +423,21 @@ internal fn Records.resolve_field(self, field: Str, text: Str) -> Value fails No
 
 // Returns what to store for a whole record, which may link to its own key.
 internal fn Records.resolve(self, id: RecordId, key: Str, fields: Fields) -> Row fails NoRecord {
+  claim fails == any field in @link_fields {
+    fields.get(field) is some(text) and text != key and @id_of(text) is none
+  }
+
+  claim if succeeds { result.key == key and result.fields.keys() == fields.keys() }
+  claim if succeeds {
+    every field: Text {
+      if @link_fields.has(field) and fields.get(field) == key {
+        result.fields.get(field) == Value.link(id)
+      } else {
+        @stands_for(result.fields.get(field), :field(field), fields.get(field))
+      }
+    }
+  }
+
   var values = Map<Text, Value>()
   for field, text in fields {
     is_own = @link_fields.has(field) and text == key
@@ -373,9 +471,29 @@ internal fn Records.unlinked_by(self, id: RecordId, row: Row?) -> List<RecordId>
   }
 
   var targets = List<RecordId>()
-  for field in @link_fields {
+  for at, field in @link_fields {
+    invariant every target: RecordId {
+      targets.has(target) == any other in @link_fields[..at] {
+        target != id and links_by(@rows.get(id), other, target) and not links_by(row, other, target)
+      }
+    }
+
     some(:link(target)) = @rows.get(id)?.fields.get(field) else continue
     if target != id and row?.fields.get(field) != Value.link(target) { targets.push(target) }
+  }
+
+  prove every target: RecordId, slot: Slot {
+    if target != id
+        and @value(id, slot) == Value.link(target)
+        and value_in(row, slot) != Value.link(target) {
+      targets.has(target)
+    }
+  } by {
+    is_readable(self, id, slot)
+  }
+
+  prove every target: RecordId, field: Text {
+    links_by(@rows.get(id), field, target) == (@value(id, :field(field)) == Value.link(target))
   }
 
   targets
@@ -387,10 +505,7 @@ internal fn Records.put(edit self, id: RecordId, take row: Row) fails NameTaken 
     suits(@link_fields, slot, value_in(row, slot)) and @finds(id, value_in(row, slot))
   }
 
-  claim fails == any other: RecordId, name: NameId {
-    other != id and holds(@unique_fields, row, name) and (old self).has_name(other, name)
-  }
-
+  claim fails == (old self).would_clash(id, row)
   claim if fails { identical(self, old self) }
   claim @unique_fields == old @unique_fields and @link_fields == old @link_fields
   claim if succeeds {
@@ -418,6 +533,10 @@ internal fn Records.put(edit self, id: RecordId, take row: Row) fails NameTaken 
 // Removes a record, unless another one links to it. A refusal changes nothing.
 internal fn Records.remove(edit self, id: RecordId) fails StillLinked {
   claim fails == (old self).is_linked_to(id)
+  claim if fails StillLinked(refusal) {
+    @key(id) == refusal.key and @are_links_to(refusal.links, id)
+  }
+
   claim if fails { identical(self, old self) }
   claim @unique_fields == old @unique_fields and @link_fields == old @link_fields
   claim if succeeds {
@@ -435,11 +554,23 @@ internal fn Records.remove(edit self, id: RecordId) fails StillLinked {
   @rows.swap_remove(id)
 }
 
-// Returns the other records' links to this one, sorted by key and then by field.
 fn Records.links_to(self, target: RecordId) -> List<Link> {
   claim result.is_empty() == not @is_linked_to(target)
+  claim @are_links_to(result, target)
+
+  prove every holder: RecordId, slot: Slot {
+    if holder != target and @value(holder, slot) == Value.link(target) {
+      slot is :field(field) and is_listed(@incoming, target, LinkId { holder, field })
+    }
+  }
 
   incoming = @incoming.get(target) else return []
+  prove every link in incoming.keys() {
+    link.holder != target and @value(link.holder, :field(link.field)) == Value.link(target)
+  } by {
+    prove is_listed(@incoming, target, link)
+  }
+
   var links = incoming.keys().map(link => Link { key: @rows[link.holder].key, field: link.field })
   links.sort_by(link => (link.key[..], link.field[..]))
   links

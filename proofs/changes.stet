@@ -21,7 +21,49 @@ internal proof fn marks_dont_matter(base: Records, a: [Step], b: [Step]) {
   }
 
   can_be_made_again(base, a, b)
-  if a.size > 0 { marks_dont_matter(base, a[..a.size - 1], b[..b.size - 1]) }
+  if a.size > 0 {
+    marks_dont_matter(base, a[..a.size - 1], b[..b.size - 1])
+    mark_doesnt_matter(base, a[..a.size - 1], b[..b.size - 1], a[a.size - 1], b[b.size - 1])
+  }
+}
+
+proof fn mark_doesnt_matter(base: Records, a: [Step], b: [Step], one: Step, other: Step) {
+  require are_same_changes(a, b) and is_up_to_date(base, b, other)
+  require identical(one, Step { ..other, change: Change { ..other.change, mark: one.change.mark } })
+
+  claim is_up_to_date(base, a, one)
+
+  same_statement(base, a, b, one, other)
+  same_outcome(a, b)
+  same_outcome(a + [one], b + [other])
+}
+
+internal proof fn same_statement(base: Records, a: [Step], b: [Step], one: Step, other: Step) {
+  require are_same_changes(a, b) and is_same_change(one, other)
+
+  claim is_stated(base, a, one, one.change.action) == is_stated(base, b, other, one.change.action)
+
+  same_outcome(a, b)
+  same_outcome(a + [one], b + [other])
+  prove every value: Value? {
+    reading_at(base, a + [one], value) == reading_at(base, b + [other], value)
+  }
+}
+
+// Restated steps say what the steps that they came from do.
+internal proof fn each_is_stated(base: Records, restated: [Step], steps: [Step]) {
+  require are_same_changes(restated, steps) and are_up_to_date(base, restated)
+
+  claim every at, step in steps {
+    is_stated(base, steps[..at], step, restated[at].change.action)
+  }
+
+  if steps.size == 0 { return }
+  spec last = steps.size - 1
+  each_is_stated(base, restated[..last], steps[..last])
+  same_statement(base, restated[..last], steps[..last], restated[last], steps[last])
+  prove is_stated(base, steps[..last], steps[last], restated[last].change.action)
+  prove every at in 0..last { identical(steps[..last][..at], steps[..at]) }
 }
 
 internal proof fn stays_up_to_date(
@@ -53,10 +95,31 @@ internal proof fn refused_unless_it_fits(
   step: Step,
   records: Records,
 ) {
-  require leads_to(base, earlier, records)
+  require leads_to(base, earlier, records) and is_suited(base.link_fields, step.operation)
   require if step.operation is :create(_) { is_new(base, earlier, step.record) }
 
   claim is_refused(records, step.record, step.operation) == not fits(base, earlier, step)
+
+  spec steps = earlier + [step]
+  if finds_all(records, step.record, step.operation)
+      and not (step.operation is :delete and records.is_linked_to(step.record)) {
+    prove every record: RecordId, slot: Slot {
+      value = value_at(base, steps, record, slot)
+      suits(base.link_fields, slot, value)
+        and if value is some(:link(target)) { value_at(base, steps, target, :key) is not none }
+    } by {
+      is_readable(records, record, slot)
+    }
+
+    prove links_hold(base, steps)
+  } else if step.operation is :create(_) or records.value(step.record, :key) is not none {
+    prove every record: RecordId, slot: Slot {
+      value_at(base, steps, record, slot)
+        == value_after(step, record, slot, records.value(record, slot))
+    }
+
+    prove not links_hold(base, steps)
+  }
 }
 
 internal proof fn same_fit(base: Records, a: [Step], b: [Step], one: Step, other: Step) {
@@ -82,9 +145,121 @@ internal proof fn can_be_made_again(base: Records, a: [Step], b: [Step]) {
 internal proof fn each_one_fits(base: Records, steps: [Step], at: Int) {
   require can_be_made(base, steps) and 0 <= at < steps.size
 
-  claim fits(base, steps[..at], steps[at])
+  claim fits(base, steps[..at], steps[at]) and is_suited(base.link_fields, steps[at].operation)
 
   if at < steps.size - 1 { each_one_fits(base, steps[..steps.size - 1], at) }
+  prove every slot: Slot {
+    suits(base.link_fields, slot, written(steps[at].operation, slot, none))
+  } by {
+    prove links_hold(base, steps[..at] + [steps[at]])
+    prove suits(
+      base.link_fields,
+      slot,
+      value_at(base, steps[..at] + [steps[at]], steps[at].record, slot),
+    )
+  }
+}
+
+// No link is broken, even partway through a list.
+internal proof fn links_stay_whole(base: Records, steps: [Step]) {
+  require can_be_made(base, steps)
+
+  claim links_hold(base, steps)
+
+  if steps.last() is some(last) {
+    prove identical(steps, steps[..steps.size - 1] + [last])
+  } else {
+    prove every record: RecordId, slot: Slot {
+      value = value_at(base, steps, record, slot)
+      suits(base.link_fields, slot, value)
+        and if value is some(:link(target)) { value_at(base, steps, target, :key) is not none }
+    } by {
+      is_readable(base, record, slot)
+    }
+  }
+}
+
+// Once an action's links have been looked up, its operation is refused just when it should be.
+internal proof fn refused_as_shown(
+  records: Records,
+  record: RecordId,
+  action: Action,
+  operation: Operation,
+) {
+  require is_resolved(records, record, action, operation)
+  require (action is :create(_, _)) == (records.value(record, :key) is none)
+
+  claim finds_all(records, record, operation) and is_suited(records.link_fields, operation)
+  claim clashes(records, record, operation) == takes_a_name(records, record, action)
+
+  prove every other: RecordId, name: NameId {
+    if other != record
+        and records.has_name(other, name)
+        and written(operation, name.slot, records.value(record, name.slot)) == name.value {
+      takes_a_name(records, record, action)
+    }
+  } by {
+    names_are_unique(records, other, record, name.slot)
+    is_readable(records, other, name.slot)
+    prove written(operation, name.slot, none) == name.value
+    prove action.given(name.slot) == records.text(other, name.slot)
+  }
+
+  prove every other: RecordId, slot: Slot {
+    if other != record
+        and is_unique(records.unique_fields, slot)
+        and action.given(slot) is not none
+        and action.given(slot) == records.text(other, slot) {
+      clashes(records, record, operation)
+    }
+  } by {
+    is_readable(records, other, slot)
+    spec value = records.value(other, slot) else Value.text("")
+    if action is :create(key, _) and action.given(slot) == key and value is :link(target) {
+      // A creation that links to a key that's in use already clashes on that key.
+      prove records.has_name(target, NameId { slot: :key, value: :text(key) })
+      prove written(operation, :key, none) == Value.text(key)
+    } else {
+      read_alike(records, slot, value, written(operation, slot, none))
+      prove records.has_name(other, NameId { slot, value })
+    }
+  }
+}
+
+// A new change is stated just as it was given.
+internal proof fn stated_as_given(before: Records, after: Records, action: Action, step: Step) {
+  require is_resolved(before, step.record, action, step.operation)
+  require describes(step, before, after) and is_made(step, before, after)
+  require if action is :create(_, _) {
+    before.key(step.record) is none
+  } else {
+    before.key(step.record) == action.key()
+  }
+
+  claim step.change.action == action
+
+  prove every slot: Slot { step.change.action.given(slot) == action.given(slot) } by {
+    prove before.reading(written(step.operation, :key, none)) == action.given(:key)
+    if written(step.operation, slot, none) is some(:link(target)) {
+      prove after.value(target, :key) == value_after(step, target, :key, before.value(target, :key))
+    }
+  }
+
+  prove step.change.action.given(:key) == action.given(:key)
+
+  match (step.change.action, action) {
+    (:create(_, shown), :create(_, given)) => {
+      prove every field: Text { shown.get(field) == given.get(field) } by {
+        prove step.change.action.given(:field(field)) == action.given(:field(field))
+      }
+
+      prove shown == given
+    }
+    (_, :set_field(_, field, _)) => {
+      prove step.change.action.given(:field(field)) == action.given(:field(field))
+    }
+    else => {}
+  }
 }
 
 internal spec fn has_no_clash(base: Records, steps: [Step]) -> Bool {
@@ -128,5 +303,31 @@ internal proof fn within_one_life(base: Records, steps: [Step], at: Int) {
     within_one_life(base, steps[..steps.size - 1], at)
   } else if steps[at].operation is not :create(_) {
     stays_deleted(base, steps[..at], steps[at].record)
+  }
+}
+
+internal proof fn names_are_given(base: Records, steps: [Step], at: Int) {
+  require can_be_made(base, steps) and are_up_to_date(base, steps) and 0 <= at < steps.size
+
+  claim gives_its_names(steps[at])
+
+  if at < steps.size - 1 {
+    names_are_given(base, steps[..steps.size - 1], at)
+    return
+  }
+
+  spec step = steps[at]
+  prove identical(steps, steps[..at] + [step]) and is_up_to_date(base, steps[..at], step)
+  links_stay_whole(base, steps)
+  prove every name in step.takes {
+    step.change.action.given(name.slot) is some(given)
+      and if name.value is :text(text) { given == text }
+  } by {
+    prove step.takes.has(name)
+    prove value_at(base, steps, step.record, name.slot) == name.value
+    prove written(step.operation, name.slot, none) == name.value
+    if name.value is :link(target) {
+      prove suits(base.link_fields, :key, value_at(base, steps, target, :key))
+    }
   }
 }

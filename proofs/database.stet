@@ -19,36 +19,164 @@ spec fn mirrors(base: Records, steps: [Step]) -> Bool {
     }
 }
 
-proof fn keys_are_unique(base: Records, steps: [Step]) {
+// The step can follow the earlier ones in a real list, and is stated rightly there.
+spec fn comes_next(base: Records, earlier: [Step], step: Step) -> Bool {
+  earlier.size < Size.max_items()
+    and can_be_made(base, earlier)
+    and fits(base, earlier, step)
+    and is_up_to_date(base, earlier, step)
+}
+
+proof fn keys_are_unique(base: Records, steps: [Step], a: RecordId, b: RecordId) {
   require can_be_made(base, steps)
 
-  claim every a: RecordId, b: RecordId, key: Text {
-    if key_at(base, steps, a) == key and key_at(base, steps, b) == key { a == b }
+  claim a == b or key_at(base, steps, a) is none or key_at(base, steps, a) != key_at(base, steps, b)
+
+  // A key is a name like any other.
+  changes.names_stay_unique(base, steps)
+  prove every value: Value {
+    if value_at(base, steps, a, :key) == value and value_at(base, steps, b, :key) == value {
+      a == b
+    }
   } by {
-    // A key is a name like any other.
-    changes.names_stay_unique(base, steps)
-    prove changes.has_name(base, steps, a, NameId { slot: :key, value: :text(key) })
+    prove changes.has_name(base, steps, a, NameId { slot: :key, value })
   }
 }
 
+// What a slot shows is of its kind, and a link shows the key of a record that's there.
+proof fn what_is_shown(base: Records, steps: [Step], record: RecordId, slot: Slot) {
+  require changes.links_hold(base, steps)
+
+  claim (text_at(base, steps, record, slot) is none)
+    == (value_at(base, steps, record, slot) is none)
+  claim text_at(base, steps, record, :key) == key_at(base, steps, record)
+  claim (key_at(base, steps, record) is none) == (value_at(base, steps, record, :key) is none)
+  claim suits(base.link_fields, slot, value_at(base, steps, record, slot))
+  claim every target: RecordId {
+    if value_at(base, steps, record, slot) == Value.link(target) {
+      key_at(base, steps, target) is not none
+    }
+  }
+
+  prove every other: RecordId {
+    suits(base.link_fields, :key, value_at(base, steps, other, :key))
+  }
+}
+
+// What a slot of one record shows after an action, if the database changes it as `stored` says.
+spec fn shown_after(
+  link_fields: [Text],
+  action: Action,
+  is_own: Bool,
+  slot: Slot,
+  before: Text?,
+) -> Text? {
+  match action {
+    :create(_, _) | :delete(_) if is_own => action.given(slot)
+    :set_field(_, field, value) if is_own and slot == :field(field) => value
+    :rename(_, new_key) if is_own and slot == :key => new_key
+    :rename(key, new_key) if is_link(link_fields, slot) and before == key => new_key
+    else => before
+  }
+}
+
+proof fn one_slot_follows(
+  base: Records,
+  earlier: [Step],
+  step: Step,
+  record: RecordId,
+  slot: Slot,
+) {
+  require comes_next(base, earlier, step)
+
+  claim text_at(base, earlier + [step], record, slot) == shown_after(
+    base.link_fields,
+    step.change.action,
+    record == step.record,
+    slot,
+    text_at(base, earlier, record, slot),
+  )
+
+  spec steps = earlier + [step]
+  spec before = value_at(base, earlier, record, slot)
+  changes.links_stay_whole(base, earlier)
+  prove changes.links_hold(base, steps)
+  what_is_shown(base, earlier, record, slot)
+  what_is_shown(base, steps, record, slot)
+  prove changes.is_stated(base, earlier, step, step.change.action)
+  prove value_at(base, steps, record, slot) == changes.value_after(step, record, slot, before)
+  prove step.change.action.given(slot)
+    == changes.reading_at(base, steps, changes.written(step.operation, slot, none))
+  prove step.change.action.given(:key)
+    == changes.reading_at(base, steps, changes.written(step.operation, :key, none))
+  if before is some(:link(target)) {
+    keys_are_unique(base, earlier, target, step.record)
+    changes.others_stay_absent(base, earlier)
+    prove value_at(base, steps, target, :key)
+      == changes.value_after(step, target, :key, value_at(base, earlier, target, :key))
+    prove target != step.record or step.operation is not :create(_)
+    prove step.operation is :create(_)
+      or (key_at(base, earlier, target) == step.change.action.key()) == (target == step.record)
+  }
+}
+
+proof fn one_key_follows(base: Records, earlier: [Step], step: Step, record: RecordId) {
+  require comes_next(base, earlier, step)
+
+  claim key_at(base, earlier + [step], record) == shown_after(
+    base.link_fields,
+    step.change.action,
+    record == step.record,
+    :key,
+    key_at(base, earlier, record),
+  )
+
+  one_slot_follows(base, earlier, step, record, :key)
+  changes.links_stay_whole(base, earlier)
+  what_is_shown(base, earlier, record, :key)
+  what_is_shown(base, earlier + [step], record, :key)
+}
+
+// The action's key is its own record's, and no other record has that or the one that it's given.
+proof fn keys_are_its_own(base: Records, earlier: [Step], step: Step, other: RecordId) {
+  require comes_next(base, earlier, step)
+
+  spec action = step.change.action
+  claim if action is :create(_, _) {
+    key_at(base, earlier, step.record) is none
+  } else {
+    key_at(base, earlier, step.record) == action.key()
+  }
+
+  claim if other != step.record and key_at(base, earlier, other) is some(key) {
+    key != action.key() and action.given(:key) != key
+  }
+
+  prove changes.is_stated(base, earlier, step, action)
+  changes.others_stay_absent(base, earlier)
+  keys_are_unique(base, earlier, other, step.record)
+  keys_are_unique(base, earlier + [step], other, step.record)
+  one_key_follows(base, earlier, step, other)
+  one_key_follows(base, earlier, step, step.record)
+}
+
 proof fn still_mirrors(base: Records, earlier: [Step], step: Step) {
-  require mirrors(base, earlier) and can_be_made(base, earlier)
-  require fits(base, earlier, step) and is_up_to_date(base, earlier, step)
+  require mirrors(base, earlier) and comes_next(base, earlier, step)
 
   claim mirrors(base, earlier + [step])
 
   spec steps = earlier + [step]
-  keys_are_unique(base, earlier)
-  keys_are_unique(base, steps)
-  changes.others_stay_absent(base, earlier)
   prove identical(listed(steps), listed(earlier) + [step.change])
   prove every key: Text, slot: Slot, record: RecordId {
     if key_at(base, steps, record) == key {
       stored(base, listed(steps), key, slot) == text_at(base, steps, record, slot)
     }
   } by {
-    if record != step.record {
-      prove stored(base, listed(steps), key, slot) == stored(base, listed(earlier), key, slot)
+    one_slot_follows(base, earlier, step, record, slot)
+    one_key_follows(base, earlier, step, record)
+    keys_are_its_own(base, earlier, step, record)
+    if key_at(base, earlier, record) is some(previous) {
+      prove stored(base, listed(earlier), previous, slot) == text_at(base, earlier, record, slot)
     }
   }
 
@@ -57,46 +185,105 @@ proof fn still_mirrors(base: Records, earlier: [Step], step: Step) {
       any record: RecordId { key_at(base, steps, record) == key }
     }
   } by {
+    one_key_follows(base, earlier, step, step.record)
+    keys_are_its_own(base, earlier, step, step.record)
     if key_at(base, steps, step.record) != key {
       prove stored(base, listed(earlier), key, slot) is not none
+      prove key_at(base, earlier, step.record) != key
+      prove every record: RecordId {
+        if key_at(base, earlier, record) == key { key_at(base, steps, record) == key }
+      } by {
+        one_key_follows(base, earlier, step, record)
+      }
     }
   }
 }
 
 proof fn no_index_breaks(base: Records, steps: [Step]) {
-  require mirrors(base, steps) and changes.has_no_clash(base, steps)
+  require mirrors(base, steps) and can_be_made(base, steps)
 
   claim indexes_hold(base, listed(steps))
+
+  changes.names_stay_unique(base, steps)
+  changes.links_stay_whole(base, steps)
+  prove every a: RecordId, b: RecordId, name: Name {
+    if is_unique(base.unique_fields, name.slot)
+        and text_at(base, steps, a, name.slot) == name.value
+        and text_at(base, steps, b, name.slot) == name.value {
+      a == b
+    }
+  } by {
+    what_is_shown(base, steps, a, name.slot)
+    what_is_shown(base, steps, b, name.slot)
+    if value_at(base, steps, a, name.slot) is some(value) {
+      if value is :link(one) and value_at(base, steps, b, name.slot) is some(:link(other)) {
+        keys_are_unique(base, steps, one, other)
+      }
+
+      prove value_at(base, steps, b, name.slot) == value
+      prove changes.has_name(base, steps, a, NameId { slot: name.slot, value })
+    }
+  }
+}
+
+proof fn no_foreign_key_breaks(base: Records, steps: [Step]) {
+  require mirrors(base, steps) and can_be_made(base, steps)
+
+  claim foreign_keys_hold(base, listed(steps))
+
+  changes.links_stay_whole(base, steps)
+  prove every record: RecordId, slot: Slot, linked: Text {
+    if is_link(base.link_fields, slot) and text_at(base, steps, record, slot) == linked {
+      stored(base, listed(steps), linked, :key) == linked
+    }
+  } by {
+    what_is_shown(base, steps, record, slot)
+    if value_at(base, steps, record, slot) is some(:link(target)) {
+      what_is_shown(base, steps, target, :key)
+    }
+  }
 }
 
 proof fn one_is_accepted(base: Records, earlier: [Step], step: Step) {
-  require mirrors(base, earlier) and can_be_made(base, earlier)
-  require fits(base, earlier, step) and is_up_to_date(base, earlier, step)
+  require mirrors(base, earlier) and comes_next(base, earlier, step)
 
   claim is_accepted(base, listed(earlier), step.change)
 
-  prove indexes_hold(base, listed(earlier) + [step.change]) by {
+  spec list = listed(earlier) + [step.change]
+  spec action = step.change.action
+  prove indexes_hold(base, list) and foreign_keys_hold(base, list) by {
     still_mirrors(base, earlier, step)
-    changes.names_stay_unique(base, earlier + [step])
     no_index_breaks(base, earlier + [step])
-    prove identical(listed(earlier + [step]), listed(earlier) + [step.change])
+    no_foreign_key_breaks(base, earlier + [step])
+    prove identical(listed(earlier + [step]), list)
   }
 
-  changes.others_stay_absent(base, earlier)
-  if key_at(base, earlier + [step], step.record) is some(key) {
-    prove changes.has_name(base, earlier + [step], step.record, NameId {
-      slot: :key,
-      value: :text(key),
-    })
+  keys_are_its_own(base, earlier, step, step.record)
+  prove every other: RecordId {
+    if other != step.record and key_at(base, earlier, other) is some(key) {
+      key != action.key() and action.given(:key) != key
+    }
+  } by {
+    keys_are_its_own(base, earlier, step, other)
+  }
 
-    prove every other: RecordId {
-      if other != step.record { key_at(base, earlier, other) != key }
+  changes.links_stay_whole(base, earlier)
+  what_is_shown(base, earlier, step.record, :key)
+  prove every slot: Slot {
+    text_in(step.change.before, slot) == stored(base, listed(earlier), action.key(), slot)
+  } by {
+    prove text_in(step.change.before, slot) == text_at(base, earlier, step.record, slot)
+    if action is :create(_, _) {
+      prove text_in(step.change.before, :key) == text_at(base, earlier, step.record, :key)
+      prove step.change.before is none
     }
   }
 }
 
 proof fn all_are_accepted(base: Records, steps: [Step]) {
-  require can_be_made(base, steps) and are_up_to_date(base, steps)
+  require can_be_made(base, steps)
+    and are_up_to_date(base, steps)
+    and steps.size <= Size.max_items()
 
   claim mirrors(base, steps) and are_accepted(base, listed(steps))
 
@@ -116,6 +303,11 @@ internal proof fn keeps_in_step(base: Records, steps: [Step], end: Records) {
   all_are_accepted(base, steps)
   prove every record: RecordId, slot: Slot {
     end.value(record, slot) == value_at(base, steps, record, slot)
+  }
+
+  prove every record: RecordId { end.key(record) == key_at(base, steps, record) }
+  prove every record: RecordId, slot: Slot {
+    end.text(record, slot) == text_at(base, steps, record, slot)
   }
 
   prove every key: Text, slot: Slot {

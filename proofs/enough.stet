@@ -62,11 +62,20 @@ internal spec fn differs_by(base: Records, steps: [Step], made: [Step], left_out
   existence = every record: RecordId {
     if value_at(base, made, record, :key) is none
         and value_at(base, steps, record, :key) is not none {
-      any step in left_out { creates_or_deletes(step, record) }
+      any step in left_out { step.record == record and step.operation is :create(_) }
     }
   }
 
-  values and names and existence and every record: RecordId {
+  // A link to another record is only still there if a step that takes it away was left out.
+  links = every record: RecordId, slot: Slot, target: RecordId {
+    if record != target
+        and value_at(base, made, record, slot) == Value.link(target)
+        and value_at(base, steps, record, slot) != Value.link(target) {
+      any step in left_out { step.unlinks.has(target) }
+    }
+  }
+
+  values and names and existence and links and every record: RecordId {
     if is_new(base, steps, record) { is_new(base, made, record) }
   }
 }
@@ -102,6 +111,42 @@ internal proof fn leaving_one_out(
   }
 }
 
+proof fn breaks_no_link(base: Records, steps: [Step], made: [Step], left_out: [Step], step: Step) {
+  require differs_by(base, steps, made, left_out) and can_be_made(base, made)
+  require fits(base, steps, step)
+  require every other in left_out { not directly_needs(step, other) }
+
+  claim changes.links_hold(base, made + [step])
+
+  changes.links_stay_whole(base, made)
+  prove changes.links_hold(base, steps + [step])
+  prove every record: RecordId, slot: Slot {
+    value = value_at(base, made + [step], record, slot)
+    suits(base.link_fields, slot, value)
+      and if value is some(:link(target)) {
+        value_at(base, made + [step], target, :key) is not none
+      }
+  } by {
+    spec value = value_at(base, made + [step], record, slot)
+    if writes(step, record, slot) {
+      prove value == value_at(base, steps + [step], record, slot)
+      if value is some(:link(target)) {
+        // The step sets this link, so the creation of its record wasn't left out.
+        prove changes.written(step.operation, slot, none) == Value.link(target)
+        prove changes.sets_link(step, target)
+        prove value_at(base, steps + [step], target, :key) is not none
+      }
+    } else {
+      prove value == value_at(base, made, record, slot)
+      if value is some(:link(target)) and target == step.record and step.operation is :delete {
+        // The step deletes this link's record, so whatever took the link away wasn't left out.
+        prove value_at(base, steps + [step], record, slot) != value
+        prove any missing in left_out { missing.unlinks.has(target) }
+      }
+    }
+  }
+}
+
 // A step can be made, whatever else is left out, once those that it directly needs have been.
 internal proof fn prerequisites_are_enough(
   base: Records,
@@ -116,6 +161,7 @@ internal proof fn prerequisites_are_enough(
 
   claim fits(base, made, step)
 
+  breaks_no_link(base, steps, made, left_out, step)
   changes.names_stay_unique(base, made)
   prove every other: RecordId, name: NameId {
     if other != step.record and has_name(base, made, other, name) {
@@ -231,7 +277,7 @@ internal proof fn remainder_can_be_made(
   } else {
     prove identical(unselected(front), unselected(earlier) + [step])
     finds_its_record(base, applied, earlier, step, back)
-    unique_partway(base, applied, front, back)
+    sound_partway(base, applied, front, back)
     prove every other: RecordId, name: NameId {
       if other != step.record and has_name(applied, unselected(earlier), other, name) {
         not has_name(applied, unselected(earlier) + [step], step.record, name)
@@ -244,19 +290,26 @@ internal proof fn remainder_can_be_made(
   }
 }
 
-proof fn unique_partway(base: Records, applied: Records, front: [Step], back: [Step]) {
+proof fn sound_partway(base: Records, applied: Records, front: [Step], back: [Step]) {
   require can_be_made(base, front + back) and are_up_to_date(base, front + back)
   require is_closed(front + back) and changes.leads_to(base, selected(front + back), applied)
 
   claim changes.has_no_clash(applied, unselected(front))
+  claim changes.links_hold(applied, unselected(front))
 
   selection_can_be_made(base, front, back)
   changes.names_stay_unique(base, front + selected(back))
+  changes.links_stay_whole(base, front + selected(back))
+  prove every record: RecordId, slot: Slot {
+    value_at(applied, unselected(front), record, slot)
+      == value_at(base, front + selected(back), record, slot)
+  } by {
+    partway(front, back, record, slot, base.value(record, slot))
+  }
+
   prove every record: RecordId, name: NameId {
     has_name(applied, unselected(front), record, name)
       == has_name(base, front + selected(back), record, name)
-  } by {
-    partway(front, back, record, name.slot, base.value(record, name.slot))
   }
 }
 

@@ -36,6 +36,9 @@ proof fn needs_by_resources(later: Step, earlier: Step) {
 
   prove makes_use_of(later, :existence(later.record))
     and provides(earlier, :contents(earlier.record))
+  prove makes_use_of(later, :link_target(earlier.record))
+    == changes.sets_link(later, earlier.record)
+  prove provides(earlier, :link_removal(later.record)) == earlier.unlinks.has(later.record)
   if only_slot(later) is some(slot) { prove makes_use_of(later, :slot(later.record, slot)) }
 }
 

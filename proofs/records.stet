@@ -1,0 +1,157 @@
+// Why records that store their links as ids behave as they would with keys.
+
+part of records
+
+// A link is shown by a key, and no two records have the same one.
+internal proof fn read_alike(all: Records, slot: Slot, a: Value?, b: Value?) {
+  require suits(all.link_fields, slot, a) and suits(all.link_fields, slot, b)
+  require all.reading(a) is not none
+
+  claim (all.reading(a) == all.reading(b)) == (a == b)
+
+  if a is some(:link(target)) and all.key(target) is some(key) {
+    prove all.holders.get(NameId { slot: :key, value: :text(key) }) == target
+  }
+}
+
+// Whatever is stored can be shown, and is of its slot's kind.
+internal proof fn is_readable(all: Records, id: RecordId, slot: Slot) {
+  claim (all.text(id, slot) is none) == (all.value(id, slot) is none)
+  claim suits(all.link_fields, slot, all.value(id, slot))
+  claim all.value(id, slot) is none or all.key(id) is not none
+  claim if all.value(id, slot) is some(:link(target)) { all.key(target) is not none }
+}
+
+// These are the listed records, except that only the first `linked` of them have their links.
+spec fn Records.are_loaded(self, records: [Record], linked: Int) -> Bool {
+  every id: RecordId, slot: Slot {
+    @text(id, slot)
+      == if id >= linked and is_link(@link_fields, slot) {
+        none
+      } else {
+        text_in(records.get(id), slot)
+      }
+  }
+}
+
+// A record that clashes with those loaded so far clashes with one in the list.
+proof fn clash_is_listed(all: Records, records: [Record], id: RecordId, row: Row) {
+  require 0 <= id < records.size
+  require every other: RecordId, slot: Slot {
+    all.text(other, slot) is none or all.text(other, slot) == text_in(records.get(other), slot)
+  }
+
+  require every slot: Slot {
+    value_in(row, slot) is none or all.reading(value_in(row, slot)) == text_in(records[id], slot)
+  }
+
+  claim if all.would_clash(id, row) { have_a_clash(records, all.unique_fields) }
+
+  prove every other: RecordId, name: NameId {
+    if other != id and holds(all.unique_fields, row, name) and all.has_name(other, name) {
+      have_a_clash(records, all.unique_fields)
+    }
+  } by {
+    is_readable(all, other, name.slot)
+    prove 0 <= other < records.size
+    prove text_in(records[other], name.slot) == text_in(records[id], name.slot)
+    prove text_in(records[other], name.slot) is not none
+  }
+}
+
+// A list that could be loaded has nothing wrong with it.
+proof fn has_no_fault(all: Records, records: [Record]) {
+  require all.are_just(records)
+
+  claim not have_a_clash(records, all.unique_fields)
+  claim not have_a_broken_link(records, all.link_fields)
+
+  prove every later in 0..records.size, earlier in 0..later, slot: Slot {
+    if is_unique(all.unique_fields, slot) and text_in(records[later], slot) is not none {
+      text_in(records[later], slot) != text_in(records[earlier], slot)
+    }
+  } by {
+    prove all.shows(later, records.get(later)) and all.shows(earlier, records.get(earlier))
+    names_are_unique(all, later, earlier, slot)
+  }
+
+  prove every id, holder in records, field in all.link_fields {
+    if holder.fields.get(field) is some(key) {
+      any record in records { record.key == key }
+    }
+  } by {
+    is_readable(all, id, :field(field))
+    prove all.text(id, :field(field)) == holder.fields.get(field)
+    if all.value(id, :field(field)) is some(:link(target)) {
+      prove all.text(target, :key) == text_in(records.get(target), :key)
+    }
+  }
+}
+
+spec fn is_put(before: Records, after: Records, id: RecordId, row: Row) -> Bool {
+  after.link_fields == before.link_fields and every other: RecordId, slot: Slot {
+    after.value(other, slot)
+      == if other == id { value_in(row, slot) } else { before.value(other, slot) }
+  }
+}
+
+proof fn one_more_loaded(
+  before: Records,
+  after: Records,
+  records: [Record],
+  id: RecordId,
+  row: Row,
+) {
+  require 0 <= id < records.size
+    and before.are_loaded(records[..id], 0)
+    and is_put(before, after, id, row)
+  require row.key == records[id].key and every field: Text {
+    row.fields.get(field)
+      == if before.link_fields.has(field) { none } else { as_value(records[id].fields.get(field)) }
+  }
+
+  claim after.are_loaded(records[..id + 1], 0)
+
+  prove every other: RecordId, slot: Slot {
+    if other != id { after.text(other, slot) == before.text(other, slot) }
+  } by {
+    is_readable(before, other, slot)
+    prove before.text(id, :key) is none
+  }
+}
+
+proof fn keys_are_loaded(all: Records, records: [Record], linked: Int) {
+  require all.are_loaded(records, linked)
+
+  claim every id, record in records { all.key(id) == record.key } by {
+    prove all.text(id, :key) == record.key
+  }
+
+  claim every key: Text {
+    if all.id_of(key) is none {
+      not any record in records { record.key == key }
+    }
+  }
+}
+
+proof fn one_more_linked(
+  before: Records,
+  after: Records,
+  records: [Record],
+  id: RecordId,
+  row: Row,
+) {
+  require 0 <= id < records.size
+    and before.are_loaded(records, id)
+    and is_put(before, after, id, row)
+  require every slot: Slot {
+    before.reading(value_in(row, slot)) == text_in(records[id], slot)
+  }
+
+  claim after.are_loaded(records, id + 1)
+
+  prove before.text(id, :key) == records[id].key
+    and before.reading(value_in(row, :key)) == records[id].key
+  prove every other: RecordId { after.key(other) == before.key(other) }
+  prove every value: Value? { after.reading(value) == before.reading(value) }
+}
