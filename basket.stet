@@ -177,6 +177,7 @@ pub fn Basket.pending(self) -> List<Change> {
 
 // Returns the changes that this one needs directly, oldest first, and why it needs each.
 pub fn Basket.prerequisites(self, id: ChangeId) -> List<Prerequisite> fails NotPending {
+  claim never panics
   claim fails == not changes.is_pending(@steps, id)
   claim if succeeds {
     every i, step in @steps {

@@ -191,7 +191,7 @@ internal spec fn Records.are_links_to(self, links: [Link], target: RecordId) -> 
       }
     })
     and every at in 1..links.size {
-      (links[at - 1].key, links[at - 1].field) <= (links[at].key, links[at].field)
+      (links[at - 1].key, links[at - 1].field) < (links[at].key, links[at].field)
     }
 }
 
@@ -572,7 +572,15 @@ fn Records.links_to(self, target: RecordId) -> List<Link> {
   }
 
   var links = incoming.keys().map(link => Link { key: @rows[link.holder].key, field: link.field })
+  prove every later in 0..links.size, earlier in 0..later { links[earlier] != links[later] } by {
+    spec (a, b) = (incoming.keys()[earlier], incoming.keys()[later])
+    prove a != b
+    if a.holder != b.holder { names_are_unique(self, a.holder, b.holder, :key) }
+  }
+
+  prove links.all_distinct(link => link)
   links.sort_by(link => (link.key[..], link.field[..]))
+  prove links.all_distinct(link => link)
   links
 }
 

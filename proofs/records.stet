@@ -155,3 +155,11 @@ proof fn one_more_linked(
   prove every other: RecordId { after.key(other) == before.key(other) }
   prove every value: Value? { after.reading(value) == before.reading(value) }
 }
+
+internal proof fn links_lead_somewhere(all: Records, key: Text, field: Text) {
+  claim if all.link_fields.has(field) and all.text_by_key(key, :field(field)) is not none {
+    any target: RecordId { all.key(target) == all.text_by_key(key, :field(field)) }
+  }
+
+  if all.id_of(key) is some(id) { is_readable(all, id, :field(field)) }
+}
