@@ -485,7 +485,6 @@ internal fn Step.linked(self) -> List<RecordId> {
   match @operation {
     :create(row) => {
       for field, value in row.fields {
-        invariant every target in targets { sets_link(self, target) }
         invariant every done: Text, target: RecordId {
           if not _rest.has(done) and row.fields.get(done) == Value.link(target) {
             targets.has(target)

@@ -243,8 +243,6 @@ pub proof fn names_are_unique(all: Records, a: RecordId, b: RecordId, slot: Slot
   claim all.value(a, slot) != all.value(b, slot) and all.text(a, slot) != all.text(b, slot)
 
   if all.value(a, slot) is some(value) { prove all.holders.get(NameId { slot, value }) == a }
-  is_readable(all, a, slot)
-  is_readable(all, b, slot)
   read_alike(all, slot, all.value(a, slot), all.value(b, slot))
 }
 
@@ -265,7 +263,6 @@ internal fn Records.new(
   // A link may name a later record, so they all go in without their links first.
   var all = Records { unique_fields, link_fields }
   for id, record in records {
-    invariant all.unique_fields == unique_fields and all.link_fields == link_fields
     invariant all.are_loaded(records[..id], 0)
 
     row = without_links(record, link_fields)
@@ -278,7 +275,6 @@ internal fn Records.new(
 
   if not link_fields.is_empty() {
     for id, record in records {
-      invariant all.unique_fields == unique_fields and all.link_fields == link_fields
       invariant all.are_loaded(records, id)
 
       proof keys_are_loaded(all, records, id)
@@ -297,7 +293,6 @@ internal fn Records.new(
     }
   }
 
-  prove all.are_just(records)
   proof has_no_fault(all, records)
   all
 }

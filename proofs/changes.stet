@@ -43,11 +43,7 @@ internal proof fn same_statement(base: Records, a: [Step], b: [Step], one: Step,
 
   claim is_stated(base, a, one, one.change.action) == is_stated(base, b, other, one.change.action)
 
-  same_outcome(a, b)
   same_outcome(a + [one], b + [other])
-  prove every value: Value? {
-    reading_at(base, a + [one], value) == reading_at(base, b + [other], value)
-  }
 }
 
 // Restated steps say what the steps that they came from do.
@@ -62,8 +58,6 @@ internal proof fn each_is_stated(base: Records, restated: [Step], steps: [Step])
   spec last = steps.size - 1
   each_is_stated(base, restated[..last], steps[..last])
   same_statement(base, restated[..last], steps[..last], restated[last], steps[last])
-  prove is_stated(base, steps[..last], steps[last], restated[last].change.action)
-  prove every at in 0..last { identical(steps[..last][..at], steps[..at]) }
 }
 
 internal proof fn stays_up_to_date(
@@ -148,16 +142,6 @@ internal proof fn each_one_fits(base: Records, steps: [Step], at: Int) {
   claim fits(base, steps[..at], steps[at]) and is_suited(base.link_fields, steps[at].operation)
 
   if at < steps.size - 1 { each_one_fits(base, steps[..steps.size - 1], at) }
-  prove every slot: Slot {
-    suits(base.link_fields, slot, written(steps[at].operation, slot, none))
-  } by {
-    prove links_hold(base, steps[..at] + [steps[at]])
-    prove suits(
-      base.link_fields,
-      slot,
-      value_at(base, steps[..at] + [steps[at]], steps[at].record, slot),
-    )
-  }
 }
 
 // No link is broken, even partway through a list.
@@ -165,18 +149,6 @@ internal proof fn links_stay_whole(base: Records, steps: [Step]) {
   require can_be_made(base, steps)
 
   claim links_hold(base, steps)
-
-  if steps.last() is some(last) {
-    prove identical(steps, steps[..steps.size - 1] + [last])
-  } else {
-    prove every record: RecordId, slot: Slot {
-      value = value_at(base, steps, record, slot)
-      suits(base.link_fields, slot, value)
-        and if value is some(:link(target)) { value_at(base, steps, target, :key) is not none }
-    } by {
-      is_readable(base, record, slot)
-    }
-  }
 }
 
 // Once an action's links have been looked up, its operation is refused just when it should be.
@@ -198,11 +170,6 @@ internal proof fn refused_as_shown(
         and written(operation, name.slot, records.value(record, name.slot)) == name.value {
       takes_a_name(records, record, action)
     }
-  } by {
-    names_are_unique(records, other, record, name.slot)
-    is_readable(records, other, name.slot)
-    prove written(operation, name.slot, none) == name.value
-    prove action.given(name.slot) == records.text(other, name.slot)
   }
 
   prove every other: RecordId, slot: Slot {
@@ -218,7 +185,6 @@ internal proof fn refused_as_shown(
     if action is :create(key, _) and action.given(slot) == key and value is :link(target) {
       // A creation that links to a key that's in use already clashes on that key.
       prove records.has_name(target, NameId { slot: :key, value: :text(key) })
-      prove written(operation, :key, none) == Value.text(key)
     } else {
       read_alike(records, slot, value, written(operation, slot, none))
       prove records.has_name(other, NameId { slot, value })
@@ -239,7 +205,6 @@ internal proof fn stated_as_given(before: Records, after: Records, action: Actio
   claim step.change.action == action
 
   prove every slot: Slot { step.change.action.given(slot) == action.given(slot) } by {
-    prove before.reading(written(step.operation, :key, none)) == action.given(:key)
     if written(step.operation, slot, none) is some(:link(target)) {
       prove after.value(target, :key) == value_after(step, target, :key, before.value(target, :key))
     }
@@ -252,8 +217,6 @@ internal proof fn stated_as_given(before: Records, after: Records, action: Actio
       prove every field: Text { shown.get(field) == given.get(field) } by {
         prove step.change.action.given(:field(field)) == action.given(:field(field))
       }
-
-      prove shown == given
     }
     (_, :set_field(_, field, _)) => {
       prove step.change.action.given(:field(field)) == action.given(:field(field))
@@ -317,17 +280,11 @@ internal proof fn names_are_given(base: Records, steps: [Step], at: Int) {
   }
 
   spec step = steps[at]
-  prove identical(steps, steps[..at] + [step]) and is_up_to_date(base, steps[..at], step)
-  links_stay_whole(base, steps)
   prove every name in step.takes {
     step.change.action.given(name.slot) is some(given)
       and if name.value is :text(text) { given == text }
   } by {
     prove step.takes.has(name)
     prove value_at(base, steps, step.record, name.slot) == name.value
-    prove written(step.operation, name.slot, none) == name.value
-    if name.value is :link(target) {
-      prove suits(base.link_fields, :key, value_at(base, steps, target, :key))
-    }
   }
 }

@@ -57,10 +57,6 @@ proof fn what_is_shown(base: Records, steps: [Step], record: RecordId, slot: Slo
       key_at(base, steps, target) is not none
     }
   }
-
-  prove every other: RecordId {
-    suits(base.link_fields, :key, value_at(base, steps, other, :key))
-  }
 }
 
 // What a slot of one record shows after an action, if the database changes it as `stored` says.
@@ -99,8 +95,6 @@ proof fn one_slot_follows(
 
   spec steps = earlier + [step]
   spec before = value_at(base, earlier, record, slot)
-  changes.links_stay_whole(base, earlier)
-  prove changes.links_hold(base, steps)
   what_is_shown(base, earlier, record, slot)
   what_is_shown(base, steps, record, slot)
   prove changes.is_stated(base, earlier, step, step.change.action)
@@ -114,9 +108,6 @@ proof fn one_slot_follows(
     changes.others_stay_absent(base, earlier)
     prove value_at(base, steps, target, :key)
       == changes.value_after(step, target, :key, value_at(base, earlier, target, :key))
-    prove target != step.record or step.operation is not :create(_)
-    prove step.operation is :create(_)
-      or (key_at(base, earlier, target) == step.change.action.key()) == (target == step.record)
   }
 }
 
@@ -130,11 +121,6 @@ proof fn one_key_follows(base: Records, earlier: [Step], step: Step, record: Rec
     :key,
     key_at(base, earlier, record),
   )
-
-  one_slot_follows(base, earlier, step, record, :key)
-  changes.links_stay_whole(base, earlier)
-  what_is_shown(base, earlier, record, :key)
-  what_is_shown(base, earlier + [step], record, :key)
 }
 
 // The action's key is its own record's, and no other record has that or the one that it's given.
@@ -152,12 +138,9 @@ proof fn keys_are_its_own(base: Records, earlier: [Step], step: Step, other: Rec
     key != action.key() and action.given(:key) != key
   }
 
-  prove changes.is_stated(base, earlier, step, action)
   changes.others_stay_absent(base, earlier)
   keys_are_unique(base, earlier, other, step.record)
   keys_are_unique(base, earlier + [step], other, step.record)
-  one_key_follows(base, earlier, step, other)
-  one_key_follows(base, earlier, step, step.record)
 }
 
 proof fn still_mirrors(base: Records, earlier: [Step], step: Step) {
@@ -213,14 +196,11 @@ proof fn no_index_breaks(base: Records, steps: [Step]) {
       a == b
     }
   } by {
-    what_is_shown(base, steps, a, name.slot)
-    what_is_shown(base, steps, b, name.slot)
     if value_at(base, steps, a, name.slot) is some(value) {
       if value is :link(one) and value_at(base, steps, b, name.slot) is some(:link(other)) {
         keys_are_unique(base, steps, one, other)
       }
 
-      prove value_at(base, steps, b, name.slot) == value
       prove changes.has_name(base, steps, a, NameId { slot: name.slot, value })
     }
   }
@@ -231,15 +211,9 @@ proof fn no_foreign_key_breaks(base: Records, steps: [Step]) {
 
   claim foreign_keys_hold(base, listed(steps))
 
-  changes.links_stay_whole(base, steps)
   prove every record: RecordId, slot: Slot, linked: Text {
     if is_link(base.link_fields, slot) and text_at(base, steps, record, slot) == linked {
       stored(base, listed(steps), linked, :key) == linked
-    }
-  } by {
-    what_is_shown(base, steps, record, slot)
-    if value_at(base, steps, record, slot) is some(:link(target)) {
-      what_is_shown(base, steps, target, :key)
     }
   }
 }
@@ -255,7 +229,6 @@ proof fn one_is_accepted(base: Records, earlier: [Step], step: Step) {
     still_mirrors(base, earlier, step)
     no_index_breaks(base, earlier + [step])
     no_foreign_key_breaks(base, earlier + [step])
-    prove identical(listed(earlier + [step]), list)
   }
 
   keys_are_its_own(base, earlier, step, step.record)
@@ -267,16 +240,9 @@ proof fn one_is_accepted(base: Records, earlier: [Step], step: Step) {
     keys_are_its_own(base, earlier, step, other)
   }
 
-  changes.links_stay_whole(base, earlier)
   what_is_shown(base, earlier, step.record, :key)
   prove every slot: Slot {
     text_in(step.change.before, slot) == stored(base, listed(earlier), action.key(), slot)
-  } by {
-    prove text_in(step.change.before, slot) == text_at(base, earlier, step.record, slot)
-    if action is :create(_, _) {
-      prove text_in(step.change.before, :key) == text_at(base, earlier, step.record, :key)
-      prove step.change.before is none
-    }
   }
 }
 

@@ -222,6 +222,7 @@ proof fn partway(front: [Step], back: [Step], record: RecordId, slot: Slot, star
       prove identical(selected(front + back), selected(front + earlier) + [last])
       prove identical(front + selected(back), (front + selected(earlier)) + [last])
       if writes(last, record, slot) {
+        // An earlier step that writes this slot is needed, so it isn't in the remainder.
         closed_in_parts(front, back)
         left_alone(
           unselected(front),
@@ -305,11 +306,6 @@ proof fn sound_partway(base: Records, applied: Records, front: [Step], back: [St
       == value_at(base, front + selected(back), record, slot)
   } by {
     partway(front, back, record, slot, base.value(record, slot))
-  }
-
-  prove every record: RecordId, name: NameId {
-    has_name(applied, unselected(front), record, name)
-      == has_name(base, front + selected(back), record, name)
   }
 }
 

@@ -46,17 +46,6 @@ proof fn clash_is_listed(all: Records, records: [Record], id: RecordId, row: Row
   }
 
   claim if all.would_clash(id, row) { have_a_clash(records, all.unique_fields) }
-
-  prove every other: RecordId, name: NameId {
-    if other != id and holds(all.unique_fields, row, name) and all.has_name(other, name) {
-      have_a_clash(records, all.unique_fields)
-    }
-  } by {
-    is_readable(all, other, name.slot)
-    prove 0 <= other < records.size
-    prove text_in(records[other], name.slot) == text_in(records[id], name.slot)
-    prove text_in(records[other], name.slot) is not none
-  }
 }
 
 // A list that could be loaded has nothing wrong with it.
@@ -81,10 +70,6 @@ proof fn has_no_fault(all: Records, records: [Record]) {
     }
   } by {
     is_readable(all, id, :field(field))
-    prove all.text(id, :field(field)) == holder.fields.get(field)
-    if all.value(id, :field(field)) is some(:link(target)) {
-      prove all.text(target, :key) == text_in(records.get(target), :key)
-    }
   }
 }
 
@@ -114,18 +99,13 @@ proof fn one_more_loaded(
 
   prove every other: RecordId, slot: Slot {
     if other != id { after.text(other, slot) == before.text(other, slot) }
-  } by {
-    is_readable(before, other, slot)
-    prove before.text(id, :key) is none
   }
 }
 
 proof fn keys_are_loaded(all: Records, records: [Record], linked: Int) {
   require all.are_loaded(records, linked)
 
-  claim every id, record in records { all.key(id) == record.key } by {
-    prove all.text(id, :key) == record.key
-  }
+  claim every id, record in records { all.key(id) == record.key }
 
   claim every key: Text {
     if all.id_of(key) is none {
@@ -150,8 +130,6 @@ proof fn one_more_linked(
 
   claim after.are_loaded(records, id + 1)
 
-  prove before.text(id, :key) == records[id].key
-    and before.reading(value_in(row, :key)) == records[id].key
   prove every other: RecordId { after.key(other) == before.key(other) }
   prove every value: Value? { after.reading(value) == before.reading(value) }
 }
@@ -160,6 +138,4 @@ internal proof fn links_lead_somewhere(all: Records, key: Text, field: Text) {
   claim if all.link_fields.has(field) and all.text_by_key(key, :field(field)) is not none {
     any target: RecordId { all.key(target) == all.text_by_key(key, :field(field)) }
   }
-
-  if all.id_of(key) is some(id) { is_readable(all, id, :field(field)) }
 }
