@@ -34,8 +34,8 @@ demo/main.stet is a longer example, which prints what a console would show.
 ## The calls
 | Call | What it does |
 |-|-|
-| `Basket.new(records, unique_fields)` | Starts an empty basket. Keys are always unique. |
-| `add(action)` | Records `:create(key, fields)`, `:set_field(key, field, value)`, `:rename(key, new_key)` or `:delete(key)`, and returns its id. A value of `none` removes the field. The key is the one that the record has in the draft. |
+| `Basket.new(records, unique_fields, link_fields)` | Starts an empty basket. Keys are always unique. Either list of fields may be left out. |
+| `add(action)` | Records `:create(key, fields)`, `:set_field(key, field, value)`, `:rename(key, new_key)` or `:delete(key)`, and returns its id. A value of `none` removes the field. The key, and any link, is the one that its record has in the draft. |
 | `base`, `draft` | The records without the pending changes, and with all of them. Each has `get(key)`, `size()` and `list()`, which is sorted by key. |
 | `pending()` | Lists the changes, oldest first. Each has its `id`, its `action`, the record `before` it, and a `mark` of `:unticked`, `:ticked` or `:needed`. |
 | `prerequisites(id)` | Lists the changes that this one needs directly, and why. |
@@ -46,47 +46,77 @@ demo/main.stet is a longer example, which prints what a console would show.
 | `losses(ids)` | Lists the `chosen` changes, and those that would be `also_lost` with them. |
 | `discard(losses)` | Drops what was listed, and restates the rest. |
 
-A call that fails changes nothing. It fails with `NoRecord` for an unknown key, `NameTaken` for a key or a unique value that another record has, `NotPending` for an unknown id, and `Stale` if a preview or a list of losses is no longer what the basket would show.
+A call that fails changes nothing. It fails with `NoRecord` for an unknown key or a link to one, `NameTaken` for a key or a unique value that another record has, `StillLinked` for the deletion of a record that others link to, `NotPending` for an unknown id, and `Stale` if a preview or a list of losses is no longer what the basket would show.
 
 A change, a reason or a failure prints as one line. A key, a field or a value that isn't a single word is put in quotes, as in `edit bo: name (none) -> "Bo Lee"`, with its quotes, backslashes and control characters escaped. A bare `(none)` means that there's no value. A creation's line leaves out its fields, which are in its `action`.
 
-To keep a database in step, call `apply` on a copy of the basket, make each of `preview.applied` to the database, in order and in one transaction, and keep the copy once that commits. Each action names its record by the key that it has at that moment, and none breaks a unique index.
+To keep a database in step, call `apply` on a copy of the basket, make each of `preview.applied` to the database, in order and in one transaction, and keep the copy once that commits. Each action names its record by the key that it has at that moment, and none breaks a unique index or a foreign key.
+
+**If the database holds links as keys, it has to update them itself when it makes a rename.** A rename is one change, and no edits are listed for the links to its record. So in the same step, replace the old key with the new one in every link field of every record, including the renamed one, as a foreign key with `ON UPDATE CASCADE` does. Don't leave that until the end, since a later change may give the old key to another record. If it holds links as its own ids, a rename needs nothing more, but look up each link's key when you make the change that sets it. Either way, a creation may link to its own key.
+
+## Links
+A link field holds the key of a record, which may be the record itself. Links may form circles, and the starting records may come in any order. A record without the field has no link.
+
+```stet
+ops = Record { key: "ops", fields: Map() }
+bo = Record { key: "bo", fields: Map.of_pairs([("team", "ops")]) }
+var basket = Basket.new([bo, ops], link_fields: ["team"])
+basket.add(:rename("ops", "infra"))  // In the draft, bo's team is now infra.
+basket.add(:create("sec", Map()))
+move = basket.add(:set_field("bo", "team", "sec"))
+
+// This selects the creation of sec, and not the rename.
+basket.tick([move])
+for change in basket.preview().applied { Console.print("{change}") }  // create sec, edit bo: team ops -> sec
+```
+
+- **A link stays with its record.** Wherever it's shown, it has the key that its record has at that point, and it never passes to another record that takes the old key.
+- **Nothing is deleted or cleared for you.** Deleting a record is refused while another one in the draft links to it. `StillLinked` has the record's `key`, and all those `links`, each a `key` and a `field`, sorted in that order. It prints as `ops is still linked to by the field team of ann (2 links in all)`.
+- **A field may be both unique and a link.** Then no two records link to the same record by it, whatever that record is called.
 
 ## What a change needs
 A change needs an earlier one that:
 - **creates its record,**
-- **frees a key or a unique value that it takes,** or
+- **frees a key or a unique value that it takes,**
+- **creates a record that it sets a link to,**
+- **takes away another record's link to a record that it deletes,** by changing that field, removing it or deleting its holder, or
 - **is overwritten by it:** an edit of the same field, a rename of the same record, or any change to a record that it deletes. Left for afterward, that would undo the later change or find no record.
 
-Nothing else ties two changes together. An edit and a rename of one record can be applied in either order, and the one that's left is restated.
+Nothing else ties two changes together. A rename can be applied before or after an edit of its record, or a change that links to it, and the one that's left is restated.
 
-A discard loses only the changes that can no longer be made, because their record is never created or a name that they take is never freed. A change outlives one that it only overwrites.
+A discard loses only the changes that can no longer be made, because their record or one that they link to is never created, a name that they take is never freed, or a record that they delete would still be linked to. A change outlives one that it only overwrites.
 
 ## What it costs
-Each pending change keeps a whole copy of its record, as `before`. So memory grows with the number of changes times the size of their records: editing every field of a record that has 2,000, and then applying half, takes nearly 2 GB.
+Each pending change keeps a whole copy of its record, as `before`, and a creation keeps two. So memory grows with the number of changes times the size of their records: editing every field of a record that has 2,000, and then applying half, takes nearly 2 GB.
 
-`add` takes time in proportion to the record's size. Each call of `tick`, `untick` or `prerequisites` goes through the pending changes, so tick many ids in one call. `preview`, `apply`, `losses` and `discard` copy all the records and all the changes. test/large.stet, with 20,000 chained changes to 100,000 small records, takes about a second.
+`add` takes time in proportion to the record's size, however many links point at it, except that a refused deletion lists and sorts those. Each call of `tick`, `untick` or `prerequisites` goes through the pending changes, so tick many ids in one call. `preview`, `apply`, `losses` and `discard` copy all the records and all the changes. test/large.stet, with 20,000 chained changes to 100,000 small records, takes about a second. So does test/large_links.stet, with 100,000 linked records.
 
 ## What's proved
-These hold for any records and any changes.
+These hold for any records and any changes, with or without links.
 
 **Records and changes**
 - No two records share a key or a unique value, in the base, the draft or a preview, or after any single change on the way to them.
-- `new` keeps the records and unique fields that it's given, and fails only if two records clash. `get` finds the record that has a key, and `list()` returns every record and no other, in the order of their keys.
+- `new` keeps the records, unique fields and link fields that it's given, and fails just if two records clash or a link names none of them. `get` finds the record that has a key, and `list()` returns every record and no other, in the order of their keys.
 - `add` accepts just the changes that can be made to the draft, and puts each one last, unticked. Each creation gets a record of its own, and no id is ever used twice.
 - `pending()` and `remaining()` show each of their changes, in order, with its own id and mark.
-- A pending change stays with its record. It has the right key and `before` record, and its prerequisites come from the names that it really takes and frees, after an apply or a discard too.
+- A pending change stays with its record. It has the right key and `before` record, and its prerequisites come from the names and links that it really moves, after an apply or a discard too.
+
+**Links**
+- No link points at a missing record, in the base, the draft or a preview, or after any single change on the way to them. `get` always finds the key that a link shows (proved.stet).
+- `add` ties each link to the record that has that key in the draft, or to the new record if it's a creation's own key. No rename, apply or discard ties it to another.
+- In records, actions and `before`, a link shows the key that its record has at that point.
+- A deletion is refused as `StillLinked` only while other records link to its record, and is never accepted while they do. The refusal gives each of those links once, in order, and no other.
 
 **Choosing**
-- The selection is always the ticked changes, all that they need by the three rules above, and nothing else.
-- `prerequisites` lists just the changes that one needs directly, oldest first, each with a true reason.
+- The selection is always the ticked changes, all that they need by the five rules above, and nothing else.
+- `prerequisites` lists just the changes that one needs directly, oldest first, each with a true reason. A freed name is given as the change that takes it states it.
 - `tick` ticks just the changes that it's given. `untick` deselects those and all that need them, however indirectly, and keeps every other tick. Both fail only for an id that isn't pending, and neither alters anything but marks.
 
 **Applying**
-- Applying a selection and then the remainder never fails or panics, and leaves every record with the same key and fields as applying everything (proved.stet).
-- The prerequisites are enough. Any selection can be made to the base, and then its remainder, without a missing record or a clash of names.
+- Applying a selection and then the remainder never fails or panics, and leaves every record with the same key, fields and links as applying everything (proved.stet).
+- The prerequisites are enough. Any selection can be made to the base, and then its remainder, without a missing record, a broken link or a clash of names.
 - A preview applies just the selected changes, and keeps all the others.
-- A database that holds the base, and makes `preview.applied` in order and by key, ends up with just `preview.records`. Each change finds its `before` record under its key, overwrites no other record and breaks no unique index. In the same way, `remaining()` leads from there to the draft, and `pending()` from the base to the draft.
+- A database that holds the base, and makes `preview.applied` in order and by key, updating links at each rename, ends up with just `preview.records`. Each change finds its `before` record under its key, overwrites no other record and breaks no unique index or foreign key. In the same way, `remaining()` leads from there to the draft, and `pending()` from the base to the draft.
 - `apply` gives the base and the remaining changes that its preview showed. It fails exactly when that preview is out of date, and then changes nothing.
 
 **Discarding**
@@ -95,14 +125,14 @@ These hold for any records and any changes.
 - `discard` fails exactly when its list is out of date, and then changes nothing. Making a list and discarding it at once is never refused as stale, and never panics (proved.stet).
 
 ## Where the proofs stop
-- The database is the one that database.stet describes: it compares text byte for byte, has just the unique indexes that you declared, and nobody else writes to it. One that ignores case, say, may refuse a change that the basket accepts.
-- The three rules are proved to be enough, but not to be the fewest that would do. An edit needs an earlier edit of the same field even if both set the same value.
+- The database is the one that database.stet describes: it compares text byte for byte, has just the unique indexes and foreign keys that you declared, holds links as keys, and nobody else writes to it. One that ignores case, say, may refuse a change that the basket accepts.
+- The five rules are proved to be enough, but not to be the fewest that would do. An edit needs an earlier edit of the same field even if both set the same value.
 - What's proved of a call holds if it returns. No proof covers running out of memory, or of 64-bit ids.
 
 ## What's only tested
-- Which key, name or id a refusal gives, and how changes, reasons and refusals are worded and quoted.
+- Which key, name or id the other refusals give, which fault is reported when there are several, and how changes, reasons and refusals are worded and quoted.
 - Which reason `prerequisites` gives when two are true.
 - That a record's fields come out in the order of their names.
-- That a large basket works, by test/large.stet. Its time is only measured.
+- That a large basket works, by test/large.stet and test/large_links.stet. Their time is only measured.
 
-Tests also compare the package with a plain model, on long random sessions, and on every portion of every three-change basket that a small set of actions can make.
+Tests also compare the package with a plain model, on long random sessions, and on every portion of every three-change basket that a small set of actions can make, with links and without.

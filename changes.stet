@@ -22,8 +22,8 @@ pub type Action =
 // A change is `needed` if it isn't ticked itself, but a ticked one can't be applied without it.
 pub type Mark = unticked | ticked | needed
 
-// A change as it's stated in some list. Both the action's key and `before` describe the record as
-// the earlier changes in that list leave it. `before` is none for a creation.
+// A change as it's stated in some list. The action and `before` name each record, a linked one too,
+// as the earlier changes in that list leave it. `before` is none for a creation.
 pub data Change { id: ChangeId, action: Action, before: Record?, mark: Mark = :unticked }
 
 pub fn Change.is_selected(self) -> Bool {
