@@ -1,7 +1,7 @@
 # Notes
 
 ## Open questions about the spec
-None.
+1. **Should a correction that suits the draft, but not its own place, get a refusal of its own?** The ticket checks the new text only against the draft, yet the change keeps its place. Create sce, rename ops to infra, and correct sce to ops: the draft has no ops, but two records would have that key after change 1. A link corrected to a record that a later change creates would likewise point at nothing. Rules 5 and 7 outrank the ticket, so these are refused, in today's words: "another record has the key ops", or "no record has the key sec". That may puzzle someone who is looking at the draft.
 
 ## Rules that must always hold
 1. Applying some of my changes and then the rest gives exactly the records that applying them all would, with links too.
@@ -12,6 +12,8 @@ None.
 6. A pending change stays with its record, whatever that record is called by then.
 7. No link ever points at a missing record, in the base, the draft or a preview, or partway through applying.
 8. A link stays with the record that I chose, whatever is renamed, applied or discarded.
+9. A correction replaces just the text that I named, and never touches the applied records.
+10. A refused correction changes nothing.
 
 ## Other rules
 **Names and values**
@@ -35,6 +37,13 @@ None.
 - Ticks outlast a discard. What the ticked changes need is then worked out again, so a change that wasn't selected may become needed. The marks and the next preview show that, and the list of losses doesn't.
 - A discard never reorders changes. One that takes a name is lost if that name would now only be freed after its turn, and so is a deletion if a link to its record would only go after its turn.
 - A preview goes stale when anything in it would differ, even a mark or a change that would only remain. A list of losses goes stale when anything in it would differ, even a mark, but not for a change outside it.
+
+**Correcting**
+- A correction replaces a creation's key or one of its values, a rename's new key, or an edit's value. It can't add a field to a creation, or alter a deletion or a field's removal.
+- The change keeps its number, its place, its record and its tick. No change is added or lost. The later ones, the draft and any links are restated, and what the ticked changes need is worked out again.
+- The new text is checked against the draft, even if it's the same as the old, and the change's other texts aren't. A link's key is looked up there too, so a creation links to itself by the key that its record has in the draft, and can't if a later change deletes it.
+- The refusals, in order, are for a change that isn't pending, a text that it doesn't set, a link that names no record in the draft, and a name that another record has in the draft. Those two give the text as I gave it.
+- After those, a correction is refused if its link's record is only created later, or if two records would share its name at any point from its turn on (question 1).
 
 **Limits**
 - A basket lives in memory, and can't be saved or moved to newer records. It doesn't notice if someone else changes the records that it was started from, so applying could overwrite their edit unless the caller compares each change's `before` with its database.
