@@ -428,7 +428,7 @@ fn Basket.without(self, ids: Set<ChangeId>) -> Survivors {
     }
 
     spec before = draft
-    restated = changes.restate(edit draft, step) else {
+    restated = changes.restate(edit draft, step) catch _ {
       also_lost.push(step.change)
       continue
     }

@@ -450,29 +450,33 @@ internal fn make(
   }
 }
 
+// A step's record, or one that it links to, isn't there in its turn.
+internal data Missing {}
+
 // Makes a step again, to records that may have changed since, and keeps its id and its mark.
-// Returns none, and changes nothing, if it can no longer be made.
-internal fn restate(edit records: Records, step: Step) -> Step? {
+// Fails, and changes nothing, if it can no longer be made.
+internal fn restate(edit records: Records, step: Step) -> Step
+    fails Missing | NameTaken | StillLinked {
   proved require is_suited(records.link_fields, step.operation)
 
-  claim (result is none) == is_refused(old records, step.record, step.operation)
+  claim fails == is_refused(old records, step.record, step.operation)
   claim records.unique_fields == (old records).unique_fields
   claim records.link_fields == (old records).link_fields
-  claim if result is some(made) {
-    is_same_change(made, step)
-      and made.change.mark == step.change.mark
-      and describes(made, old records, records)
+  claim if succeeds {
+    is_same_change(result, step)
+      and result.change.mark == step.change.mark
+      and describes(result, old records, records)
       and is_made(step, old records, records)
   } else {
     identical(records, old records)
   }
 
-  if step.operation is not :create(_) and not records.has(step.record) { return none }
-  if step.linked().any(target => target != step.record and not records.has(target)) { return none }
-  var restated = make(edit records, step.change.id, step.record, step.operation) catch _ {
-    return none
+  if step.operation is not :create(_) and not records.has(step.record) { fail Missing {} }
+  if step.linked().any(target => target != step.record and not records.has(target)) {
+    fail Missing {}
   }
 
+  var restated = make(edit records, step.change.id, step.record, step.operation)
   restated.change.mark = step.change.mark
   restated
 }
@@ -512,7 +516,7 @@ internal spec fn sets_link(step: Step, target: RecordId) -> Bool {
 // Some steps as they're stated against a base, and the records that they lead to.
 internal data Replayed { steps: List<Step>, records: Records }
 
-// Restates each step in turn.
+// Restates each step in turn, when they're known to fit.
 internal fn replay(base: Records, steps: [Step]) -> Replayed {
   proved require can_be_made(base, steps)
 
@@ -520,6 +524,24 @@ internal fn replay(base: Records, steps: [Step]) -> Replayed {
   claim are_same_changes(result.steps, steps) and leads_to(base, steps, result.records)
   claim every at, step in result.steps { step.change.mark == steps[at].change.mark }
   claim can_be_made(base, result.steps) and are_up_to_date(base, result.steps)
+
+  try_replay(base, steps) catch _ {
+    panic("a change can be made once its prerequisites have been")
+  }
+}
+
+// Restates each step in turn. Fails for the first one that can't be made.
+internal fn try_replay(base: Records, steps: [Step]) -> Replayed
+    fails Missing | NameTaken | StillLinked {
+  claim never panics
+  claim fails == not can_be_made(base, steps)
+  claim if succeeds {
+    are_same_changes(result.steps, steps)
+      and leads_to(base, steps, result.records)
+      and can_be_made(base, result.steps)
+      and are_up_to_date(base, result.steps)
+      and every at, step in result.steps { step.change.mark == steps[at].change.mark }
+  }
 
   var records = copy base, restated = List<Step>()
   for at, step in steps {
@@ -530,7 +552,6 @@ internal fn replay(base: Records, steps: [Step]) -> Replayed {
     proof each_one_fits(base, steps, at)
     proof refused_unless_it_fits(base, steps[..at], step, records)
     made = restate(edit records, step)
-      else panic("a change can be made once its prerequisites have been")
     proof stays_up_to_date(base, restated, made, before, records)
     restated.push(made)
   }
