@@ -4,11 +4,12 @@ pub module
 
 must only panic explicitly
 
-import ./changes { Step }
+import ./changes { Missing, Step }
 import ./database
 import ./needs
 import ./records { RecordId }
 import ./survival
+import ./wording { word }
 
 pub type Action = changes.Action
 pub type Change = changes.Change
@@ -30,6 +31,18 @@ pub data NotPending { id: ChangeId }
 
 NotPending is Shown {
   fn text(self) -> Text { "change {@id} isn't pending" }
+}
+
+// The change puts no text in that slot, so there's none to correct.
+pub data NotSet { id: ChangeId, slot: Slot }
+
+NotSet is Shown {
+  fn text(self) -> Text {
+    match @slot {
+      :key => "change {@id} doesn't set a key"
+      :field(field) => "change {@id} doesn't set a value in the field {word(field)}"
+    }
+  }
 }
 
 // The basket has changed since a preview or a list of losses was made, so it needs another look.
@@ -79,12 +92,14 @@ pub type Basket {
   claim changes.are_numbered(@steps, @next_change)
   claim every method { @next_change >= old @next_change }
 
-  // Only `apply` touches the base, and only `add` and `discard` alter what everything leads to.
+  // Only `apply` touches the base, and only these three calls alter what everything leads to.
   claim every method except [apply] { identical(@base, old @base) }
-  claim every method except [add, discard] { identical(@draft, old @draft) }
+  claim every method except [add, correct, discard] { identical(@draft, old @draft) }
 
   // Ticking and unticking alter nothing about the changes but their marks.
-  claim every method except [add, apply, discard] { changes.only_marks_differ(@steps, old @steps) }
+  claim every method except [add, apply, correct, discard] {
+    changes.only_marks_differ(@steps, old @steps)
+  }
 
   // A creation always gets a record of its own.
   claim every record: RecordId {
@@ -164,6 +179,32 @@ pub fn Basket.add(edit self, action: Action) -> ignorable ChangeId
   @next_change += 1
   if record == @next_record { @next_record += 1 }
   id
+}
+
+// Replaces one text in a pending change: the key that a creation or a rename gives, or the value
+// that a creation or an edit gives a field. The change keeps its id, its place and its record, and
+// the later ones are restated. A refusal leaves the basket as it was.
+pub fn Basket.correct(edit self, id: ChangeId, slot: Slot, text: Str)
+    fails NotPending | NotSet | NoRecord | NameTaken {
+  at = @steps.find_where(step => step.change.id == id) else fail NotPending { id }
+  if @steps[at].change.action.given(slot) is none { fail NotSet { id, slot } }
+  value = @draft.admit(@steps[at].record, slot, text)
+
+  // What suits the draft may not suit the way there: the linked record may only be created later,
+  // or another record may have the name for a while.
+  var steps = copy @steps
+  steps[at].operation = changes.corrected(@steps[at].operation, slot, value)
+  replayed = changes.try_replay(@base, steps) catch e {
+    match e {
+      Missing(_) => fail NoRecord { key: text }
+      NameTaken(refusal) => fail refusal
+      StillLinked(_) => panic("no pending change deletes a record that's in the draft")
+    }
+  }
+
+  @draft = replayed.records
+  @steps = replayed.steps
+  needs.mark_needed(edit @steps)
 }
 
 // Returns the pending changes, oldest first. Making them to the base in that order gives the draft.

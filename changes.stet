@@ -388,6 +388,21 @@ internal fn resolve(records: Records, record: RecordId, action: Action) -> Opera
   }
 }
 
+// Returns the operation with another value in one of the slots that it sets.
+internal fn corrected(operation: Operation, slot: Slot, value: Value) -> Operation {
+  match (operation, slot, value) {
+    (:create(row), :key, :text(key)) => :create(Row { ..row, key })
+    (:create(row), :field(field), _) => {
+      var fields = copy row.fields
+      fields[field] = value
+      :create(Row { key: row.key, fields })
+    }
+    (:set_field(field, _), _, _) => :set_field(field, value)
+    (:rename(_), _, :text(new_key)) => :rename(new_key)
+    else => panic("a deletion sets nothing, and a key is never a link")
+  }
+}
+
 // Makes a change to a record, and states it in terms of what the record was just before. A refusal
 // changes nothing.
 internal fn make(

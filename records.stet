@@ -416,6 +416,18 @@ internal fn Records.resolve_field(self, field: Str, text: Str) -> Value fails No
   :link(@id_of(text) else fail NoRecord { key: text })
 }
 
+// Returns what to store for a text in one slot of this record. Fails if it's a link that names no
+// record, or a name that another record has.
+internal fn Records.admit(self, id: RecordId, slot: Slot, text: Str) -> Value
+    fails NoRecord | NameTaken {
+  value: Value = if slot is :field(field) { @resolve_field(field, text) } else { :text(text) }
+  if @holders.get(NameId { slot, value }) is some(holder) and holder != id {
+    fail NameTaken { name: Name { slot, value: text } }
+  }
+
+  value
+}
+
 // Returns what to store for a whole record, which may link to its own key.
 internal fn Records.resolve(self, id: RecordId, key: Str, fields: Fields) -> Row fails NoRecord {
   claim fails == any field in @link_fields {

@@ -1,0 +1,249 @@
+// Correcting a text in a pending change.
+
+import basket { Action, Basket, Name, NameTaken, NotSet, Slot, Stale }
+import ../helpers { fields, lines, record }
+
+const mail = Slot.field("mail")
+const team = Slot.field("team")
+const desk = Slot.field("desk")
+
+fn office_with(actions: [Action]) -> Basket {
+  var basket = Basket.new(
+    [record("ops"), record("dev"), record("ann team=ops mail=a@x"), record("bo team=ops mail=b@x")],
+    unique_fields: ["mail", "desk"],
+    link_fields: ["team", "desk"],
+  )
+
+  for action in actions { basket.add(action) }
+  basket
+}
+
+// Returns the refusal's line, and checks that it left no trace.
+fn refusal(start: Basket, id: Int, slot: Slot, text: Str) -> Text {
+  var basket = copy start
+  basket.correct(id, slot, text) catch e {
+    expect basket.draft.list() == start.draft.list() and basket.pending() == start.pending()
+    expect basket.apply(start.preview()) succeeds
+    return "{e}"
+  }
+
+  "accepted"
+}
+
+fn needs(basket: Basket, id: Int) -> List<Text> {
+  basket.prerequisites(id).map(need => "{need.change.id}: {need.reason}")
+}
+
+test "a creation's key is corrected, along with the links to its record" {
+  var basket = office_with([
+    :create("sce", fields("")),
+    :set_field("bo", "team", "sce"),
+    :set_field("ann", "team", "sce"),
+  ])
+
+  basket.tick([2])
+  basket.correct(1, :key, "sec")
+  expect lines(basket.pending())
+    == ["create sec", "edit bo: team ops -> sec", "edit ann: team ops -> sec"]
+  expect basket.pending().map(change => change.mark) == [:needed, :ticked, :unticked]
+  expect basket.draft.get("sec") == record("sec") and basket.draft.get("sce") is none
+  expect basket.base.list() == office_with([]).base.list()
+
+  preview = basket.preview()
+  expect preview.records.get("bo") == record("bo team=sec mail=b@x")
+  expect preview.records.get("ann") == record("ann team=ops mail=a@x")
+}
+
+test "a creation's value is corrected, and the old one was never taken" {
+  var basket =
+    office_with([:create("cy", fields("mail=c@z team=ops")), :set_field("cy", "role", "editor")])
+  basket.correct(1, mail, "c@x")
+  expect basket.pending()[0].action == :create("cy", fields("mail=c@x team=ops"))
+  expect basket.pending()[0].action is :create(_, given) and given.keys() == ["mail", "team"]
+  expect basket.pending()[1].before == record("cy mail=c@x team=ops")
+  expect basket.add(:set_field("bo", "mail", "c@z")) == 3
+  expect needs(basket, 3).is_empty()
+}
+
+test "a corrected link no longer needs the creation of its old record" {
+  var basket = office_with([:create("sec", fields("")), :set_field("bo", "team", "sec")])
+  basket.tick([2])
+  expect basket.pending()[0].mark == :needed
+
+  basket.correct(2, team, "dev")
+  expect basket.pending().map(change => change.mark) == [:unticked, :ticked]
+  expect basket.losses([1]).also_lost.is_empty()
+}
+
+test "a rename's new key is corrected, and an earlier preview goes stale" {
+  var basket = office_with([
+    :rename("bo", "bbo"),
+    :set_field("bbo", "role", "editor"),
+    :create("bo", fields("")),
+  ])
+
+  basket.tick([3])
+  shown = basket.preview()
+  basket.correct(1, :key, "bob")
+  expect basket.apply(shown) fails Stale {}
+  expect needs(basket, 3) == ["1: it frees the key bo"]
+
+  preview = basket.preview()
+  expect lines(preview.applied) == ["rename bo to bob", "create bo"]
+  expect lines(preview.remaining()) == ["edit bob: role (none) -> editor"]
+}
+
+test "a corrected value needs the change that frees it" {
+  var basket = office_with([:set_field("ann", "mail", "n@x"), :set_field("bo", "mail", "a@z")])
+  basket.tick([2])
+  expect needs(basket, 2).is_empty()
+
+  basket.correct(2, mail, "a@x")
+  expect basket.pending().map(change => change.mark) == [:needed, :ticked]
+  expect needs(basket, 2) == ["1: it frees the mail a@x"]
+}
+
+test "the new text is checked against the draft" {
+  var basket = office_with([
+    :rename("ops", "infra"),
+    :set_field("bo", "mail", "n@x"),
+    :set_field("bo", "team", "dev"),
+  ])
+
+  expect refusal(basket, 1, :key, "dev") == "another record has the key dev"
+  expect refusal(basket, 2, mail, "a@x") == "another record has the mail a@x"
+  expect refusal(basket, 3, team, "ops") == "no record has the key ops"
+
+  shown = basket.preview()
+  expect basket.correct(1, :key, "dev") fails
+  expect basket.correct(2, mail, "a@x") fails
+  expect basket.correct(3, team, "ops") fails
+  expect basket.apply(shown) succeeds
+}
+
+test "only a text that a pending change sets can be corrected" {
+  var basket = office_with([
+    :set_field("bo", "mail", none),
+    :create("cy", fields("")),
+    :delete("dev"),
+    :set_field("ann", "role", "x"),
+    :rename("ann", "anna"),
+  ])
+
+  id = each(1..=5)
+  expect refusal(basket, id, mail, "a@x") == "change {id} doesn't set a value in the field mail"
+  expect basket.correct(id, team, "nope") fails NotSet { id, slot: team }
+  expect refusal(basket, 3, :key, "x") == "change 3 doesn't set a key"
+  expect refusal(basket, 4, :key, "x") == "change 4 doesn't set a key"
+  expect refusal(basket, 9, :key, "x") == "change 9 isn't pending"
+  expect refusal(basket, 2, :field("key"), "x") == "change 2 doesn't set a value in the field key"
+  expect refusal(basket, 2, :field("e mail"), "x")
+    == `change 2 doesn't set a value in the field "e mail"`
+}
+
+test "the same text is checked again, and the change's other texts aren't" {
+  basket = office_with([
+    :create("cy", fields("mail=c@x team=dev role=x")),
+    :delete("cy"),
+    :delete("dev"),
+    :create("cy", fields("mail=c@x")),
+  ])
+
+  expect refusal(basket, 1, :key, "cy") == "another record has the key cy"
+  expect refusal(basket, 1, mail, "c@x") == "another record has the mail c@x"
+  expect refusal(basket, 1, team, "dev") == "no record has the key dev"
+  expect refusal(basket, 1, :field("role"), "y") == "accepted"
+  expect refusal(basket, 4, mail, "c@x") == "accepted"
+}
+
+test "a link is looked up in the draft, and shown by its record's key in its own turn" {
+  var basket =
+    office_with([:create("cy", fields("team=ops")), :rename("cy", "di"), :rename("dev", "cy")])
+
+  basket.correct(1, team, "cy")
+  expect basket.pending()[0].action == :create("cy", fields("team=dev"))
+
+  basket.correct(1, team, "di")
+  expect basket.pending()[0].action == :create("cy", fields("team=cy"))
+
+  basket.correct(1, :key, "cyd")
+  expect basket.pending()[0].action == :create("cyd", fields("team=cyd"))
+  expect basket.draft.get("di") == record("di team=di")
+}
+
+test "plain text that repeats the typo is left alone" {
+  var basket = office_with([:create("sce", fields("name=sce")), :rename("sce", "sce")])
+  basket.correct(1, :key, "sec")
+  expect basket.pending()[0].action == :create("sec", fields("name=sce"))
+  expect "{basket.pending()[1]}" == "rename sec to sce"
+}
+
+test "a preview or a list of losses only goes stale if something in it would differ" {
+  var basket = office_with([:rename("bo", "bbo"), :set_field("ann", "mail", "n@x")])
+  shown = basket.preview()
+  (of_rename, of_edit) = (basket.losses([1]), basket.losses([2]))
+  basket.correct(1, :key, "bob")
+  expect basket.apply(shown) fails Stale {}
+  expect basket.discard(of_rename) fails Stale {}
+
+  var other = copy basket
+  expect other.discard(of_edit) succeeds
+
+  basket.correct(1, :key, "bbo")
+  basket.correct(2, mail, "n@x")
+  expect basket.apply(shown) succeeds
+}
+
+test "a name is refused if it's only freed after the change's turn" {
+  basket = office_with([
+    :create("sce", fields("mail=s@x")),
+    :rename("ops", "infra"),
+    :set_field("ann", "mail", none),
+  ])
+
+  expect refusal(basket, 1, :key, "ops") == "another record has the key ops"
+  expect refusal(basket, 1, mail, "a@x") == "another record has the mail a@x"
+}
+
+test "a name is refused if a later change takes it for a while, unless it's been given up by then" {
+  var actions: List<Action> = [
+    :set_field("ann", "mail", "n@x"),
+    :set_field("bo", "mail", "a@x"),
+    :set_field("bo", "mail", "z@x"),
+  ]
+
+  expect refusal(office_with(actions), 1, mail, "a@x") == "another record has the mail a@x"
+
+  actions.insert(1, :set_field("ann", "mail", none))
+  var basket = office_with(actions)
+  basket.correct(1, mail, "a@x")
+  expect needs(basket, 3) == ["2: it frees the mail a@x"]
+}
+
+test "a link is refused if its record is only created later, even if another has that key then" {
+  basket = office_with([
+    :set_field("bo", "team", "ops"),
+    :create("sec", fields("")),
+    :delete("dev"),
+    :create("dev", fields("desk=dev")),
+  ])
+
+  expect refusal(basket, 1, team, "sec") == "no record has the key sec"
+  expect refusal(basket, 1, team, "dev") == "no record has the key dev"
+}
+
+test "a fault in the draft is reported before one on the way there" {
+  basket = office_with([:set_field("bo", "desk", "ops"), :create("d1", fields("desk=d1"))])
+  expect refusal(basket, 1, desk, "d1") == "another record has the desk d1"
+}
+
+test "a unique link that clashes on the way is named by its key in that turn" {
+  var basket = office_with([
+    :set_field("bo", "desk", "dev"),
+    :set_field("ann", "desk", "ops"),
+    :set_field("bo", "desk", none),
+    :rename("dev", "web"),
+  ])
+
+  expect basket.correct(2, desk, "web") fails NameTaken { name: Name { slot: desk, value: "dev" } }
+}
