@@ -1,6 +1,6 @@
 // A slow, plain basket, written from the spec. It shares only data types with the package.
 
-import basket { Action, Link, Mark, Record }
+import basket { Action, Link, Mark, Record, Slot }
 
 // The model tells records apart by `born`: the id of the change that created one, or a negative
 // number for one that was there at the start. A row holds its links as keys, as a database would,
@@ -141,6 +141,59 @@ pub fn Model.add(edit self, action: Action) -> Bool {
   @entries = entries
   @added = id
   true
+}
+
+// Returns the refusal's line, or none if the correction was accepted. Every text is a single word.
+pub fn Model.correct(edit self, id: Int, slot: Slot, text: Str) -> Text? {
+  at = @entries.find_where(entry => entry.id == id) else return "change {id} isn't pending"
+  var entries = copy @entries
+  entries[at].action = with_text(entries[at].action, slot, text) else {
+    what = if slot is :field(field) { "a value in the field {field}" } else { "a key" }
+    return "change {id} doesn't set {what}"
+  }
+
+  draft = @after(entries.size)
+  place: Text = if slot is :field(field) { field } else { "key" }
+  if link_fields.has(place) {
+    entries[at].chosen[place] = born_with(draft, text) else return "no record has the key {text}"
+  }
+
+  for other in draft.filter(row => row.born != entries[at].born) {
+    is_taken = match slot {
+      :key => other.record.key == text
+      :field(field) => unique_fields.has(field) and other.record.fields.get(field) == text
+    }
+
+    if is_taken { return "another record has the {place} {text}" }
+  }
+
+  // No name may be shared and no link broken on the way to the draft, either.
+  for turn in at..entries.size {
+    if run(@base, entries[..turn + 1]) is not none { continue }
+    born = entries[at].chosen.get(place) else return "another record has the {place} {text}"
+    rows = run(@base, entries[..turn]) else panic("the earlier turns were fine")
+    target = rows.first_where(row => row.born == born) else return "no record has the key {text}"
+    return "another record has the {place} {target.record.key}"
+  }
+
+  @entries = entries
+  none
+}
+
+fn with_text(action: Action, slot: Slot, text: Str) -> Action? {
+  match (action, slot) {
+    (:create(_, fields), :key) => :create(text, fields)
+    (:create(key, fields), :field(field)) if fields.has(field) => {
+      var replaced = copy fields
+      replaced[field] = text
+      :create(key, replaced)
+    }
+    (:rename(key, _), :key) => :rename(key, text)
+    (:set_field(key, edited, some(_)), :field(field)) if edited == field => {
+      :set_field(key, field, text)
+    }
+    else => none
+  }
 }
 
 // Says whether the change at one position directly needs the one at an earlier position.

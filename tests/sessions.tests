@@ -1,6 +1,6 @@
 // Runs whole sessions on a basket and on the model, and checks the rules after every command.
 
-import basket { Action, Basket, Change, Record, StillLinked }
+import basket { Action, Basket, Change, Record, Slot, StillLinked }
 import random
 import ../helpers { fields, record }
 import ./model { Model, link_fields, records_of, rows_of, unique_fields }
@@ -32,6 +32,13 @@ fn Pair.add(edit self, action: Action) -> ignorable Bool {
 
   expect is_accepted == @model.add(action)
   is_accepted
+}
+
+fn Pair.correct(edit self, id: Int, slot: Slot, text: Str) -> ignorable Bool {
+  var refusal: Text? = none
+  @real.correct(id, slot, text) catch e { refusal = "{e}" }
+  expect refusal == @model.correct(id, slot, text)
+  refusal is none
 }
 
 fn Pair.tick(edit self, ids: [Int]) {
@@ -148,7 +155,7 @@ test "with links too, every portion of every basket of three changes can be appl
   try_every_portion(Pair.with_links(), link_actions_on(["a", "b", "c"]))
 }
 
-fn try_every_portion(start: Pair, actions: [Action]) {
+fn baskets_of_three(start: Pair, actions: [Action]) -> List<Pair> {
   var pairs: List<Pair> = [start]
   for _ in 0..3 {
     pairs = pairs.flat_map(pair => actions.filter_map(action => {
@@ -158,7 +165,11 @@ fn try_every_portion(start: Pair, actions: [Action]) {
   }
 
   expect pairs.size > 2_000
-  for pair in pairs {
+  pairs
+}
+
+fn try_every_portion(start: Pair, actions: [Action]) {
+  for pair in baskets_of_three(start, actions) {
     for portion in 1..8 {
       ids = pair.ids().filter(id => ((portion >> (id - 1)) & 1) == 1)
       var applying = copy pair, discarding = copy pair
@@ -167,6 +178,31 @@ fn try_every_portion(start: Pair, actions: [Action]) {
       applying.expect_agreement()
       discarding.discard(ids)
       discarding.expect_agreement()
+    }
+  }
+}
+
+test "every correction to every basket of three changes agrees with the model" {
+  set_time_limit(120s)
+  try_every_correction(Pair.new(), actions_on(["a", "b", "c"]), [:key, :field("mail")])
+}
+
+test "with links too, every correction to every basket of three changes agrees with the model" {
+  set_time_limit(120s)
+  slot = each(Slot.key, Slot.field("boss"), Slot.field("desk"))
+  try_every_correction(Pair.with_links(), link_actions_on(["a", "b", "c"]), [slot])
+}
+
+fn try_every_correction(start: Pair, actions: [Action], places: [Slot]) {
+  for pair in baskets_of_three(start, actions) {
+    for id in 1..=3 {
+      for slot in places {
+        for text in ["a", "b", "c"] {
+          var corrected = copy pair
+          corrected.tick([3])
+          if corrected.correct(id, slot, text) { corrected.expect_agreement() }
+        }
+      }
     }
   }
 }
@@ -182,11 +218,26 @@ test "a long session with links agrees with the model" (seed: u32) {
   run_session(Pair.with_links(), actions_on(keys) + link_actions_on(keys), seed)
 }
 
+const slots: List<Slot> = [
+  :key,
+  :field("mail"),
+  :field("badge"),
+  :field("role"),
+  :field("boss"),
+  :field("desk"),
+]
+
+const texts: List<Text> = ["a", "b", "c", "d"]
+
 fn run_session(take start: Pair, actions: [Action], seed: u32) {
   var pair = start, rng = random.new(seed)
   for _ in 0..6 {
     for _ in 0..rng.below(24) { pair.add(actions[rng.below(actions.size)]) }
     for _ in 0..3 {
+      for id in pair.ids().filter(_ => rng.below(2) == 0) {
+        pair.correct(id, slots[rng.below(slots.size)], texts[rng.below(texts.size)])
+      }
+
       ids = pair.ids().filter(_ => rng.below(6) == 0)
       match rng.below(5) {
         0 | 1 => pair.tick(ids)
