@@ -5,6 +5,7 @@ pub module
 must only panic explicitly
 
 import ./changes { Missing, Step }
+import ./corrections { Correction }
 import ./database
 import ./needs
 import ./records { RecordId }
@@ -186,14 +187,53 @@ pub fn Basket.add(edit self, action: Action) -> ignorable ChangeId
 // the later ones are restated. A refusal leaves the basket as it was.
 pub fn Basket.correct(edit self, id: ChangeId, slot: Slot, text: Str)
     fails NotPending | NotSet | NoRecord | NameTaken {
+  claim never panics
+  claim if fails { identical(self, old self) }
+  claim (fails NotPending) == not changes.is_pending(old @steps, id)
+
+  // It's refused just if the change doesn't set that text, if the draft rules the new one out, or
+  // if that would break a link or share a name on the way to the draft.
+  claim every at, step in old @steps {
+    if step.change.id == id {
+      fails
+        == (step.change.action.given(slot) is none
+          or (old @draft).refuses(step.record, slot, text)
+          or ((old @draft).value_for(slot, text) is some(value)
+            and corrections.is_blocked(
+              Correction { at, slot, value },
+              @base,
+              old @steps,
+              (old @steps).size,
+            )))
+    }
+  }
+
+  // Nothing but that text is replaced, in the changes or in the draft, and the ticks are kept.
+  claim if succeeds {
+    (old @draft).value_for(slot, text) is some(value) and every at, step in old @steps {
+      if step.change.id == id {
+        fix = Correction { at, slot, value }
+        corrections.is_made(fix, old @steps, @steps)
+          and corrections.is_only_difference(fix, old @steps, old @draft, @draft)
+      }
+    }
+  }
+
+  claim @steps.size == (old @steps).size and every at, step in old @steps {
+    (@steps[at].change.mark == :ticked) == (step.change.mark == :ticked)
+  }
+
   at = @steps.find_where(step => step.change.id == id) else fail NotPending { id }
   if @steps[at].change.action.given(slot) is none { fail NotSet { id, slot } }
+  proof changes.sets_what_it_gives(@base, @steps, at, slot)
   value = @draft.admit(@steps[at].record, slot, text)
 
   // What suits the draft may not suit the way there: the linked record may only be created later,
   // or another record may have the name for a while.
   var steps = copy @steps
   steps[at].operation = changes.corrected(@steps[at].operation, slot, value)
+  spec fix = Correction { at, slot, value }
+  proof corrections.can_be_tried(fix, @base, @steps, steps)
   replayed = changes.try_replay(@base, steps) catch e {
     match e {
       Missing(_) => fail NoRecord { key: text }
@@ -202,9 +242,13 @@ pub fn Basket.correct(edit self, id: ChangeId, slot: Slot, text: Str)
     }
   }
 
+  proof corrections.draft_follows(fix, @base, @steps, steps, @draft, replayed.records)
+  proof changes.same_outcome(replayed.steps, steps)
+  spec restated = replayed.steps
   @draft = replayed.records
   @steps = replayed.steps
   needs.mark_needed(edit @steps)
+  proof changes.marks_dont_matter(@base, @steps, restated)
 }
 
 // Returns the pending changes, oldest first. Making them to the base in that order gives the draft.

@@ -140,28 +140,50 @@ internal spec fn is_new(base: Records, steps: [Step], record: RecordId) -> Bool 
   base.value(record, :key) is none and every step in steps { step.record != record }
 }
 
+internal spec fn has_record(base: Records, earlier: [Step], step: Step) -> Bool {
+  if step.operation is :create(_) {
+    is_new(base, earlier, step.record)
+  } else {
+    value_at(base, earlier, step.record, :key) is not none
+  }
+}
+
 // A step can be made after the earlier ones: it finds its record, or creates a new one, leaves no
 // link broken, and leaves its record with no name that another one has.
 internal spec fn fits(base: Records, earlier: [Step], step: Step) -> Bool {
   opaque
 
-  has_record = if step.operation is :create(_) {
-    is_new(base, earlier, step.record)
-  } else {
-    value_at(base, earlier, step.record, :key) is not none
-  }
-
-  has_record and links_hold(base, earlier + [step]) and every other: RecordId, name: NameId {
-    if other != step.record and has_name(base, earlier, other, name) {
-      not has_name(base, earlier + [step], step.record, name)
+  has_record(base, earlier, step)
+    and links_hold(base, earlier + [step])
+    and every other: RecordId, name: NameId {
+      if other != step.record and has_name(base, earlier, other, name) {
+        not has_name(base, earlier + [step], step.record, name)
+      }
     }
-  }
 }
 
 internal spec fn can_be_made(base: Records, steps: [Step]) -> Bool {
   last = steps.last() else return true
   earlier = steps[..steps.size - 1]
   can_be_made(base, earlier) and fits(base, earlier, last)
+}
+
+// What's true of a step whether or not it fits: it writes links just in link fields, and doesn't
+// create a record that has been there before.
+internal spec fn is_well_formed(base: Records, earlier: [Step], step: Step) -> Bool {
+  is_suited(base.link_fields, step.operation)
+    and if step.operation is :create(_) { is_new(base, earlier, step.record) }
+}
+
+internal spec fn are_well_formed(base: Records, steps: [Step]) -> Bool {
+  every at, step in steps { is_well_formed(base, steps[..at], step) }
+}
+
+// The step would delete a record that another one links to.
+internal spec fn is_still_linked(base: Records, earlier: [Step], step: Step) -> Bool {
+  step.operation is :delete and any holder: RecordId, slot: Slot {
+    holder != step.record and value_at(base, earlier, holder, slot) == Value.link(step.record)
+  }
 }
 
 // Of the changes to a step's record, none comes before its creation or after its deletion.
@@ -388,8 +410,34 @@ internal fn resolve(records: Records, record: RecordId, action: Action) -> Opera
   }
 }
 
+// The two operations do the same, except that the second puts this value in this slot.
+internal spec fn is_replaced(
+  before: Operation,
+  after: Operation,
+  slot: Slot,
+  value: Value,
+) -> Bool {
+  is_alike = match (before, after) {
+    (:create(row), :create(other)) => row.fields.keys() == other.fields.keys()
+    (:set_field(field, _), :set_field(other, _)) => field == other
+    (:rename(_), :rename(_)) => true
+    else => false
+  }
+
+  is_alike and every other: Slot {
+    written(after, other, none)
+      == if other == slot { some(value) } else { written(before, other, none) }
+  }
+}
+
 // Returns the operation with another value in one of the slots that it sets.
 internal fn corrected(operation: Operation, slot: Slot, value: Value) -> Operation {
+  proved require written(operation, slot, none) is not none
+    and if slot == :key { value is :text(_) }
+
+  claim never panics
+  claim is_replaced(operation, result, slot, value)
+
   match (operation, slot, value) {
     (:create(row), :key, :text(key)) => :create(Row { ..row, key })
     (:create(row), :field(field), _) => {
@@ -417,6 +465,7 @@ internal fn make(
   claim if fails { identical(records, old records) }
   claim if fails StillLinked(refusal) {
     operation is :delete
+      and records.is_linked_to(record)
       and records.key(record) == refusal.key
       and records.are_links_to(refusal.links, record)
   }
@@ -475,6 +524,10 @@ internal fn restate(edit records: Records, step: Step) -> Step
   proved require is_suited(records.link_fields, step.operation)
 
   claim fails == is_refused(old records, step.record, step.operation)
+  claim if fails StillLinked(_) {
+    step.operation is :delete and records.is_linked_to(step.record)
+  }
+
   claim records.unique_fields == (old records).unique_fields
   claim records.link_fields == (old records).link_fields
   claim if succeeds {
@@ -540,6 +593,7 @@ internal fn replay(base: Records, steps: [Step]) -> Replayed {
   claim every at, step in result.steps { step.change.mark == steps[at].change.mark }
   claim can_be_made(base, result.steps) and are_up_to_date(base, result.steps)
 
+  proof all_are_well_formed(base, steps)
   try_replay(base, steps) catch _ {
     panic("a change can be made once its prerequisites have been")
   }
@@ -548,8 +602,14 @@ internal fn replay(base: Records, steps: [Step]) -> Replayed {
 // Restates each step in turn. Fails for the first one that can't be made.
 internal fn try_replay(base: Records, steps: [Step]) -> Replayed
     fails Missing | NameTaken | StillLinked {
+  proved require are_well_formed(base, steps)
+
   claim never panics
   claim fails == not can_be_made(base, steps)
+  claim if fails StillLinked(_) {
+    any at, step in steps { is_still_linked(base, steps[..at], step) }
+  }
+
   claim if succeeds {
     are_same_changes(result.steps, steps)
       and leads_to(base, steps, result.records)
@@ -562,9 +622,13 @@ internal fn try_replay(base: Records, steps: [Step]) -> Replayed
   for at, step in steps {
     invariant are_same_changes(restated, steps[..at]) and leads_to(base, steps[..at], records)
     invariant leads_to(base, restated, records) and are_up_to_date(base, restated)
+    invariant can_be_made(base, steps[..at])
 
     spec before = records
-    proof each_one_fits(base, steps, at)
+    prove if can_be_made(base, steps) { fits(base, steps[..at], step) } by {
+      each_one_fits(base, steps, at)
+    }
+
     proof refused_unless_it_fits(base, steps[..at], step, records)
     made = restate(edit records, step)
     proof stays_up_to_date(base, restated, made, before, records)

@@ -416,12 +416,39 @@ internal fn Records.resolve_field(self, field: Str, text: Str) -> Value fails No
   :link(@id_of(text) else fail NoRecord { key: text })
 }
 
+// Returns what a slot would store for a text, or none if it's a link that names no record.
+internal spec fn Records.value_for(self, slot: Slot, text: Text) -> Value? {
+  if is_link(@link_fields, slot) { :link(try @id_of(text)) } else { :text(text) }
+}
+
+// In the keys and the text that a caller sees, it's a link that names no record, or a name that a
+// record other than this one has.
+internal spec fn Records.refuses(self, id: RecordId, slot: Slot, text: Text) -> Bool {
+  (is_link(@link_fields, slot) and @id_of(text) is none)
+    or (is_unique(@unique_fields, slot)
+      and any other: RecordId { other != id and @text(other, slot) == text })
+}
+
 // Returns what to store for a text in one slot of this record. Fails if it's a link that names no
 // record, or a name that another record has.
 internal fn Records.admit(self, id: RecordId, slot: Slot, text: Str) -> Value
     fails NoRecord | NameTaken {
+  claim fails == @refuses(id, slot, text)
+  claim if succeeds {
+    result == @value_for(slot, text) and @stands_for(result, slot, text)
+  }
+
   value: Value = if slot is :field(field) { @resolve_field(field, text) } else { :text(text) }
+  prove every other: RecordId {
+    (@text(other, slot) == text) == (@value(other, slot) == value)
+  } by {
+    is_readable(self, other, slot)
+    read_alike(self, slot, value, @value(other, slot))
+  }
+
   if @holders.get(NameId { slot, value }) is some(holder) and holder != id {
+    prove holds(@unique_fields, @rows.get(holder), NameId { slot, value })
+    prove @text(holder, slot) == text
     fail NameTaken { name: Name { slot, value: text } }
   }
 

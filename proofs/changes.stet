@@ -144,6 +144,16 @@ internal proof fn each_one_fits(base: Records, steps: [Step], at: Int) {
   if at < steps.size - 1 { each_one_fits(base, steps[..steps.size - 1], at) }
 }
 
+internal proof fn all_are_well_formed(base: Records, steps: [Step]) {
+  require can_be_made(base, steps)
+
+  claim are_well_formed(base, steps)
+
+  prove every at, step in steps { is_well_formed(base, steps[..at], step) } by {
+    each_one_fits(base, steps, at)
+  }
+}
+
 // No link is broken, even partway through a list.
 internal proof fn links_stay_whole(base: Records, steps: [Step]) {
   require can_be_made(base, steps)
@@ -242,7 +252,17 @@ internal proof fn names_stay_unique(base: Records, steps: [Step]) {
   }
 }
 
-proof fn stays_deleted(base: Records, steps: [Step], record: RecordId) {
+// While no names are shared, a step fits just if it finds its record and leaves the records sound.
+internal proof fn fits_if_sound(base: Records, earlier: [Step], step: Step) {
+  require can_be_made(base, earlier) and has_record(base, earlier, step)
+
+  claim fits(base, earlier, step)
+    == (links_hold(base, earlier + [step]) and has_no_clash(base, earlier + [step]))
+
+  names_stay_unique(base, earlier)
+}
+
+internal proof fn stays_deleted(base: Records, steps: [Step], record: RecordId) {
   require can_be_made(base, steps) and value_at(base, steps, record, :key) is not none
 
   claim every step in steps { step.record != record or step.operation is not :delete }
@@ -287,4 +307,13 @@ internal proof fn names_are_given(base: Records, steps: [Step], at: Int) {
     prove step.takes.has(name)
     prove value_at(base, steps, step.record, name.slot) == name.value
   }
+}
+
+internal proof fn sets_what_it_gives(base: Records, steps: [Step], at: Int, slot: Slot) {
+  require are_up_to_date(base, steps) and 0 <= at < steps.size
+  require steps[at].change.action.given(slot) is not none
+
+  claim written(steps[at].operation, slot, none) is not none
+
+  if at < steps.size - 1 { sets_what_it_gives(base, steps[..steps.size - 1], at, slot) }
 }

@@ -27,7 +27,7 @@ internal proof fn selected_can_go_first(
   }
 }
 
-spec fn writes(step: Step, record: RecordId, slot: Slot) -> Bool {
+internal spec fn writes(step: Step, record: RecordId, slot: Slot) -> Bool {
   step.record == record and (only_slot(step) is none or only_slot(step) == slot)
 }
 

@@ -1,0 +1,67 @@
+// What a correction does to a list of steps, and when it can't be made. Only claims use this.
+
+part proofs/corrections
+
+import ./changes {
+  Step, are_same_changes, are_up_to_date, can_be_made, fits, has_name, has_no_clash, is_replaced,
+  links_hold, value_at, written,
+}
+import ./needs
+import ./records { NameId, RecordId, Records, Slot, Value, suits }
+
+// The step at position `at` now puts `value` in `slot`.
+internal data Correction { at: Int, slot: Slot, value: Value }
+
+// These are the same changes to the same records, in the same order, but for that one value.
+internal spec fn is_made(fix: Correction, before: [Step], after: [Step]) -> Bool {
+  after.size == before.size and every at in 0..before.size {
+    after[at].change.id == before[at].change.id
+      and after[at].record == before[at].record
+      and if at == fix.at {
+        is_replaced(before[at].operation, after[at].operation, fix.slot, fix.value)
+      } else {
+        identical(after[at].operation, before[at].operation)
+      }
+  }
+}
+
+// Once `count` steps have been made, this record holds the corrected value, since its step is one
+// of them and none of the others has overwritten it.
+internal spec fn is_held(fix: Correction, steps: [Step], count: Int, record: RecordId) -> Bool {
+  0 <= fix.at < count <= steps.size
+    and steps[fix.at].record == record
+    and every later in fix.at + 1..count { not needs.writes(steps[later], record, fix.slot) }
+}
+
+// At that point it would be a link to a missing record, or a name that another record has.
+spec fn is_in_the_way(fix: Correction, base: Records, steps: [Step], count: Int) -> Bool {
+  step = steps.get(fix.at) else return false
+  name = NameId { slot: fix.slot, value: fix.value }
+  is_held(fix, steps, count, step.record)
+    and ((fix.value is :link(target) and value_at(base, steps[..count], target, :key) is none)
+      or any other: RecordId {
+        other != step.record and has_name(base, steps[..count], other, name)
+      })
+}
+
+// That happens somewhere in the first `count` steps.
+internal spec fn is_blocked(fix: Correction, base: Records, steps: [Step], count: Int) -> Bool {
+  count > 0 and (is_blocked(fix, base, steps, count - 1) or is_in_the_way(fix, base, steps, count))
+}
+
+// The two sets of records differ in nothing but the corrected value, and only if it lasts.
+internal spec fn is_only_difference(
+  fix: Correction,
+  steps: [Step],
+  before: Records,
+  after: Records,
+) -> Bool {
+  every record: RecordId, slot: Slot {
+    after.value(record, slot)
+      == if slot == fix.slot and is_held(fix, steps, steps.size, record) {
+        some(fix.value)
+      } else {
+        before.value(record, slot)
+      }
+  }
+}
