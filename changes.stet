@@ -620,8 +620,9 @@ internal fn try_replay(base: Records, steps: [Step]) -> Replayed
 
   var records = copy base, restated = List<Step>()
   for at, step in steps {
-    invariant are_same_changes(restated, steps[..at]) and leads_to(base, steps[..at], records)
     invariant leads_to(base, restated, records) and are_up_to_date(base, restated)
+
+    // Every step so far has fitted, so the loop only finishes if they all do.
     invariant can_be_made(base, steps[..at])
 
     spec before = records

@@ -439,16 +439,8 @@ internal fn Records.admit(self, id: RecordId, slot: Slot, text: Str) -> Value
   }
 
   value: Value = if slot is :field(field) { @resolve_field(field, text) } else { :text(text) }
-  prove every other: RecordId {
-    (@text(other, slot) == text) == (@value(other, slot) == value)
-  } by {
-    is_readable(self, other, slot)
-    read_alike(self, slot, value, @value(other, slot))
-  }
-
   if @holders.get(NameId { slot, value }) is some(holder) and holder != id {
     prove holds(@unique_fields, @rows.get(holder), NameId { slot, value })
-    prove @text(holder, slot) == text
     fail NameTaken { name: Name { slot, value: text } }
   }
 

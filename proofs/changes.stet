@@ -148,10 +148,6 @@ internal proof fn all_are_well_formed(base: Records, steps: [Step]) {
   require can_be_made(base, steps)
 
   claim are_well_formed(base, steps)
-
-  prove every at, step in steps { is_well_formed(base, steps[..at], step) } by {
-    each_one_fits(base, steps, at)
-  }
 }
 
 // No link is broken, even partway through a list.
@@ -173,14 +169,6 @@ internal proof fn refused_as_shown(
 
   claim finds_all(records, record, operation) and is_suited(records.link_fields, operation)
   claim clashes(records, record, operation) == takes_a_name(records, record, action)
-
-  prove every other: RecordId, name: NameId {
-    if other != record
-        and records.has_name(other, name)
-        and written(operation, name.slot, records.value(record, name.slot)) == name.value {
-      takes_a_name(records, record, action)
-    }
-  }
 
   prove every other: RecordId, slot: Slot {
     if other != record

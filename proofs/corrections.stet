@@ -67,7 +67,6 @@ proof fn made_unless_blocked(
   if can_be_made(base, after[..last]) {
     prove changes.has_record(base, after[..last], after[last]) by {
       one_value_differs(fix, base, before, after, last)
-      prove fits(base, before[..last], before[last])
     }
 
     changes.fits_if_sound(base, after[..last], after[last])

@@ -158,9 +158,6 @@ proof fn still_mirrors(base: Records, earlier: [Step], step: Step) {
     one_slot_follows(base, earlier, step, record, slot)
     one_key_follows(base, earlier, step, record)
     keys_are_its_own(base, earlier, step, record)
-    if key_at(base, earlier, record) is some(previous) {
-      prove stored(base, listed(earlier), previous, slot) == text_at(base, earlier, record, slot)
-    }
   }
 
   prove every key: Text, slot: Slot {
@@ -168,15 +165,10 @@ proof fn still_mirrors(base: Records, earlier: [Step], step: Step) {
       any record: RecordId { key_at(base, steps, record) == key }
     }
   } by {
-    one_key_follows(base, earlier, step, step.record)
     keys_are_its_own(base, earlier, step, step.record)
     if key_at(base, steps, step.record) != key {
-      prove stored(base, listed(earlier), key, slot) is not none
-      prove key_at(base, earlier, step.record) != key
       prove every record: RecordId {
         if key_at(base, earlier, record) == key { key_at(base, steps, record) == key }
-      } by {
-        one_key_follows(base, earlier, step, record)
       }
     }
   }

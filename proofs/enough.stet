@@ -134,7 +134,6 @@ proof fn breaks_no_link(base: Records, steps: [Step], made: [Step], left_out: [S
         // The step sets this link, so the creation of its record wasn't left out.
         prove changes.written(step.operation, slot, none) == Value.link(target)
         prove changes.sets_link(step, target)
-        prove value_at(base, steps + [step], target, :key) is not none
       }
     } else {
       prove value == value_at(base, made, record, slot)

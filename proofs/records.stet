@@ -130,7 +130,6 @@ proof fn one_more_linked(
 
   claim after.are_loaded(records, id + 1)
 
-  prove every other: RecordId { after.key(other) == before.key(other) }
   prove every value: Value? { after.reading(value) == before.reading(value) }
 }
 
