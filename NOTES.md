@@ -42,7 +42,7 @@
 - A correction replaces a creation's key or one of its values, a rename's new key, or an edit's value. It can't add a field to a creation, or alter a deletion or a field's removal.
 - The change keeps its number, its place, its record and its tick. No change is added or lost. The later ones, the draft and any links are restated, and what the ticked changes need is worked out again.
 - The new text is checked against the draft, even if it's the same as the old, and the change's other texts aren't. A link's key is looked up there too, so a creation links to itself by the key that its record has in the draft, and can't if a later change deletes it.
-- The refusals, in order, are for a change that isn't pending, a text that it doesn't set, a link that names no record in the draft, and a name that another record has in the draft. Those two give the text as I gave it.
+- The refusals, in order, are for a change that isn't pending, a text that it doesn't set, a link that names no record in the draft, and a name that another record has in the draft. The last two repeat the text as I gave it, even for a unique link.
 - After those, a correction is refused if its link's record is only created later, or if two records would share its name at any point from its turn on (question 1).
 
 **Limits**

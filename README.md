@@ -36,6 +36,7 @@ demo/main.stet is a longer example, which prints what a console would show.
 |-|-|
 | `Basket.new(records, unique_fields, link_fields)` | Starts an empty basket. Keys are always unique. Either list of fields may be left out. |
 | `add(action)` | Records `:create(key, fields)`, `:set_field(key, field, value)`, `:rename(key, new_key)` or `:delete(key)`, and returns its id. A value of `none` removes the field. The key, and any link, is the one that its record has in the draft. |
+| `correct(id, slot, text)` | Replaces one text in a pending change, and restates the later ones. The slot is `:key` or `:field(name)`. |
 | `base`, `draft` | The records without the pending changes, and with all of them. Each has `get(key)`, `size()` and `list()`, which is sorted by key. |
 | `pending()` | Lists the changes, oldest first. Each has its `id`, its `action`, the record `before` it, and a `mark` of `:unticked`, `:ticked` or `:needed`. |
 | `prerequisites(id)` | Lists the changes that this one needs directly, and why. |
@@ -46,7 +47,7 @@ demo/main.stet is a longer example, which prints what a console would show.
 | `losses(ids)` | Lists the `chosen` changes, and those that would be `also_lost` with them. |
 | `discard(losses)` | Drops what was listed, and restates the rest. |
 
-A call that fails changes nothing. It fails with `NoRecord` for an unknown key or a link to one, `NameTaken` for a key or a unique value that another record has, `StillLinked` for the deletion of a record that others link to, `NotPending` for an unknown id, and `Stale` if a preview or a list of losses is no longer what the basket would show.
+A call that fails changes nothing. It fails with `NoRecord` for an unknown key or a link to one, `NameTaken` for a key or a unique value that another record has, `StillLinked` for the deletion of a record that others link to, `NotPending` for an unknown id, `NotSet` for a correction to a text that the change doesn't set, and `Stale` if a preview or a list of losses is no longer what the basket would show.
 
 A change, a reason or a failure prints as one line. A key, a field or a value that isn't a single word is put in quotes, as in `edit bo: name (none) -> "Bo Lee"`, with its quotes, backslashes and control characters escaped. A bare `(none)` means that there's no value. A creation's line leaves out its fields, which are in its `action`.
 
@@ -74,6 +75,22 @@ for change in basket.preview().applied { Console.print("{change}") }  // create 
 - **Nothing is deleted or cleared for you.** Deleting a record is refused while another one in the draft links to it. `StillLinked` has the record's `key`, and all those `links`, each a `key` and a `field`, sorted in that order. It prints as `ops is still linked to by the field team of ann (2 links in all)`.
 - **A field may be both unique and a link.** Then no two records link to the same record by it, whatever that record is called.
 
+## Corrections
+A correction replaces a creation's key or one of its values, a rename's new key, or an edit's value. It can't add a field to a creation, or alter a deletion or a field's removal.
+
+```stet
+var basket = Basket.new([bo, ops], link_fields: ["team"])
+creation = basket.add(:create("sce", Map()))
+basket.add(:set_field("bo", "team", "sce"))
+basket.correct(creation, :key, "sec")
+for change in basket.pending() { Console.print("{change}") }  // create sec, edit bo: team ops -> sec
+```
+
+The change keeps its id, its place and its record. The later changes, the draft and any links are restated. Ticks are kept, and what the ticked changes need is worked out again.
+
+- **The new text is checked against the draft,** even if it's the same as the old, and a link's key is looked up there. The refusals, in order, are `NotPending`, `NotSet`, `NoRecord` and `NameTaken`.
+- **It also has to work in the change's own place.** So it's then refused with `NoRecord` if the linked record is only created by a later change, and with `NameTaken` if another record would have the name at the same time, even one that has given it up in the draft. To use such a text, add a new change.
+
 ## What a change needs
 A change needs an earlier one that:
 - **creates its record,**
@@ -89,7 +106,7 @@ A discard loses only the changes that can no longer be made, because their recor
 ## What it costs
 Each pending change keeps a whole copy of its record, as `before`, and a creation keeps two. So memory grows with the number of changes times the size of their records: editing every field of a record that has 2,000, and then applying half, takes nearly 2 GB.
 
-`add` takes time in proportion to the record's size, however many links point at it, except that a refused deletion lists and sorts those. Each call of `tick`, `untick` or `prerequisites` goes through the pending changes, so tick many ids in one call. `preview`, `apply`, `losses` and `discard` copy all the records and all the changes. test/large.stet, with 20,000 chained changes to 100,000 small records, takes about a second. So does test/large_links.stet, with 100,000 linked records.
+`add` takes time in proportion to the record's size, however many links point at it, except that a refused deletion lists and sorts those. Each call of `tick`, `untick` or `prerequisites` goes through the pending changes, so tick many ids in one call. `correct`, `preview`, `apply`, `losses` and `discard` copy all the records and all the changes. test/large.stet, with 20,000 chained changes to 100,000 small records, takes about a second. test/large_links.stet and test/large_corrections.stet, with 100,000 linked records, each take about half that.
 
 ## What's proved
 These hold for any records and any changes, with or without links.
@@ -99,13 +116,18 @@ These hold for any records and any changes, with or without links.
 - `new` keeps the records, unique fields and link fields that it's given, and fails just if two records clash or a link names none of them. `get` finds the record that has a key, and `list()` returns every record and no other, in the order of their keys.
 - `add` accepts just the changes that can be made to the draft, and puts each one last, unticked. Each creation gets a record of its own, and no id is ever used twice.
 - `pending()` and `remaining()` show each of their changes, in order, with its own id and mark.
-- A pending change stays with its record. It has the right key and `before` record, and its prerequisites come from the names and links that it really moves, after an apply or a discard too.
+- A pending change stays with its record. It has the right key and `before` record, and its prerequisites come from the names and links that it really moves, after a correction, an apply or a discard too.
 
 **Links**
 - No link points at a missing record, in the base, the draft or a preview, or after any single change on the way to them. `get` always finds the key that a link shows (proved.stet).
-- `add` ties each link to the record that has that key in the draft, or to the new record if it's a creation's own key. No rename, apply or discard ties it to another.
+- `add` ties each link to the record that has that key in the draft, or to the new record if it's a creation's own key. No rename, apply or discard ties it to another, and nor does a correction to any other text.
 - In records, actions and `before`, a link shows the key that its record has at that point.
 - A deletion is refused as `StillLinked` only while other records link to its record, and is never accepted while they do. The refusal gives each of those links once, in order, and no other.
+
+**Correcting**
+- `correct` replaces just the text that was named. A link is tied to the record that has that key in the draft. Every change keeps its id, its place, its record and its tick, and the base is untouched.
+- The draft changes only in that key or value, and in how links to a corrected key are shown. It doesn't change at all if a later change overwrites the text.
+- It fails just if the change isn't pending or doesn't set that text, if the draft has no such linked record or another record there has the name, or if the new text would be a broken link or a shared name after some change on the way to the draft. It then changes nothing. It never panics.
 
 **Choosing**
 - The selection is always the ticked changes, all that they need by the five rules above, and nothing else.
@@ -133,6 +155,6 @@ These hold for any records and any changes, with or without links.
 - Which key, name or id the other refusals give, which fault is reported when there are several, and how changes, reasons and refusals are worded and quoted.
 - Which reason `prerequisites` gives when two are true.
 - That a record's fields come out in the order of their names.
-- That a large basket works, by test/large.stet and test/large_links.stet. Their time is only measured.
+- That a large basket works, by the three scripts in test/. Their time is only measured.
 
-Tests also compare the package with a plain model, on long random sessions, and on every portion of every three-change basket that a small set of actions can make, with links and without.
+Tests also compare the package with a plain model, on long random sessions, and on every portion of every three-change basket that a small set of actions can make, with links and without. They also try a small set of corrections on every change in those baskets.
