@@ -116,22 +116,23 @@ These hold for any records and any changes, with or without links.
 - `new` keeps the records, unique fields and link fields that it's given, and fails just if two records clash or a link names none of them. `get` finds the record that has a key, and `list()` returns every record and no other, in the order of their keys.
 - `add` accepts just the changes that can be made to the draft, and puts each one last, unticked. Each creation gets a record of its own, and no id is ever used twice.
 - `pending()` and `remaining()` show each of their changes, in order, with its own id and mark.
-- A pending change stays with its record. It has the right key and `before` record, and its prerequisites come from the names and links that it really moves, after a correction, an apply or a discard too.
+- A pending change stays with its record. Its key, its `before` record and its prerequisites are always up to date, even after a correction, an apply or a discard.
 
 **Links**
 - No link points at a missing record, in the base, the draft or a preview, or after any single change on the way to them. `get` always finds the key that a link shows (proved.stet).
-- `add` ties each link to the record that has that key in the draft, or to the new record if it's a creation's own key. No rename, apply or discard ties it to another, and nor does a correction to any other text.
+- `add` ties each link to the record that has that key in the draft, or to the new record if it's a creation's own key. Only a correction of that link can tie it to another. A rename, an apply or a discard never does.
 - In records, actions and `before`, a link shows the key that its record has at that point.
 - A deletion is refused as `StillLinked` only while other records link to its record, and is never accepted while they do. The refusal gives each of those links once, in order, and no other.
 
 **Correcting**
 - `correct` replaces just the text that was named. A link is tied to the record that has that key in the draft. Every change keeps its id, its place, its record and its tick, and the base is untouched.
 - The draft changes only in that key or value, and in how links to a corrected key are shown. It doesn't change at all if a later change overwrites the text.
-- It fails just if the change isn't pending or doesn't set that text, if the draft has no such linked record or another record there has the name, or if the new text would be a broken link or a shared name after some change on the way to the draft. It then changes nothing. It never panics.
+- A correction is refused just if the change isn't pending or doesn't set that text, or if the new text is a link to a missing record or a name that another record has. Links and names are checked in the draft, and at each point on the way there where the record would hold the new text.
+- A refused correction changes nothing, and `correct` never panics.
 
 **Choosing**
 - The selection is always the ticked changes, all that they need by the five rules above, and nothing else.
-- `prerequisites` lists just the changes that one needs directly, oldest first, each with a true reason. A freed name is given as the change that takes it states it.
+- `prerequisites` lists just the changes that one needs directly, oldest first, each with a true reason. A reason that names a key or a value gives it as it appears in the change that you asked about.
 - `tick` ticks just the changes that it's given. `untick` deselects those and all that need them, however indirectly, and keeps every other tick. Both fail only for an id that isn't pending, and neither alters anything but marks.
 
 **Applying**
@@ -149,10 +150,13 @@ These hold for any records and any changes, with or without links.
 ## Where the proofs stop
 - The database is the one that database.stet describes: it compares text byte for byte, has just the unique indexes and foreign keys that you declared, holds links as keys, and nobody else writes to it. One that ignores case, say, may refuse a change that the basket accepts.
 - The five rules are proved to be enough, but not to be the fewest that would do. An edit needs an earlier edit of the same field even if both set the same value.
-- What's proved of a call holds if it returns. No proof covers running out of memory, or of 64-bit ids.
+- Unless a rule above says that a call never panics, it only covers calls that return. No proof covers running out of memory, or of 64-bit ids.
+- Your own proofs can't yet build on these. A claim on a function that calls the basket can stop your release, and `stet add` reports one of the package's claims as false, though `stet prove deps` proves them all. REVIEWS.md has both bugs.
 
 ## What's only tested
-- Which key, name or id the other refusals give, which fault is reported when there are several, and how changes, reasons and refusals are worded and quoted.
+- Which refusal `new`, `add` or `correct` gives, such as `NoRecord` or `NameTaken`, even when there's just one fault. The proofs say when a call is refused.
+- Which key, name or id a refusal gives, except for `StillLinked`.
+- How changes, reasons and refusals are worded and quoted.
 - Which reason `prerequisites` gives when two are true.
 - That a record's fields come out in the order of their names.
 - That a large basket works, by the three scripts in test/. Their time is only measured.
