@@ -60,3 +60,32 @@ The notes allow each of these, but it could hurt a user. I saw each with the tic
 5. **A discard loses a change that could be made later on.** Rename bo to bob (1), create bo (2), and delete bob (3). Discarding 1 loses 2, which is listed first.
 6. **Names that look alike are different.** Creating Ann doesn't need the deletion of ann, which a database that ignores case would refuse. And sec followed by a zero-width space is accepted beside sec and printed without quotes, so that typo can't be seen.
 7. **Wide records take much memory.** Editing all 2,000 fields of one record, and then making one correction, took 1.4 GB.
+
+## 2027-01-07, at db3703d, a second look
+Found one bug, with Stet 20270105-b000e3838. It's bug 1 above, but it reaches much further than that report says. Bug 2 is still there too. Again I found no wrong answer, panic or lost change in a running basket.
+
+**What I tried,** all from separate programs that added the package:
+- The parts that are only tested. In 8,000 random sessions (647,680 calls, with setup), I compared every refusal, reason, printed line, mark, preview and list of losses with a model of my own, and whether old ones were stale. They had faulty starting records, fields declared twice, repeated and unknown ids, and keys and fields such as the empty text, `(none)`, `key`, a newline and an emoji. Nothing differed.
+- The README's way of keeping a database in step, on SQLite with unique indexes and foreign keys, holding links as keys and then as ids. In 11,593 previews it refused no change, matched each `before`, and ended with the preview's records.
+- Other kinds of importer. A web page, a library for JavaScript and a tool with `must only panic explicitly` were each released, having no claim. The first 300 sessions gave the same answers as JavaScript.
+- The tickets' "as fast", against 5390d11 (before links) and a32d6cd (before corrections), with 200,000 records and 120,000 changes. In 12 runs on a noisy machine, no call's median was more than 6% slower than before corrections, or 25% slower than before links.
+- 200,000 keys of 400 bytes that differ only in the middle, 200 fields that are all unique links, and 400,000 creations and deletions. None took more than 7 s.
+
+### Bug
+**3. A program that calls the package can't be released if it has a claim of its own, even one that has nothing to do with the basket.** That includes Stet's own tool and server starters.
+
+Run `stet new app tool`, and in it `stet add PATH/TO/THIS/FOLDER admin/basket`. In src/main.stet, add `import admin/basket { Basket }`, and put `_ = Basket.new([])` first in `main`. Run `stet accept`, commit, and run `stet release`.
+
+- **Right answer:** it's released. SPEC.md asks for a package that other programs import. The starter's one claim, in src/rules.stet, only says that `process` returns its input, and that file never sees a basket. With the package as it was at 5390d11, before links, the same program is released.
+- **What it did:** exit 1, with `release: FAILED: 2 claims aren't proved (deps/admin.basket/basket.stet:90, deps/admin.basket/proofs/records.stet:108)`. `stet prove --thorough` fails too, even after `stet prove deps` has passed. `stet build` and `stet test` pass, so a user only finds out when they prove or ship. It failed at a32d6cd too, so it came with links.
+- The same two lines in `stet new app server no-accounts` fail in the same way. Without them, both starters are released.
+- A program that also calls `add`, `correct` and `apply`, and has `claim result >= 0` on a function that only divides a size by 20, fails at changes.stet:435 as well. Without that claim it's released.
+- README.md only warns of "a claim on a function that calls the basket". Keeping claims away from the basket doesn't help, so that line says too little. A fix for bug 1 should be tried on these programs too.
+
+### For the owner to decide
+The README or the notes allow each of these, but it could hurt a user.
+
+8. **The README's way of writing to a database loses a change that's added meanwhile.** Tick an edit of bo, copy the basket, and apply on the copy. While the transaction runs, add an edit of ann to the original, which gets the id 2. Then keep the copy, as told. Ann's edit is gone without warning, and the next change gets the id 2 again. The README doesn't say to hold off other calls until the commit.
+9. **Showing why each change is needed is slow in a large basket,** since there's no call that gives them all. `prerequisites` for every change took 0.6 s with 5,000 changes, and 11 s with 20,000. Ticking those one at a time took 3 s and 73 s, though `tick` can take them all at once.
+10. **One large value is copied by every change to its record.** With a photo of 1 MB in one field, 30 edits of another field took 125 MB to preview and apply, and 500 took 1.9 GB.
+11. **A creation's line hides what it grants.** Creating cy with the role admin reads just "create cy", in the list and in the preview. A console that prints changes as the README does shows nothing of those fields, or of a correction to one.
