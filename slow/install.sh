@@ -113,4 +113,117 @@ fn main() {
 }
 END
 
+# A release only proves those of the package's claims that the program's own depend on. So this one
+# has a claim that depends on each call, and a new call needs one too.
+program every_call <<'END'
+import admin/basket { Action, Basket, Change, Record, Slot }
+
+fn start(records: [Record]) -> Basket {
+  claim if succeeds { result.pending().is_empty() }
+
+  Basket.new(records, ["mail"], ["team"])
+}
+
+fn add(edit basket: Basket, action: Action) {
+  claim if succeeds { basket.pending().size == (old basket).pending().size + 1 }
+
+  basket.add(action)
+}
+
+fn correct(edit basket: Basket, id: Int, slot: Slot, text: Str) {
+  claim never panics
+  claim basket.pending().size == (old basket).pending().size
+
+  basket.correct(id, slot, text)
+}
+
+fn needs(basket: Basket, id: Int) -> Int {
+  claim never panics
+  claim if succeeds { result <= basket.pending().size }
+
+  basket.prerequisites(id).size
+}
+
+fn tick(edit basket: Basket, ids: [Int]) {
+  claim if succeeds {
+    every change in basket.pending() {
+      if ids.has(change.id) { change.mark == :ticked }
+    }
+  }
+
+  basket.tick(ids)
+}
+
+fn tick_all(edit basket: Basket) {
+  claim every change in basket.pending() { change.mark == :ticked }
+
+  basket.tick_all()
+}
+
+fn untick(edit basket: Basket, ids: [Int]) {
+  claim if succeeds {
+    every change in basket.pending() {
+      if ids.has(change.id) { change.mark == :unticked }
+    }
+  }
+
+  basket.untick(ids)
+}
+
+fn untick_all(edit basket: Basket) {
+  claim every change in basket.pending() { change.mark == :unticked }
+
+  basket.untick_all()
+}
+
+fn left_over(basket: Basket) -> List<Change> {
+  claim never panics
+  claim every change in result { change.mark == :unticked }
+
+  basket.preview().remaining()
+}
+
+fn apply(edit basket: Basket) {
+  claim never panics
+  claim succeeds and identical(basket.draft, old basket.draft)
+
+  basket.apply(basket.preview())
+}
+
+fn discard(edit basket: Basket, ids: [Int]) {
+  claim never panics
+  claim succeeds and identical(basket.base, old basket.base)
+
+  losses = basket.losses(ids) catch _ { return }
+  basket.discard(losses)
+}
+
+fn get(basket: Basket, key: Str) -> Record? {
+  claim if result is some(record) { record.key == key }
+
+  basket.draft.get(key)
+}
+
+fn list(basket: Basket) -> List<Record> {
+  claim result.size == basket.draft.size()
+
+  basket.draft.list()
+}
+
+fn main() {
+  var basket = start([])
+  add(edit basket, :create("sce", Map()))
+  correct(edit basket, 1, :key, "sec")
+  Console.print("{needs(basket, 1)}")
+  tick(edit basket, [1])
+  tick_all(edit basket)
+  untick(edit basket, [1])
+  untick_all(edit basket)
+  Console.print("{left_over(basket)}")
+  apply(edit basket)
+  discard(edit basket, [1])
+  Console.print("{get(basket, "sec") is none} {list(basket).size}")
+}
+END
+
 [ "$failures" = 0 ]
