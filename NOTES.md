@@ -14,6 +14,7 @@
 8. A link stays with the record that I chose, whatever is renamed, applied or discarded.
 9. A correction replaces just the text that I named, and never touches the applied records.
 10. A refused correction changes nothing.
+11. A program that follows the README can install the package and be released, with true claims of its own.
 
 ## Other rules
 **Names and values**

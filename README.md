@@ -151,7 +151,6 @@ These hold for any records and any changes, with or without links.
 - The database is the one that database.stet describes: it compares text byte for byte, has just the unique indexes and foreign keys that you declared, holds links as keys, and nobody else writes to it. One that ignores case, say, may refuse a change that the basket accepts.
 - The five rules are proved to be enough, but not to be the fewest that would do. An edit needs an earlier edit of the same field even if both set the same value.
 - Unless a rule above says that a call never panics, it only covers calls that return. No proof covers running out of memory, or of 64-bit ids.
-- Your own proofs can't yet build on these. A claim on a function that calls the basket can stop your release, and `stet add` reports one of the package's claims as false, though `stet prove deps` proves them all. REVIEWS.md has both bugs.
 
 ## What's only tested
 - Which refusal `new`, `add` or `correct` gives, such as `NoRecord` or `NameTaken`, even when there's just one fault. The proofs say when a call is refused.
@@ -160,5 +159,6 @@ These hold for any records and any changes, with or without links.
 - Which reason `prerequisites` gives when two are true.
 - That a record's fields come out in the order of their names.
 - That a large basket works, by the three scripts in test/. Their time is only measured.
+- That a program can install the package and be released, with claims of its own that rely on each call. slow/install.sh tries that in fresh programs. It takes minutes, so `stet test --scripts` leaves it out: run it after you change a claim or a proof.
 
 Tests also compare the package with a plain model, on long random sessions, and on every portion of every three-change basket that a small set of actions can make, with links and without. They also try a small set of corrections on every change in those baskets.

@@ -136,6 +136,8 @@ internal spec fn Records.text_by_key(self, key: Text, slot: Slot) -> Text? {
 
   claim result is none or any id: RecordId { @key(id) == key }
 
+  // A proof's text may be longer than any that a record can hold.
+  if key.size > Size.max_items() { return none }
   @text(try @holders.get(NameId { slot: :key, value: :text(key) }), slot)
 }
 

@@ -248,6 +248,13 @@ internal proof fn fits_if_sound(base: Records, earlier: [Step], step: Step) {
     == (links_hold(base, earlier + [step]) and has_no_clash(base, earlier + [step]))
 
   names_stay_unique(base, earlier)
+
+  // The step leaves the other records' names alone, so any clash is with its own record.
+  prove every other: RecordId, name: NameId {
+    if other != step.record {
+      has_name(base, earlier + [step], other, name) == has_name(base, earlier, other, name)
+    }
+  }
 }
 
 internal proof fn stays_deleted(base: Records, steps: [Step], record: RecordId) {

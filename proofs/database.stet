@@ -27,8 +27,11 @@ spec fn comes_next(base: Records, earlier: [Step], step: Step) -> Bool {
     and is_up_to_date(base, earlier, step)
 }
 
+// A lemma's Int can be any size, but `every record: RecordId` only covers those that code can hold.
+spec fn is_id(record: RecordId) -> Bool { Int.min_value() <= record <= Int.max_value() }
+
 proof fn keys_are_unique(base: Records, steps: [Step], a: RecordId, b: RecordId) {
-  require can_be_made(base, steps)
+  require can_be_made(base, steps) and is_id(a) and is_id(b)
 
   claim a == b or key_at(base, steps, a) is none or key_at(base, steps, a) != key_at(base, steps, b)
 
@@ -45,7 +48,7 @@ proof fn keys_are_unique(base: Records, steps: [Step], a: RecordId, b: RecordId)
 
 // What a slot shows is of its kind, and a link shows the key of a record that's there.
 proof fn what_is_shown(base: Records, steps: [Step], record: RecordId, slot: Slot) {
-  require changes.links_hold(base, steps)
+  require changes.links_hold(base, steps) and is_id(record)
 
   claim (text_at(base, steps, record, slot) is none)
     == (value_at(base, steps, record, slot) is none)
@@ -83,7 +86,7 @@ proof fn one_slot_follows(
   record: RecordId,
   slot: Slot,
 ) {
-  require comes_next(base, earlier, step)
+  require comes_next(base, earlier, step) and is_id(record)
 
   claim text_at(base, earlier + [step], record, slot) == shown_after(
     base.link_fields,
@@ -112,7 +115,7 @@ proof fn one_slot_follows(
 }
 
 proof fn one_key_follows(base: Records, earlier: [Step], step: Step, record: RecordId) {
-  require comes_next(base, earlier, step)
+  require comes_next(base, earlier, step) and is_id(record)
 
   claim key_at(base, earlier + [step], record) == shown_after(
     base.link_fields,
@@ -125,7 +128,7 @@ proof fn one_key_follows(base: Records, earlier: [Step], step: Step, record: Rec
 
 // The action's key is its own record's, and no other record has that or the one that it's given.
 proof fn keys_are_its_own(base: Records, earlier: [Step], step: Step, other: RecordId) {
-  require comes_next(base, earlier, step)
+  require comes_next(base, earlier, step) and is_id(other)
 
   spec action = step.change.action
   claim if action is :create(_, _) {
@@ -254,7 +257,7 @@ proof fn all_are_accepted(base: Records, steps: [Step]) {
 
 internal proof fn keeps_in_step(base: Records, steps: [Step], end: Records) {
   require can_be_made(base, steps) and are_up_to_date(base, steps)
-  require changes.leads_to(base, steps, end)
+  require changes.leads_to(base, steps, end) and steps.size <= Size.max_items()
 
   claim arrives_at(base, steps.map(step => step.change), end)
 

@@ -50,7 +50,7 @@ proof fn clash_is_listed(all: Records, records: [Record], id: RecordId, row: Row
 
 // A list that could be loaded has nothing wrong with it.
 proof fn has_no_fault(all: Records, records: [Record]) {
-  require all.are_just(records)
+  require all.are_just(records) and records.size <= Size.max_items()
 
   claim not have_a_clash(records, all.unique_fields)
   claim not have_a_broken_link(records, all.link_fields)
@@ -103,7 +103,7 @@ proof fn one_more_loaded(
 }
 
 proof fn keys_are_loaded(all: Records, records: [Record], linked: Int) {
-  require all.are_loaded(records, linked)
+  require all.are_loaded(records, linked) and records.size <= Size.max_items()
 
   claim every id, record in records { all.key(id) == record.key }
 
