@@ -1,6 +1,6 @@
 // Correcting a text in a pending change.
 
-import basket { Action, Basket, Name, NameTaken, NotSet, Slot, Stale }
+import basket { Action, Basket, NotSet, Slot, Stale }
 import ../helpers { fields, lines, record }
 
 const mail = Slot.field("mail")
@@ -201,8 +201,8 @@ test "a name is refused if it's only freed after the change's turn" {
     :set_field("ann", "mail", none),
   ])
 
-  expect refusal(basket, 1, :key, "ops") == "another record has the key ops"
-  expect refusal(basket, 1, mail, "a@x") == "another record has the mail a@x"
+  expect refusal(basket, 1, :key, "ops") == "another record has the key ops until change 2"
+  expect refusal(basket, 1, mail, "a@x") == "another record has the mail a@x until change 3"
 }
 
 test "a name is refused if a later change takes it for a while, unless it's been given up by then" {
@@ -212,7 +212,8 @@ test "a name is refused if a later change takes it for a while, unless it's been
     :set_field("bo", "mail", "z@x"),
   ]
 
-  expect refusal(office_with(actions), 1, mail, "a@x") == "another record has the mail a@x"
+  expect refusal(office_with(actions), 1, mail, "a@x")
+    == "another record has the mail a@x until change 3"
 
   actions.insert(1, :set_field("ann", "mail", none))
   var basket = office_with(actions)
@@ -228,8 +229,8 @@ test "a link is refused if its record is only created later, even if another has
     :create("dev", fields("desk=dev")),
   ])
 
-  expect refusal(basket, 1, team, "sec") == "no record has the key sec"
-  expect refusal(basket, 1, team, "dev") == "no record has the key dev"
+  expect refusal(basket, 1, team, "sec") == "sec is only created later, by change 2"
+  expect refusal(basket, 1, team, "dev") == "dev is only created later, by change 4"
 }
 
 test "a fault in the draft is reported before one on the way there" {
@@ -237,13 +238,78 @@ test "a fault in the draft is reported before one on the way there" {
   expect refusal(basket, 1, desk, "d1") == "another record has the desk d1"
 }
 
-test "a unique link that clashes on the way is named by its key in that turn" {
-  var basket = office_with([
+test "a unique link that clashes on the way is named as it was given, and not by its key then" {
+  basket = office_with([
     :set_field("bo", "desk", "dev"),
     :set_field("ann", "desk", "ops"),
     :set_field("bo", "desk", none),
     :rename("dev", "web"),
   ])
 
-  expect basket.correct(2, desk, "web") fails NameTaken { name: Name { slot: desk, value: "dev" } }
+  expect refusal(basket, 2, desk, "web") == "another record has the desk web until change 3"
+}
+
+test "a link to a record that's created later names its creation, and not its rename" {
+  basket = office_with([
+    :create("cy", fields("team=ops")),
+    :create("sce", fields("")),
+    :rename("sce", "sec"),
+  ])
+
+  expect refusal(basket, 1, team, "sec") == "sec is only created later, by change 2"
+  expect refusal(basket, 1, team, "sce") == "no record has the key sce"
+}
+
+test "a name that's freed later says until when, and one that's in the draft doesn't" {
+  basket = office_with([:create("di", fields("mail=d@x")), :delete("bo")])
+  expect refusal(basket, 1, mail, "b@x") == "another record has the mail b@x until change 2"
+  expect refusal(basket, 1, :key, "bo") == "another record has the key bo until change 2"
+  expect refusal(basket, 1, mail, "a@x") == "another record has the mail a@x"
+}
+
+test "a unique link stays taken while its record is renamed" {
+  basket = office_with([
+    :create("cy", fields("desk=dev")),
+    :set_field("bo", "desk", "ops"),
+    :rename("ops", "infra"),
+    :set_field("bo", "desk", none),
+  ])
+
+  expect refusal(basket, 1, desk, "infra") == "another record has the desk infra until change 4"
+}
+
+test "of several clashes, the first is reported, with the change that really ends it" {
+  basket = office_with([
+    :create("cy", fields("mail=c@x")),
+    :set_field("ann", "mail", "a@x"),
+    :set_field("ann", "mail", "n@x"),
+    :set_field("bo", "mail", "a@x"),
+    :set_field("bo", "mail", none),
+  ])
+
+  expect refusal(basket, 1, mail, "a@x") == "another record has the mail a@x until change 3"
+}
+
+test "a name is accepted if the two records never have it at once" {
+  basket = office_with([
+    :create("cy", fields("mail=c@x")),
+    :set_field("cy", "mail", "d@x"),
+    :set_field("ann", "mail", "m@x"),
+    :set_field("ann", "mail", none),
+  ])
+
+  expect refusal(basket, 1, mail, "m@x") == "accepted"
+}
+
+test "a refusal gives the other change's number and not its position, and quotes the text" {
+  var basket = office_with([
+    :create("x", fields("")),
+    :create("cy", fields("team=ops")),
+    :create("a b", fields("")),
+    :rename("a b", "c d"),
+  ])
+
+  basket.discard(basket.losses([1]))
+  expect refusal(basket, 2, team, "c d") == `"c d" is only created later, by change 3`
+  expect refusal(basket, 2, :key, "a b") == `another record has the key "a b" until change 4`
 }
