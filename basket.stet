@@ -102,6 +102,12 @@ pub type Basket {
     changes.only_marks_differ(@steps, old @steps)
   }
 
+  // A refusal never says that a key is unknown, or that a name is taken, unless the draft agrees.
+  claim every method except [apply, discard, tick, tick_all, untick, untick_all] {
+    (if fails NoRecord(refusal) { @draft.id_of(refusal.key) is none })
+      and if fails NameTaken(refusal) { @draft.is_in_use(refusal.name) }
+  }
+
   // A creation always gets a record of its own.
   claim every record: RecordId {
     if record >= @next_record { changes.is_new(@base, @steps, record) }

@@ -399,6 +399,7 @@ internal spec fn is_resolved(
 internal fn resolve(records: Records, record: RecordId, action: Action) -> Operation
     fails NoRecord {
   claim fails == names_no_record(records, action)
+  claim if fails NoRecord(refusal) { records.id_of(refusal.key) is none }
   claim if succeeds { is_resolved(records, record, action, result) }
 
   match action {
@@ -463,6 +464,7 @@ internal fn make(
 
   claim fails == is_refused(old records, record, operation)
   claim if fails { identical(records, old records) }
+  claim if fails NameTaken(refusal) { records.is_in_use(refusal.name) }
   claim if fails StillLinked(refusal) {
     operation is :delete
       and records.is_linked_to(record)

@@ -150,6 +150,11 @@ internal spec fn Records.has_name(self, id: RecordId, name: NameId) -> Bool {
   holds(@unique_fields, @rows.get(id), name)
 }
 
+// Some record has this name, in the keys and the text that a caller sees.
+internal spec fn Records.is_in_use(self, name: Name) -> Bool {
+  is_unique(@unique_fields, name.slot) and any id: RecordId { @text(id, name.slot) == name.value }
+}
+
 internal spec fn is_unique(unique_fields: [Text], slot: Slot) -> Bool {
   match slot {
     :key => true
@@ -412,6 +417,7 @@ internal spec fn Records.stands_for(self, value: Value?, slot: Slot, text: Text?
 // Returns what to store for a text in this field. Fails if it's a link that names no record.
 internal fn Records.resolve_field(self, field: Str, text: Str) -> Value fails NoRecord {
   claim fails == (@link_fields.has(field) and @id_of(text) is none)
+  claim if fails NoRecord(refusal) { refusal.key == text }
   claim if succeeds { @stands_for(result, :field(field), text) }
 
   if not @link_fields.has(field) { return :text(text) }
@@ -436,6 +442,11 @@ internal spec fn Records.refuses(self, id: RecordId, slot: Slot, text: Text) -> 
 internal fn Records.admit(self, id: RecordId, slot: Slot, text: Str) -> Value
     fails NoRecord | NameTaken {
   claim fails == @refuses(id, slot, text)
+  claim if fails NoRecord(refusal) { refusal.key == text and @id_of(text) is none }
+  claim if fails NameTaken(refusal) {
+    refusal.name.slot == slot and refusal.name.value == text and @is_in_use(refusal.name)
+  }
+
   claim if succeeds {
     result == @value_for(slot, text) and @stands_for(result, slot, text)
   }
@@ -455,6 +466,7 @@ internal fn Records.resolve(self, id: RecordId, key: Str, fields: Fields) -> Row
     fields.get(field) is some(text) and text != key and @id_of(text) is none
   }
 
+  claim if fails NoRecord(refusal) { @id_of(refusal.key) is none }
   claim if succeeds { result.key == key and result.fields.keys() == fields.keys() }
   claim if succeeds {
     every field: Text {
@@ -534,6 +546,7 @@ internal fn Records.put(edit self, id: RecordId, take row: Row) fails NameTaken 
   }
 
   claim fails == (old self).would_clash(id, row)
+  claim if fails NameTaken(refusal) { @is_in_use(refusal.name) }
   claim if fails { identical(self, old self) }
   claim @unique_fields == old @unique_fields and @link_fields == old @link_fields
   claim if succeeds {

@@ -167,17 +167,34 @@ pub fn Model.correct(edit self, id: Int, slot: Slot, text: Str) -> Text? {
     if is_taken { return "another record has the {place} {text}" }
   }
 
-  // No name may be shared and no link broken on the way to the draft, either.
+  // No link may be broken and no name shared on the way to the draft, either.
+  target = entries[at].chosen.get(place)
+  for later in entries[at + 1..] {
+    if later.action is :create(_, _) and later.born == target {
+      return "{text} is only created later, by change {later.id}"
+    }
+  }
+
   for turn in at..entries.size {
     if run(@base, entries[..turn + 1]) is not none { continue }
-    born = entries[at].chosen.get(place) else return "another record has the {place} {text}"
-    rows = run(@base, entries[..turn]) else panic("the earlier turns were fine")
-    target = rows.first_where(row => row.born == born) else return "no record has the key {text}"
-    return "another record has the {place} {target.record.key}"
+    other = holder(@after(turn + 1), slot, text, target) else panic("the name is shared")
+    var end = turn + 1
+    while holder(@after(end + 1), slot, text, target) == other { end += 1 }
+    return "another record has the {place} {text} until change {entries[end].id}"
   }
 
   @entries = entries
   none
+}
+
+// Returns the record that has this text in a slot, or that links to `target` there.
+fn holder(rows: [Row], slot: Slot, text: Str, target: Int?) -> Int? {
+  :field(field) = slot else return born_with(rows, text)
+  rows.first_where(row => if target is none {
+    row.record.fields.get(field) == text
+  } else {
+    linked(rows, row.born, field) == target
+  })?.born
 }
 
 fn with_text(action: Action, slot: Slot, text: Str) -> Action? {
