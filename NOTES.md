@@ -1,7 +1,7 @@
 # Notes
 
 ## Open questions about the spec
-1. **Should a correction that suits the draft, but not its own place, get a refusal of its own?** The ticket checks the new text only against the draft, yet the change keeps its place. Create sce, rename ops to infra, and correct sce to ops: the draft has no ops, but two records would have that key after change 1. A link corrected to a record that a later change creates would likewise point at nothing. Rules 5 and 7 outrank the ticket, so these are refused, in today's words: "another record has the key ops", or "no record has the key sec". That may puzzle someone who is looking at the draft.
+None.
 
 ## Rules that must always hold
 1. Applying some of my changes and then the rest gives exactly the records that applying them all would, with links too.
@@ -15,6 +15,7 @@
 9. A correction replaces just the text that I named, and never touches the applied records.
 10. A refused correction changes nothing.
 11. A program that follows the README can install the package and be released, with true claims of its own.
+12. What a refusal says is true of the basket that I'm looking at.
 
 ## Other rules
 **Names and values**
@@ -44,7 +45,7 @@
 - The change keeps its number, its place, its record and its tick. No change is added or lost. The later ones, the draft and any links are restated, and what the ticked changes need is worked out again.
 - The new text is checked against the draft, even if it's the same as the old, and the change's other texts aren't. A link's key is looked up there too, so a creation links to itself by the key that its record has in the draft, and can't if a later change deletes it.
 - The refusals, in order, are for a change that isn't pending, a text that it doesn't set, a link that names no record in the draft, and a name that another record has in the draft. The last two repeat the text as I gave it, even for a unique link.
-- After those, a correction is refused if its link's record is only created later, or if two records would share its name at any point from its turn on (question 1).
+- After those, a correction is refused if its link's record is only created later, or if two records would share its name at any point from its turn on. Each has a refusal of its own, which repeats the text as I gave it. A link's gives the record's creation, even if it only gets that key by a later rename. A name's gives the change that ends the first clash, and setting a field to the value that it has doesn't end one.
 
 **Limits**
 - A basket lives in memory, and can't be saved or moved to newer records. It doesn't notice if someone else changes the records that it was started from, so applying could overwrite their edit unless the caller compares each change's `before` with its database.

@@ -47,7 +47,7 @@ demo/main.stet is a longer example, which prints what a console would show.
 | `losses(ids)` | Lists the `chosen` changes, and those that would be `also_lost` with them. |
 | `discard(losses)` | Drops what was listed, and restates the rest. |
 
-A call that fails changes nothing. It fails with `NoRecord` for an unknown key or a link to one, `NameTaken` for a key or a unique value that another record has, `StillLinked` for the deletion of a record that others link to, `NotPending` for an unknown id, `NotSet` for a correction to a text that the change doesn't set, and `Stale` if a preview or a list of losses is no longer what the basket would show.
+A call that fails changes nothing. It fails with `NoRecord` for an unknown key or a link to one, `NameTaken` for a key or a unique value that another record has, `StillLinked` for the deletion of a record that others link to, `NotPending` for an unknown id, `NotSet` for a correction to a text that the change doesn't set, `CreatedLater` or `NameTakenUntil` for one that suits the draft but not the change's own place, and `Stale` if a preview or a list of losses is no longer what the basket would show.
 
 A change, a reason or a failure prints as one line. A key, a field or a value that isn't a single word is put in quotes, as in `edit bo: name (none) -> "Bo Lee"`, with its quotes, backslashes and control characters escaped. A bare `(none)` means that there's no value. A creation's line leaves out its fields, which are in its `action`.
 
@@ -89,7 +89,9 @@ for change in basket.pending() { Console.print("{change}") }  // create sec, edi
 The change keeps its id, its place and its record. The later changes, the draft and any links are restated. Ticks are kept, and what the ticked changes need is worked out again.
 
 - **The new text is checked against the draft,** even if it's the same as the old, and a link's key is looked up there. The refusals, in order, are `NotPending`, `NotSet`, `NoRecord` and `NameTaken`.
-- **It also has to work in the change's own place.** So it's then refused with `NoRecord` if the linked record is only created by a later change, and with `NameTaken` if another record would have the name at the same time, even one that has given it up in the draft. To use such a text, add a new change.
+- **It also has to work in the change's own place.** If it doesn't, the refusal repeats the text as you gave it, and gives the id of the change that's in the way. To use such a text, add a new change.
+  - `CreatedLater { key, by }` means that a later change creates the linked record: `sec is only created later, by change 2`.
+  - `NameTakenUntil { name, until }` means that two records would have the name at once: `another record has the mail b@x until change 2`. That's the change that takes it from the first record that would share it. Others may have it after that.
 
 ## What a change needs
 A change needs an earlier one that:
@@ -115,6 +117,7 @@ These hold for any records and any changes, with or without links.
 - No two records share a key or a unique value, in the base, the draft or a preview, or after any single change on the way to them.
 - `new` keeps the records, unique fields and link fields that it's given, and fails just if two records clash or a link names none of them. `get` finds the record that has a key, and `list()` returns every record and no other, in the order of their keys.
 - `add` accepts just the changes that can be made to the draft, and puts each one last, unticked. Each creation gets a record of its own, and no id is ever used twice.
+- When `add` or `correct` fails with `NoRecord`, the draft has no record with the key that it gives. When it fails with `NameTaken`, a record in the draft has the name that it gives.
 - `pending()` and `remaining()` show each of their changes, in order, with its own id and mark.
 - A pending change stays with its record. Its key, its `before` record and its prerequisites are always up to date, even after a correction, an apply or a discard.
 
@@ -128,6 +131,7 @@ These hold for any records and any changes, with or without links.
 - `correct` replaces just the text that was named. A link is tied to the record that has that key in the draft. Every change keeps its id, its place, its record and its tick, and the base is untouched.
 - The draft changes only in that key or value, and in how links to a corrected key are shown. It doesn't change at all if a later change overwrites the text.
 - A correction is refused just if the change isn't pending or doesn't set that text, or if the new text is a link to a missing record or a name that another record has. Links and names are checked in the draft, and at each point on the way there where the record would hold the new text.
+- `CreatedLater` and `NameTakenUntil` are only given for a text that suits the draft, and repeat it. The first gives the later change that creates the linked record. The second gives the next change that takes the name from the other record, after the first point at which they'd share it.
 - A refused correction changes nothing, and `correct` never panics.
 
 **Choosing**
@@ -153,8 +157,7 @@ These hold for any records and any changes, with or without links.
 - Unless a rule above says that a call never panics, it only covers calls that return. No proof covers running out of memory, or of 64-bit ids.
 
 ## What's only tested
-- Which refusal `new`, `add` or `correct` gives, such as `NoRecord` or `NameTaken`, even when there's just one fault. The proofs say when a call is refused.
-- Which key, name or id a refusal gives, except for `StillLinked`.
+- Which refusal `new`, `add` or `correct` gives, and which key, name or id is in it, beyond what's said above. For example, it's only tested that a `NameTaken` is about a name that you gave, and that the record which has it is another one.
 - How changes, reasons and refusals are worded and quoted.
 - Which reason `prerequisites` gives when two are true.
 - That a record's fields come out in the order of their names.

@@ -4,11 +4,11 @@ pub module
 
 must only panic explicitly
 
-import ./changes { Missing, Step }
+import ./changes { Step }
 import ./corrections { Correction }
 import ./database
 import ./needs
-import ./records { RecordId }
+import ./records { NameId, RecordId }
 import ./survival
 import ./wording { word }
 
@@ -44,6 +44,21 @@ NotSet is Shown {
       :field(field) => "change {@id} doesn't set a value in the field {word(field)}"
     }
   }
+}
+
+// A corrected link names a record in the draft, but it's a later change that creates it.
+pub data CreatedLater { key: Text, by: ChangeId }
+
+CreatedLater is Shown {
+  fn text(self) -> Text { "{word(@key)} is only created later, by change {@by}" }
+}
+
+// No other record has a corrected name in the draft, but one would share it on the way there.
+// `until` is the change that takes it from the first such record.
+pub data NameTakenUntil { name: Name, until: ChangeId }
+
+NameTakenUntil is Shown {
+  fn text(self) -> Text { "another record has {@name} until change {@until}" }
 }
 
 // The basket has changed since a preview or a list of losses was made, so it needs another look.
@@ -192,7 +207,7 @@ pub fn Basket.add(edit self, action: Action) -> ignorable ChangeId
 // that a creation or an edit gives a field. The change keeps its id, its place and its record, and
 // the later ones are restated. A refusal leaves the basket as it was.
 pub fn Basket.correct(edit self, id: ChangeId, slot: Slot, text: Str)
-    fails NotPending | NotSet | NoRecord | NameTaken {
+    fails NotPending | NotSet | NoRecord | NameTaken | CreatedLater | NameTakenUntil {
   claim never panics
   claim if fails { identical(self, old self) }
   claim (fails NotPending) == not changes.is_pending(old @steps, id)
@@ -212,6 +227,32 @@ pub fn Basket.correct(edit self, id: ChangeId, slot: Slot, text: Str)
               (old @steps).size,
             )))
     }
+  }
+
+  // A text that only suits the draft is repeated as it was given, with the change that's in its
+  // way.
+  claim if fails CreatedLater(refusal) {
+    refusal.key == text and @draft.value_for(slot, text) is some(value) and any at, step in @steps {
+      step.change.id == id
+        and not @draft.refuses(step.record, slot, text)
+        and corrections.is_created_by(Correction { at, slot, value }, @steps, refusal.by)
+    }
+  }
+
+  claim if fails NameTakenUntil(refusal) {
+    refusal.name.slot == slot
+      and refusal.name.value == text
+      and @draft.value_for(slot, text) is some(value)
+      and any at, step in @steps {
+        step.change.id == id
+          and not @draft.refuses(step.record, slot, text)
+          and corrections.is_taken_until(
+            Correction { at, slot, value },
+            @base,
+            @steps,
+            refusal.until,
+          )
+      }
   }
 
   // Nothing but that text is replaced, in the changes or in the draft, and the ticks are kept.
@@ -241,11 +282,21 @@ pub fn Basket.correct(edit self, id: ChangeId, slot: Slot, text: Str)
   spec fix = Correction { at, slot, value }
   proof corrections.can_be_tried(fix, @base, @steps, steps)
   replayed = changes.try_replay(@base, steps) catch e {
-    match e {
-      Missing(_) => fail NoRecord { key: text }
-      NameTaken(refusal) => fail refusal
-      StillLinked(_) => panic("no pending change deletes a record that's in the draft")
+    if e is StillLinked(_) {
+      panic("no pending change deletes a record that's in the draft")
     }
+
+    later = @steps[at + 1..]
+    if value is :link(target)
+        and later.first_where(step => step.creates(target)) is some(creation) {
+      fail CreatedLater { key: text, by: creation.change.id }
+    }
+
+    // No change frees the name before it's shared, so the first that does ends the first clash.
+    proof corrections.first_to_free_ends_it(fix, @base, @steps, @draft)
+    freeing = later.first_where(step => step.frees.has(NameId { slot, value }))
+      else panic("a name that's free in the draft is freed on the way there")
+    fail NameTakenUntil { name: Name { slot, value: text }, until: freeing.change.id }
   }
 
   proof corrections.draft_follows(fix, @base, @steps, steps, @draft, replayed.records)

@@ -186,6 +186,11 @@ internal spec fn is_still_linked(base: Records, earlier: [Step], step: Step) -> 
   }
 }
 
+// None of the steps at these positions frees the name.
+internal spec fn none_frees(steps: [Step], from: Int, to: Int, name: NameId) -> Bool {
+  every at in max(from, 0)..min(to, steps.size) { not steps[at].frees.has(name) }
+}
+
 // Of the changes to a step's record, none comes before its creation or after its deletion.
 internal spec fn is_within_life(earlier: [Step], step: Step) -> Bool {
   every other in earlier {
@@ -549,6 +554,10 @@ internal fn restate(edit records: Records, step: Step) -> Step
   var restated = make(edit records, step.change.id, step.record, step.operation)
   restated.change.mark = step.change.mark
   restated
+}
+
+internal fn Step.creates(self, record: RecordId) -> Bool {
+  @record == record and @operation is :create(_)
 }
 
 // Returns the records that a step sets links to.

@@ -3,8 +3,8 @@
 part proofs/corrections
 
 import ./changes {
-  Step, are_same_changes, are_up_to_date, can_be_made, fits, has_name, has_no_clash, is_replaced,
-  links_hold, value_at, written,
+  ChangeId, Step, are_same_changes, are_up_to_date, can_be_made, fits, has_name, has_no_clash,
+  is_replaced, links_hold, value_at, written,
 }
 import ./needs
 import ./records { NameId, RecordId, Records, Slot, Value, suits }
@@ -47,6 +47,43 @@ spec fn is_in_the_way(fix: Correction, base: Records, steps: [Step], count: Int)
 // That happens somewhere in the first `count` steps.
 internal spec fn is_blocked(fix: Correction, base: Records, steps: [Step], count: Int) -> Bool {
   count > 0 and (is_blocked(fix, base, steps, count - 1) or is_in_the_way(fix, base, steps, count))
+}
+
+// The value is a link, and its record is created after the corrected step, by this change.
+internal spec fn is_created_by(fix: Correction, steps: [Step], id: ChangeId) -> Bool {
+  fix.value is :link(target) and any later in max(fix.at + 1, 0)..steps.size {
+    steps[later].change.id == id and steps[later].creates(target)
+  }
+}
+
+// The first thing in the way is that another record has the name after `first` steps. It keeps the
+// name until the step at `end` takes it away.
+spec fn is_shared_until(
+  fix: Correction,
+  base: Records,
+  steps: [Step],
+  first: Int,
+  end: Int,
+) -> Bool {
+  name = NameId { slot: fix.slot, value: fix.value }
+  0 <= fix.at < first <= end < steps.size
+    and not is_blocked(fix, base, steps, first - 1)
+    and is_held(fix, steps, first, steps[fix.at].record)
+    and steps[end].record != steps[fix.at].record
+    and (every count in first..=end { has_name(base, steps[..count], steps[end].record, name) })
+    and not has_name(base, steps[..end + 1], steps[end].record, name)
+}
+
+// That step is this change.
+internal spec fn is_taken_until(
+  fix: Correction,
+  base: Records,
+  steps: [Step],
+  id: ChangeId,
+) -> Bool {
+  any end in 0..steps.size, first in 0..=end {
+    steps[end].change.id == id and is_shared_until(fix, base, steps, first, end)
+  }
 }
 
 // The two sets of records differ in nothing but the corrected value, and only if it lasts.

@@ -451,6 +451,12 @@ internal fn Records.admit(self, id: RecordId, slot: Slot, text: Str) -> Value
     result == @value_for(slot, text) and @stands_for(result, slot, text)
   }
 
+  claim if succeeds {
+    every other: RecordId {
+      other == id or not @has_name(other, NameId { slot, value: result })
+    }
+  }
+
   value: Value = if slot is :field(field) { @resolve_field(field, text) } else { :text(text) }
   if @holders.get(NameId { slot, value }) is some(holder) and holder != id {
     prove holds(@unique_fields, @rows.get(holder), NameId { slot, value })

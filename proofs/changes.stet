@@ -312,3 +312,64 @@ internal proof fn sets_what_it_gives(base: Records, steps: [Step], at: Int, slot
 
   if at < steps.size - 1 { sets_what_it_gives(base, steps[..steps.size - 1], at, slot) }
 }
+
+// A record that's missing at some point, and there at the end, is created in between.
+internal proof fn created_in_between(base: Records, steps: [Step], count: Int) {
+  require can_be_made(base, steps) and 0 <= count <= steps.size
+
+  claim every record: RecordId {
+    if value_at(base, steps[..count], record, :key) is none
+        and value_at(base, steps, record, :key) is not none {
+      any later in count..steps.size { steps[later].creates(record) }
+    }
+  }
+
+  if count == steps.size { return }
+  spec last = steps.size - 1
+  created_in_between(base, steps[..last], count)
+  prove identical(steps[..last][..count], steps[..count])
+  prove has_record(base, steps[..last], steps[last]) by { each_one_fits(base, steps, last) }
+}
+
+// A step frees a name just if some record loses it there, and that can only be the step's own.
+internal proof fn frees_what_is_lost(base: Records, steps: [Step], at: Int, name: NameId) {
+  require are_up_to_date(base, steps) and 0 <= at < steps.size
+
+  claim steps[at].frees.has(name)
+    == (has_name(base, steps[..at], steps[at].record, name)
+      and not has_name(base, steps[..at + 1], steps[at].record, name))
+  claim every other: RecordId {
+    if other != steps[at].record {
+      has_name(base, steps[..at + 1], other, name) == has_name(base, steps[..at], other, name)
+    }
+  }
+
+  prove identical(steps[..at + 1], steps[..at] + [steps[at]])
+
+  if at < steps.size - 1 {
+    frees_what_is_lost(base, steps[..steps.size - 1], at, name)
+  } else {
+    prove is_up_to_date(base, steps[..at], steps[at])
+  }
+}
+
+internal proof fn kept_until_freed(base: Records, steps: [Step], from: Int, to: Int, name: NameId) {
+  require are_up_to_date(base, steps) and 0 <= from <= to <= steps.size
+  require none_frees(steps, from, to, name)
+
+  claim every count in from..=to, record: RecordId {
+    if has_name(base, steps[..from], record, name) { has_name(base, steps[..count], record, name) }
+  }
+
+  if from == to { return }
+  kept_until_freed(base, steps, from, to - 1, name)
+  frees_what_is_lost(base, steps, to - 1, name)
+}
+
+internal proof fn front_can_be_made(base: Records, steps: [Step], count: Int) {
+  require can_be_made(base, steps) and 0 <= count <= steps.size
+
+  claim can_be_made(base, steps[..count])
+
+  if count < steps.size { front_can_be_made(base, steps[..steps.size - 1], count) }
+}

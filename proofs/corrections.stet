@@ -121,3 +121,123 @@ internal proof fn draft_follows(
 
   one_value_differs(fix, base, before, after, before.size)
 }
+
+spec fn name_of(fix: Correction) -> NameId { NameId { slot: fix.slot, value: fix.value } }
+
+// While the record holds its new value and nothing is in the way, nobody else has it to free.
+proof fn not_freed_while_clear(fix: Correction, base: Records, steps: [Step], count: Int) {
+  require are_up_to_date(base, steps) and 0 <= fix.at < count <= steps.size
+  require is_held(fix, steps, count, steps[fix.at].record)
+  require not is_blocked(fix, base, steps, count - 1)
+
+  claim changes.none_frees(steps, fix.at + 1, count, name_of(fix))
+
+  spec last = count - 1
+  if last == fix.at { return }
+  prove is_held(fix, steps, last, steps[fix.at].record)
+  not_freed_while_clear(fix, base, steps, last)
+  changes.frees_what_is_lost(base, steps, last, name_of(fix))
+  prove not is_in_the_way(fix, base, steps, last)
+  if steps[last].record == steps[fix.at].record {
+    prove not needs.writes(steps[last], steps[last].record, fix.slot)
+    prove identical(steps[..last + 1], steps[..last] + [steps[last]])
+  }
+}
+
+// Another record has the name after `count` steps, and nothing is in the way before that.
+spec fn is_first_shared(fix: Correction, base: Records, steps: [Step], count: Int) -> Bool {
+  0 <= fix.at < count <= steps.size
+    and not is_blocked(fix, base, steps, count - 1)
+    and is_held(fix, steps, count, steps[fix.at].record)
+    and any other: RecordId {
+      other != steps[fix.at].record and has_name(base, steps[..count], other, name_of(fix))
+    }
+}
+
+proof fn shared_until_freed(fix: Correction, base: Records, steps: [Step], first: Int, end: Int) {
+  require can_be_made(base, steps) and are_up_to_date(base, steps)
+  require is_first_shared(fix, base, steps, first) and fix.at < end < steps.size
+  require steps[end].frees.has(name_of(fix))
+  require changes.none_frees(steps, fix.at + 1, end, name_of(fix))
+
+  claim is_taken_until(fix, base, steps, steps[end].change.id)
+
+  not_freed_while_clear(fix, base, steps, first)
+  prove first <= end
+  changes.kept_until_freed(base, steps, first, end, name_of(fix))
+  changes.frees_what_is_lost(base, steps, end, name_of(fix))
+  changes.front_can_be_made(base, steps, end)
+  changes.names_stay_unique(base, steps[..end])
+  prove every other: RecordId {
+    if has_name(base, steps[..first], other, name_of(fix)) { other == steps[end].record }
+  } by {
+    prove has_name(base, steps[..end], other, name_of(fix))
+  }
+
+  prove is_shared_until(fix, base, steps, first, end)
+}
+
+// The new value is a link to a record that's there from its turn on, or isn't a link.
+proof fn only_a_name_blocks(fix: Correction, base: Records, steps: [Step], count: Int) {
+  require can_be_made(base, steps) and 0 <= count <= steps.size
+  require is_blocked(fix, base, steps, count) and has_its_target(fix, base, steps)
+
+  claim any first in 0..=count { is_first_shared(fix, base, steps, first) }
+
+  if is_blocked(fix, base, steps, count - 1) {
+    only_a_name_blocks(fix, base, steps, count - 1)
+  } else {
+    changes.created_in_between(base, steps, count)
+    prove is_first_shared(fix, base, steps, count)
+  }
+}
+
+// If the value is a link, its record is there at the end, and no later step creates it.
+spec fn has_its_target(fix: Correction, base: Records, steps: [Step]) -> Bool {
+  if fix.value is :link(target) {
+    value_at(base, steps, target, :key) is not none
+      and every later in max(fix.at + 1, 0)..steps.size { not steps[later].creates(target) }
+  }
+}
+
+// If only a name is in the way, a later step frees it, and the first to do so ends the first clash.
+internal proof fn first_to_free_ends_it(
+  fix: Correction,
+  base: Records,
+  steps: [Step],
+  draft: Records,
+) {
+  require can_be_made(base, steps) and are_up_to_date(base, steps) and 0 <= fix.at < steps.size
+  require is_blocked(fix, base, steps, steps.size) and has_its_target(fix, base, steps)
+  require changes.leads_to(base, steps, draft)
+  require every other: RecordId {
+    other == steps[fix.at].record or not draft.has_name(other, name_of(fix))
+  }
+
+  claim not changes.none_frees(steps, fix.at + 1, steps.size, name_of(fix))
+  claim every end in fix.at + 1..steps.size {
+    if steps[end].frees.has(name_of(fix))
+        and changes.none_frees(steps, fix.at + 1, end, name_of(fix)) {
+      is_taken_until(fix, base, steps, steps[end].change.id)
+    }
+  }
+
+  only_a_name_blocks(fix, base, steps, steps.size)
+  prove every first in 0..=steps.size {
+    if is_first_shared(fix, base, steps, first) {
+      not changes.none_frees(steps, fix.at + 1, steps.size, name_of(fix))
+    }
+  } by {
+    changes.kept_until_freed(base, steps, first, steps.size, name_of(fix))
+  }
+
+  prove every first in 0..=steps.size, end in fix.at + 1..steps.size {
+    if is_first_shared(fix, base, steps, first)
+        and steps[end].frees.has(name_of(fix))
+        and changes.none_frees(steps, fix.at + 1, end, name_of(fix)) {
+      is_taken_until(fix, base, steps, steps[end].change.id)
+    }
+  } by {
+    shared_until_freed(fix, base, steps, first, end)
+  }
+}

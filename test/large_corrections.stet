@@ -1,7 +1,7 @@
 // Corrects the first change in a large basket: a team is created with a typo, and 20,000 of 100,000
 // users are moved into it.
 
-import basket { Basket, NameTaken, Record }
+import basket { Basket, NameTakenUntil, Record }
 
 const user_count = 100_000
 const moved = 20_000
@@ -18,10 +18,12 @@ fn main() {
 
   // The key spare is free in the draft, and only clashes at the very end of the way there.
   basket.add(:create("spare", Map()))
-  basket.add(:delete("spare"))
-  var is_refused = false
-  basket.correct(creation, :key, "spare") catch NameTaken(_) { is_refused = true }
-  if not is_refused { panic("two records would share the key spare") }
+  deletion = basket.add(:delete("spare"))
+  var until: Int? = none
+  basket.correct(creation, :key, "spare") catch NameTakenUntil(refusal) { until = refusal.until }
+  if until != deletion {
+    panic("two records would share the key spare until it's deleted")
+  }
 
   basket.tick([creation + moved])
   basket.correct(creation, :key, "sec")

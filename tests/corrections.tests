@@ -1,6 +1,6 @@
 // Correcting a text in a pending change.
 
-import basket { Action, Basket, NotSet, Slot, Stale }
+import basket { Action, Basket, CreatedLater, Name, NameTakenUntil, NotSet, Slot, Stale }
 import ../helpers { fields, lines, record }
 
 const mail = Slot.field("mail")
@@ -312,4 +312,14 @@ test "a refusal gives the other change's number and not its position, and quotes
   basket.discard(basket.losses([1]))
   expect refusal(basket, 2, team, "c d") == `"c d" is only created later, by change 3`
   expect refusal(basket, 2, :key, "a b") == `another record has the key "a b" until change 4`
+}
+
+test "a program can tell these refusals from those of the draft" {
+  var basket =
+    office_with([:create("cy", fields("team=ops")), :create("sec", fields("")), :delete("bo")])
+  expect basket.correct(1, team, "sec") fails CreatedLater { key: "sec", by: 2 }
+  expect basket.correct(1, :key, "bo") fails NameTakenUntil {
+    name: Name { slot: :key, value: "bo" },
+    until: 3,
+  }
 }

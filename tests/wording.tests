@@ -1,6 +1,9 @@
 // Keys, fields and values can be any text, and what's shown of them mustn't mislead.
 
-import basket { Action, Change, Link, Name, NameTaken, NoRecord, Reason, Record, StillLinked }
+import basket {
+  Action, Change, CreatedLater, Link, Name, NameTaken, NameTakenUntil, NoRecord, Reason, Record,
+  StillLinked,
+}
 
 // Each text that's one or two of these pieces, which resemble the wording itself and its escapes.
 fn awkward_texts() -> List<Text> {
@@ -88,9 +91,11 @@ test "no text can start a line, move the cursor or turn the line around" (a: Tex
   text = a + each("", "\n", "\r", "\u{1b}[2K", "\u{9b}", "\u{2028}", "\u{202e}") + b
   var shown = changes_with(text, text).map(meant => "{meant}")
   shown.push("{NoRecord { key: text }}")
+  shown.push("{CreatedLater { key: text, by: 2 }}")
   for refusal in refusals_with(text, text) { shown.push("{refusal}") }
   for name in names_with(text, text) {
     shown.push("{NameTaken { name }}")
+    shown.push("{NameTakenUntil { name, until: 2 }}")
     shown.push("{Reason.frees_name(name)}")
   }
 
