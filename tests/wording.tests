@@ -1,9 +1,10 @@
 // Keys, fields and values can be any text, and what's shown of them mustn't mislead.
 
 import basket {
-  Action, Change, CreatedLater, Link, Name, NameTaken, NameTakenUntil, NoRecord, Reason, Record,
-  StillLinked,
+  Action, Basket, Change, CreatedLater, Link, Name, NameTaken, NameTakenUntil, NoRecord, Reason,
+  Record, StillLinked,
 }
+import ../helpers { lines, record }
 
 // Each text that's one or two of these pieces, which resemble the wording itself and its escapes.
 fn awkward_texts() -> List<Text> {
@@ -100,4 +101,27 @@ test "no text can start a line, move the cursor or turn the line around" (a: Tex
   }
 
   for line in shown { expect not line.chars.any(c => c.is_unsafe_to_print()) }
+}
+
+test "a name with an invisible character doesn't print like the one without" {
+  var basket = Basket.new([record("bo")])
+  basket.add(:create("sec", Map()))
+  basket.add(:create("sec\u{200b}", Map()))
+  var refusal = ""
+  _ = basket.add(:create("sec\u{200b}", Map())) catch e { refusal = "{e}" }
+  basket.add(:set_field("bo", "role", "ad\u{ad}min"))
+  basket.add(:create("田中", Map()))
+
+  expect refusal == `another record has the key "sec\u{200b}"`
+  expect lines(basket.pending()) == [
+    "create sec",
+    `create "sec\u{200b}"`,
+    `edit bo: role (none) -> "ad\u{ad}min"`,
+    "create 田中",
+  ]
+}
+
+test "a joiner is escaped even inside an emoji or a word" {
+  expect "{change(:delete("👩\u{200d}💻"))}" == `delete "👩\u{200d}💻"`
+  expect "{change(:delete("auf\u{200c}lage"))}" == `delete "auf\u{200c}lage"`
 }
