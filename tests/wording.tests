@@ -1,8 +1,8 @@
 // Keys, fields and values can be any text, and what's shown of them mustn't mislead.
 
 import basket {
-  Action, Basket, Change, CreatedLater, Link, Name, NameTaken, NameTakenUntil, NoRecord, Reason,
-  Record, StillLinked,
+  Action, Basket, Change, CreatedLater, Link, Name, NameTaken, NameTakenUntil, NoRecord, NotSet,
+  Reason, Record, StillLinked,
 }
 import ../helpers { lines, record }
 
@@ -88,10 +88,11 @@ test "refusals to delete that name different records or links never read alike" 
   }
 }
 
-test "no text can start a line, move the cursor or turn the line around" (a: Text, b: Text) {
-  text = a + each("", "\n", "\r", "\u{1b}[2K", "\u{9b}", "\u{2028}", "\u{202e}") + b
-  var shown = changes_with(text, text).map(meant => "{meant}")
+// Every kind of change, reason and refusal that shows a text, with this one in each of its places.
+fn lines_with(text: Text) -> List<Text> {
+  var shown = lines(changes_with(text, text))
   shown.push("{NoRecord { key: text }}")
+  shown.push("{NotSet { id: 1, slot: :field(text) }}")
   shown.push("{CreatedLater { key: text, by: 2 }}")
   for refusal in refusals_with(text, text) { shown.push("{refusal}") }
   for name in names_with(text, text) {
@@ -100,7 +101,12 @@ test "no text can start a line, move the cursor or turn the line around" (a: Tex
     shown.push("{Reason.frees_name(name)}")
   }
 
-  for line in shown { expect not line.chars.any(c => c.is_unsafe_to_print()) }
+  shown
+}
+
+test "no text can start a line, move the cursor or turn the line around" (a: Text, b: Text) {
+  text = a + each("", "\n", "\r", "\u{1b}[2K", "\u{9b}", "\u{2028}", "\u{202e}") + b
+  for line in lines_with(text) { expect not line.chars.any(c => c.is_unsafe_to_print()) }
 }
 
 test "a name with an invisible character doesn't print like the one without" {
@@ -124,4 +130,33 @@ test "a name with an invisible character doesn't print like the one without" {
 test "a joiner is escaped even inside an emoji or a word" {
   expect "{change(:delete("👩\u{200d}💻"))}" == `delete "👩\u{200d}💻"`
   expect "{change(:delete("auf\u{200c}lage"))}" == `delete "auf\u{200c}lage"`
+}
+
+// Default_Ignorable_Code_Point, as Unicode lists it in DerivedCoreProperties.txt.
+fn is_ignorable(c: Char) -> Bool {
+  Int(c) is 0xad | 0x34f | 0x61c | 0x115f..=0x1160 | 0x17b4..=0x17b5 | 0x180b..=0x180f
+    | 0x200b..=0x200f | 0x202a..=0x202e | 0x2060..=0x206f | 0x3164 | 0xfe00..=0xfe0f | 0xfeff
+    | 0xffa0 | 0xfff0..=0xfff8 | 0x1bca0..=0x1bca3 | 0x1d173..=0x1d17a | 0xe0000..=0xe0fff
+}
+
+fn every_char() -> List<Char> {
+  List.filled_by(0x110000, code => Char.of(u32(code))).filter_map(c => c)
+}
+
+test "no line hides a default ignorable character" {
+  (before, after) = each(("", ""), ("a", "b"), ("a b", ""))
+  for c in every_char().filter(is_ignorable) {
+    quoted = "\"{before}\\u\{{Int(c).to_radix(16, 1)}\}{after}\""
+    for line in lines_with("{before}{c}{after}") {
+      expect line.contains(quoted) and not line.chars.any(is_ignorable)
+    }
+  }
+}
+
+test "any other character that's safe to print is shown as it is" {
+  for c in every_char() {
+    if is_ignorable(c) or c.is_unsafe_to_print() or c == '"' { continue }
+    key = if c == '(' or c.is_space() { "\"{c}\"" } else { "{c}" }
+    expect "{change(:delete("{c}"))}" == "delete {key}"
+  }
 }
