@@ -1,7 +1,7 @@
 # Notes
 
 ## Open questions about the spec
-None.
+1. **Should printing a whole record or action escape invisible characters too?** The ticket names changes, reasons and refusals, and says that other text prints as today. The package words no line for a `Record`, an `Action`, a `Link` or a `Slot`, so `"{record}"` gets Stet's own format, which leaves a zero-width space as it is. That's unchanged, and README.md says so.
 
 ## Rules that must always hold
 1. Applying some of my changes and then the rest gives exactly the records that applying them all would, with links too.
@@ -16,6 +16,7 @@ None.
 10. A refused correction changes nothing.
 11. A program that follows the README can install the package and be released, with true claims of its own.
 12. What a refusal says is true of the basket that I'm looking at.
+13. No printed change, reason or refusal hides a default ignorable character.
 
 ## Other rules
 **Names and values**

@@ -51,6 +51,8 @@ A call that fails changes nothing. It fails with `NoRecord` for an unknown key o
 
 A change, a reason or a failure prints as one line. A key, a field or a value that isn't a single word is put in quotes, as in `edit bo: name (none) -> "Bo Lee"`, with its quotes, backslashes and control characters escaped. A bare `(none)` means that there's no value. A creation's line leaves out its fields, which are in its `action`.
 
+The invisible characters that Unicode calls default ignorable are treated like control characters, as in `create "sec\u{200b}"`. That includes a joiner inside an emoji or a word. **Visible lookalikes, such as a Latin and a Cyrillic a, aren't marked,** so two different names can still print alike. Names are stored and compared byte for byte. The text in a record or an action isn't escaped, even if you print the whole record or action, which Stet formats in its own way.
+
 To keep a database in step, call `apply` on a copy of the basket, make each of `preview.applied` to the database, in order and in one transaction, and keep the copy once that commits. Each action names its record by the key that it has at that moment, and none breaks a unique index or a foreign key.
 
 **If the database holds links as keys, it has to update them itself when it makes a rename.** A rename is one change, and no edits are listed for the links to its record. So in the same step, replace the old key with the new one in every link field of every record, including the renamed one, as a foreign key with `ON UPDATE CASCADE` does. Don't leave that until the end, since a later change may give the old key to another record. If it holds links as its own ids, a rename needs nothing more, but look up each link's key when you make the change that sets it. Either way, a creation may link to its own key.
@@ -158,7 +160,7 @@ These hold for any records and any changes, with or without links.
 
 ## What's only tested
 - Which refusal `new`, `add` or `correct` gives, and which key, name or id is in it, beyond what's said above. For example, it's only tested that a `NameTaken` is about a name that you gave, and that the record which has it is another one.
-- How changes, reasons and refusals are worded and quoted.
+- How changes, reasons and refusals are worded and quoted. Every default ignorable character is tried in each kind of line that shows a text.
 - Which reason `prerequisites` gives when two are true.
 - That a record's fields come out in the order of their names.
 - That a large basket works, by the three scripts in test/. Their time is only measured.
