@@ -49,4 +49,5 @@
 - After those, a correction is refused if its link's record is only created later, or if two records would share its name at any point from its turn on. Each has a refusal of its own, which repeats the text as I gave it. A link's gives the record's creation, even if it only gets that key by a later rename. A name's gives the change that ends the first clash, and setting a field to the value that it has doesn't end one.
 
 **Limits**
+- While a caller writes a preview to its database from a copy of the basket, nothing else may alter the basket. The package doesn't enforce that, and keeping the copy loses whatever was done meanwhile.
 - A basket lives in memory, and can't be saved or moved to newer records. It doesn't notice if someone else changes the records that it was started from, so applying could overwrite their edit unless the caller compares each change's `before` with its database.

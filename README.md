@@ -53,7 +53,12 @@ A change, a reason or a failure prints as one line. A key, a field or a value th
 
 The invisible characters that Unicode calls default ignorable are treated like control characters, as in `create "sec\u{200b}"`. That includes a joiner inside an emoji or a word. **Visible lookalikes, such as a Latin and a Cyrillic a, aren't marked,** so two different names can still print alike. Names are stored and compared byte for byte. The text in a record or an action isn't escaped, even if you print the whole record or action, which Stet formats in its own way.
 
+## Writing to a database
 To keep a database in step, call `apply` on a copy of the basket, make each of `preview.applied` to the database, in order and in one transaction, and keep the copy once that commits. Each action names its record by the key that it has at that moment, and none breaks a unique index or a foreign key.
+
+**Nothing else may alter the basket from when you take the copy until the transaction ends** and you've kept the copy or dropped it. So have every other `add`, `correct`, tick, untick, `apply` or `discard` wait until then, or refuse it. Otherwise, keeping the copy loses whatever was done to the original, with no warning. An added change is gone and the next one gets its id, a correction or a tick is undone, and a discarded change comes back.
+
+**If the transaction fails,** roll it back, drop the copy and keep the original. That still has all its changes and ticks, so you can try again or go on editing. If you can't tell whether it committed, look in the database before you choose which to keep.
 
 **If the database holds links as keys, it has to update them itself when it makes a rename.** A rename is one change, and no edits are listed for the links to its record. So in the same step, replace the old key with the new one in every link field of every record, including the renamed one, as a foreign key with `ON UPDATE CASCADE` does. Don't leave that until the end, since a later change may give the old key to another record. If it holds links as its own ids, a rename needs nothing more, but look up each link's key when you make the change that sets it. Either way, a creation may link to its own key.
 

@@ -276,6 +276,29 @@ test "an applied change is gone, and its id isn't used again" {
   expect basket.tick([1]) fails NotPending { id: 1 }
 }
 
+test "a copy that's dropped when its transaction fails leaves the original ready to try again" {
+  var basket = staff_with([:set_field("bo", "role", "editor"), :delete("ann")])
+  basket.tick([1])
+  preview = basket.preview()
+  var dropped = copy basket
+  dropped.apply(preview)
+
+  expect basket.base == staff().base and basket.selected_ids() == [1]
+  basket.apply(preview)
+  expect basket == dropped
+}
+
+// This is why README.md has other calls wait for the transaction.
+test "a copy doesn't get a change that's added to the original, and gives out its id again" {
+  var basket = staff_with([:set_field("bo", "role", "editor")])
+  basket.tick_all()
+  var kept = copy basket
+  kept.apply(kept.preview())
+
+  meanwhile = basket.add(:set_field("ann", "role", "viewer"))
+  expect kept.pending().is_empty() and kept.add(:delete("bo")) == meanwhile
+}
+
 test "applying nothing changes nothing" {
   var basket = swapping()
   basket.apply(basket.preview())
