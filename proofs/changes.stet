@@ -325,10 +325,7 @@ internal proof fn created_in_between(base: Records, steps: [Step], count: Int) {
   }
 
   if count == steps.size { return }
-  spec last = steps.size - 1
-  created_in_between(base, steps[..last], count)
-  prove identical(steps[..last][..count], steps[..count])
-  prove has_record(base, steps[..last], steps[last]) by { each_one_fits(base, steps, last) }
+  created_in_between(base, steps[..steps.size - 1], count)
 }
 
 // A step frees a name just if some record loses it there, and that can only be the step's own.
@@ -344,13 +341,7 @@ internal proof fn frees_what_is_lost(base: Records, steps: [Step], at: Int, name
     }
   }
 
-  prove identical(steps[..at + 1], steps[..at] + [steps[at]])
-
-  if at < steps.size - 1 {
-    frees_what_is_lost(base, steps[..steps.size - 1], at, name)
-  } else {
-    prove is_up_to_date(base, steps[..at], steps[at])
-  }
+  if at < steps.size - 1 { frees_what_is_lost(base, steps[..steps.size - 1], at, name) }
 }
 
 internal proof fn kept_until_freed(base: Records, steps: [Step], from: Int, to: Int, name: NameId) {
@@ -364,12 +355,4 @@ internal proof fn kept_until_freed(base: Records, steps: [Step], from: Int, to: 
   if from == to { return }
   kept_until_freed(base, steps, from, to - 1, name)
   frees_what_is_lost(base, steps, to - 1, name)
-}
-
-internal proof fn front_can_be_made(base: Records, steps: [Step], count: Int) {
-  require can_be_made(base, steps) and 0 <= count <= steps.size
-
-  claim can_be_made(base, steps[..count])
-
-  if count < steps.size { front_can_be_made(base, steps[..steps.size - 1], count) }
 }

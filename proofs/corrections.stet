@@ -134,14 +134,8 @@ proof fn not_freed_while_clear(fix: Correction, base: Records, steps: [Step], co
 
   spec last = count - 1
   if last == fix.at { return }
-  prove is_held(fix, steps, last, steps[fix.at].record)
   not_freed_while_clear(fix, base, steps, last)
   changes.frees_what_is_lost(base, steps, last, name_of(fix))
-  prove not is_in_the_way(fix, base, steps, last)
-  if steps[last].record == steps[fix.at].record {
-    prove not needs.writes(steps[last], steps[last].record, fix.slot)
-    prove identical(steps[..last + 1], steps[..last] + [steps[last]])
-  }
 }
 
 // Another record has the name after `count` steps, and nothing is in the way before that.
@@ -163,21 +157,22 @@ proof fn shared_until_freed(fix: Correction, base: Records, steps: [Step], first
   claim is_taken_until(fix, base, steps, steps[end].change.id)
 
   not_freed_while_clear(fix, base, steps, first)
+
+  // So the step that frees the name comes after the first clash.
   prove first <= end
   changes.kept_until_freed(base, steps, first, end, name_of(fix))
   changes.frees_what_is_lost(base, steps, end, name_of(fix))
-  changes.front_can_be_made(base, steps, end)
   changes.names_stay_unique(base, steps[..end])
+
+  // The other record still has the name then, and only one can, so that step is one of its own.
   prove every other: RecordId {
     if has_name(base, steps[..first], other, name_of(fix)) { other == steps[end].record }
   } by {
     prove has_name(base, steps[..end], other, name_of(fix))
   }
-
-  prove is_shared_until(fix, base, steps, first, end)
 }
 
-// The new value is a link to a record that's there from its turn on, or isn't a link.
+// If no link is broken, what's first in the way is a name that's shared.
 proof fn only_a_name_blocks(fix: Correction, base: Records, steps: [Step], count: Int) {
   require can_be_made(base, steps) and 0 <= count <= steps.size
   require is_blocked(fix, base, steps, count) and has_its_target(fix, base, steps)
@@ -188,7 +183,6 @@ proof fn only_a_name_blocks(fix: Correction, base: Records, steps: [Step], count
     only_a_name_blocks(fix, base, steps, count - 1)
   } else {
     changes.created_in_between(base, steps, count)
-    prove is_first_shared(fix, base, steps, count)
   }
 }
 
