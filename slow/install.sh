@@ -226,4 +226,27 @@ fn main() {
 }
 END
 
+# README.md says that `add` is the only call that such a program can't make.
+program never_panics <<'END'
+must not panic
+
+import admin/basket { Basket, Record }
+
+fn run(records: [Record], id: Int, text: Str) {
+  var basket = Basket.new(records, ["mail"], ["team"])
+  basket.correct(id, :field("team"), text)
+  basket.tick([id])
+  basket.untick([id])
+  basket.tick_all()
+  basket.untick_all()
+  for need in basket.prerequisites(id) { Console.print("{need.change} {need.reason}") }
+  for change in basket.pending() + basket.preview().remaining() { Console.print("{change}") }
+  basket.apply(basket.preview())
+  basket.discard(basket.losses([id]))
+  Console.print("{basket.draft.list().size} {basket.draft.get(text) is none} {basket.base.size()}")
+}
+
+fn main() { run([], 1, "sec") catch e { Console.print("{e}") } }
+END
+
 [ "$failures" = 0 ]
