@@ -31,6 +31,10 @@ fn main() {
 
 demo/main.stet is a longer example, which prints what a console would show.
 
+Installing takes a minute or two, since Stet proves some of the package's claims again, and so does your first release. Your program can have claims of its own, including ones about a basket. As in any program, Stet has to find their proofs, and it can use the package's claims to do so.
+
+**One kind of program can't be released:** one that calls `add` under `must not panic`, or from a function with `claim never panics`. That's because `add` would panic if its 64-bit ids ran out. Write `must only panic explicitly` instead, or leave that claim off. The other calls don't have this limit.
+
 ## The calls
 | Call | What it does |
 |-|-|
@@ -169,6 +173,6 @@ These hold for any records and any changes, with or without links.
 - Which reason `prerequisites` gives when two are true.
 - That a record's fields come out in the order of their names.
 - That a large basket works, by the three scripts in test/. Their time is only measured.
-- That a program can install the package and be released, with claims of its own that rely on each call. slow/install.sh tries that in fresh programs. It takes minutes, so `stet test --scripts` leaves it out: run it after you change a claim or a proof.
+- That a program can install the package and be released, with claims of its own that rely on each call, or with `must not panic` and every call but `add`. slow/install.sh tries that in fresh programs. It takes minutes, so `stet test --scripts` leaves it out: run it after you change a claim or a proof.
 
 Tests also compare the package with a plain model, on long random sessions, and on every portion of every three-change basket that a small set of actions can make, with links and without. They also try a small set of corrections on every change in those baskets.

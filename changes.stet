@@ -82,6 +82,17 @@ internal fn Action.given(self, slot: Slot) -> Text? {
   }
 }
 
+// The same, for a `proved require`. If one calls ordinary code, an importer's `must not panic`
+// can't rely on it.
+spec fn text_given(action: Action, slot: Slot) -> Text? {
+  match action {
+    :create(key, fields) => text_in(Record { key, fields }, slot)
+    :set_field(_, field, value) if slot == :field(field) => value
+    :rename(_, new_key) if slot == :key => new_key
+    else => none
+  }
+}
+
 // Returns what a slot of the operation's own record holds afterward, given what it held before.
 internal spec fn written(operation: Operation, slot: Slot, before: Value?) -> Value? {
   match operation {
@@ -203,7 +214,7 @@ internal spec fn is_within_life(earlier: [Step], step: Step) -> Bool {
 // The step's action has a value for each name that it takes, and says just that if it isn't a link.
 internal spec fn gives_its_names(step: Step) -> Bool {
   every name in step.takes {
-    step.change.action.given(name.slot) is some(given)
+    text_given(step.change.action, name.slot) is some(given)
       and if name.value is :text(text) { given == text }
   }
 }
