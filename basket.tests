@@ -1,18 +1,31 @@
-import ./helpers { fields, lines, record }
+import ./helpers { fields, lines, record, selected_ids, staff_with }
 
-fn staff() -> Basket {
-  Basket.new([record("ann role=admin mail=a"), record("bo role=viewer mail=b")], ["mail"])
+// Returns what's selected when only the last of these changes is ticked.
+fn selected_by_last(actions: [Action]) -> List<ChangeId> {
+  var basket = staff_with(actions)
+  basket.tick([actions.size])
+  selected_ids(basket)
+}
+
+// Ann and Bo swap keys, with an unrelated edit in the middle.
+fn swapping() -> Basket {
+  staff_with([
+    :rename("ann", "spare"),
+    :rename("bo", "ann"),
+    :set_field("ann", "role", "editor"),
+    :rename("spare", "bo"),
+  ])
 }
 
 test "changes show in the draft, and leave the base alone" {
-  var basket = staff()
+  var basket = staff_with([])
   expect basket.add(:create("cy", fields("mail=c"))) == 1
   expect basket.add(:rename("bo", "bob")) == 2
   basket.add(:set_field("bob", "role", "editor"))
   basket.add(:set_field("cy", "mail", none))
   basket.add(:delete("ann"))
 
-  expect basket.base.list() == staff().base.list()
+  expect basket.base.list() == staff_with([]).base.list()
   expect basket.draft.list() == [record("bob role=editor mail=b"), record("cy")]
   expect basket.pending()[4].before == record("ann role=admin mail=a")
   expect lines(basket.pending()) == [
@@ -25,7 +38,7 @@ test "changes show in the draft, and leave the base alone" {
 }
 
 test "a change that can't be made to the draft is refused, and leaves no trace" {
-  var basket = staff()
+  var basket = staff_with([])
   basket.add(:rename("bo", "bob"))
   before = copy basket
 
@@ -52,7 +65,7 @@ test "a change that can't be made to the draft is refused, and leaves no trace" 
 }
 
 test "a change that alters nothing is still recorded" {
-  var basket = staff()
+  var basket = staff_with([])
   basket.add(:rename("ann", "ann"))
   basket.add(:set_field("ann", "mail", "a"))
   basket.add(:set_field("ann", "team", none))
@@ -122,23 +135,6 @@ test "a record that's created and deleted again leaves all its changes pending" 
   expect basket.pending()[2].before?.fields.keys() == ["role", "team"]
 }
 
-fn staff_with(actions: [Action]) -> Basket {
-  var basket = staff()
-  for action in actions { basket.add(action) }
-  basket
-}
-
-fn Basket.selected_ids(self) -> List<ChangeId> {
-  @pending().filter(change => change.is_selected()).map(change => change.id)
-}
-
-// Returns what's selected when only the last of these changes is ticked.
-fn selected_by_last(actions: [Action]) -> List<ChangeId> {
-  var basket = staff_with(actions)
-  basket.tick([actions.size])
-  basket.selected_ids()
-}
-
 test "a change needs the creation of its record" {
   later = each(Action.set_field("cy", "role", "x"), Action.rename("cy", "di"), Action.delete("cy"))
   expect selected_by_last([:create("cy", fields("")), later]) == [1, 2]
@@ -169,16 +165,6 @@ test "different parts of a record, and values that aren't unique, are independen
   expect selected_by_last([demote, :set_field("bo", "role", "admin")]) == [2]
 }
 
-// Ann and Bo swap keys, with an unrelated edit in the middle.
-fn swapping() -> Basket {
-  staff_with([
-    :rename("ann", "spare"),
-    :rename("bo", "ann"),
-    :set_field("ann", "role", "editor"),
-    :rename("spare", "bo"),
-  ])
-}
-
 test "prerequisites are listed with their reasons" {
   var basket = swapping()
   basket.add(:create("cy", fields("")))
@@ -204,16 +190,16 @@ test "unticking releases what was only needed, and keeps what was ticked" {
   basket.tick([1, 4])
   expect basket.pending().map(change => change.mark) == [:ticked, :needed, :unticked, :ticked]
   basket.untick([4])
-  expect basket.selected_ids() == [1]
+  expect selected_ids(basket) == [1]
 }
 
 test "unticking a prerequisite unticks all that need it" {
   var basket = swapping()
   basket.tick_all()
   basket.untick([1])
-  expect basket.selected_ids() == [3]
+  expect selected_ids(basket) == [3]
   basket.untick_all()
-  expect basket.selected_ids().is_empty()
+  expect selected_ids(basket).is_empty()
 }
 
 test "an id that isn't pending is refused, along with the rest of its list" {
@@ -223,7 +209,7 @@ test "an id that isn't pending is refused, along with the rest of its list" {
   expect basket.untick([3, 0]) fails NotPending { id: 0 }
   expect basket.losses([2, 8, 9]) fails NotPending { id: 8 }
   expect basket.prerequisites(-1) fails NotPending { id: -1 }
-  expect basket.selected_ids() == [3]
+  expect selected_ids(basket) == [3]
 }
 
 test "a preview shows the result, and changes nothing" {
@@ -235,7 +221,7 @@ test "a preview shows the result, and changes nothing" {
     == [record("ann role=viewer mail=b"), record("spare role=admin mail=a")]
 
   expect lines(preview.remaining()) == ["edit ann: role viewer -> editor", "rename spare to bo"]
-  expect basket.base.list() == staff().base.list() and basket.pending().size == 4
+  expect basket.base.list() == staff_with([]).base.list() and basket.pending().size == 4
 }
 
 test "an edit that's applied ahead of a rename goes to its own record, under the old key" {
@@ -255,7 +241,7 @@ test "an edit that's left behind by a rename is restated under the new key" {
   basket.tick([2])
   basket.apply(basket.preview())
   expect lines(basket.pending()) == ["edit bob: role viewer -> editor"]
-  expect basket.pending()[0].id == 1 and basket.selected_ids().is_empty()
+  expect basket.pending()[0].id == 1 and selected_ids(basket).is_empty()
 }
 
 test "applying a selection and then the rest is the same as applying everything" {
@@ -283,7 +269,7 @@ test "a copy that's dropped when its transaction fails leaves the original ready
   var dropped = copy basket
   dropped.apply(preview)
 
-  expect basket.base == staff().base and basket.selected_ids() == [1]
+  expect basket.base == staff_with([]).base and selected_ids(basket) == [1]
   basket.apply(preview)
   expect basket == dropped
 }
@@ -326,7 +312,7 @@ test "a preview is stale if only a mark has changed, and good again once that's 
   basket.tick([2])
   shown = basket.preview()
   basket.tick([1])
-  expect basket.selected_ids() == [1, 2]
+  expect selected_ids(basket) == [1, 2]
   expect basket.apply(shown) fails Stale {}
 
   basket.untick_all()
@@ -336,7 +322,7 @@ test "a preview is stale if only a mark has changed, and good again once that's 
 
 test "a preview of another basket's records is refused" {
   var other = Basket.new([record("zed")])
-  expect other.apply(staff().preview()) fails Stale {}
+  expect other.apply(staff_with([]).preview()) fails Stale {}
 }
 
 test "discarding first lists all that would be lost, however indirectly" {
@@ -348,14 +334,14 @@ test "discarding first lists all that would be lost, however indirectly" {
 
   basket.discard(losses)
   expect lines(basket.pending()) == ["edit bo: role viewer -> editor"]
-  expect basket.base.list() == staff().base.list()
+  expect basket.base.list() == staff_with([]).base.list()
   expect basket.draft.list() == [record("ann role=admin mail=a"), record("bo role=editor mail=b")]
 }
 
 test "a lost record's changes don't pass to the record that keeps its key" {
   var basket = staff_with([:delete("bo"), :create("bo", fields("")), :set_field("bo", "role", "x")])
   basket.discard(basket.losses([1]))
-  expect basket.pending().is_empty() and basket.draft.list() == staff().base.list()
+  expect basket.pending().is_empty() and basket.draft.list() == staff_with([]).base.list()
 }
 
 test "a change outlives one that it only overwrites" {
@@ -375,7 +361,7 @@ test "a change outlives one that it only overwrites" {
 test "after a discard, a ticked change selects what it needs now" {
   var basket = staff_with([:rename("bo", "bob"), :rename("bob", "rob"), :create("bo", fields(""))])
   basket.tick([3])
-  expect basket.selected_ids() == [1, 3]
+  expect selected_ids(basket) == [1, 3]
   basket.discard(basket.losses([1]))
   expect basket.pending().map(change => change.mark) == [:needed, :ticked]
   expect lines(basket.preview().applied) == ["rename bo to rob", "create bo"]
@@ -401,7 +387,7 @@ test "a list of losses is stale if a mark in it has changed, but not for a chang
   basket.tick([3])
   basket.add(:create("cy", fields("")))
   basket.discard(losses)
-  expect basket.pending().map(change => change.id) == [1, 3, 5] and basket.selected_ids() == [3]
+  expect basket.pending().map(change => change.id) == [1, 3, 5] and selected_ids(basket) == [3]
 }
 
 test "the ids to discard may be repeated, out of order or none at all" {

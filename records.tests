@@ -1,5 +1,10 @@
 import ./helpers { record }
 
+fn Records.put_text(edit self, id: RecordId, text: Str) {
+  given = record(text)
+  @put(id, @resolve(id, given.key, given.fields))
+}
+
 test "records are found by key, and listed in order of key and field" {
   all = Records.new([record("bo team=ops role=admin"), record("ann")])
   expect all.size() == 2
@@ -25,11 +30,6 @@ test "two records can't share a key or a unique value" {
 test "each unique field has its own names, and may be left out" {
   all = [record("a mail=b badge=b"), record("b mail=a"), record("c")]
   expect Records.new(all, ["mail", "badge"]).size() == 3
-}
-
-fn Records.put_text(edit self, id: RecordId, text: Str) {
-  given = record(text)
-  @put(id, @resolve(id, given.key, given.fields))
 }
 
 test "replacing or removing a record frees its names, and a refusal changes nothing" {

@@ -1,38 +1,11 @@
 // Correcting a text in a pending change.
 
-import basket { Action, Basket, CreatedLater, Name, NameTakenUntil, NotSet, Slot, Stale }
-import ../helpers { fields, lines, record }
+import basket { Action, CreatedLater, Name, NameTakenUntil, NotSet, Slot, Stale }
+import ../helpers { fields, lines, needs_of, office_with, record, try_correcting }
 
 const mail = Slot.field("mail")
 const team = Slot.field("team")
 const desk = Slot.field("desk")
-
-fn office_with(actions: [Action]) -> Basket {
-  var basket = Basket.new(
-    [record("ops"), record("dev"), record("ann team=ops mail=a@x"), record("bo team=ops mail=b@x")],
-    unique_fields: ["mail", "desk"],
-    link_fields: ["team", "desk"],
-  )
-
-  for action in actions { basket.add(action) }
-  basket
-}
-
-// Returns the refusal's line, and checks that it left no trace.
-fn refusal(start: Basket, id: Int, slot: Slot, text: Str) -> Text {
-  var basket = copy start
-  basket.correct(id, slot, text) catch e {
-    expect basket.draft.list() == start.draft.list() and basket.pending() == start.pending()
-    expect basket.apply(start.preview()) succeeds
-    return "{e}"
-  }
-
-  "accepted"
-}
-
-fn needs(basket: Basket, id: Int) -> List<Text> {
-  basket.prerequisites(id).map(need => "{need.change.id}: {need.reason}")
-}
 
 test "a creation's key is corrected, along with the links to its record" {
   var basket = office_with([
@@ -62,7 +35,7 @@ test "a creation's value is corrected, and the old one was never taken" {
   expect basket.pending()[0].action is :create(_, given) and given.keys() == ["mail", "team"]
   expect basket.pending()[1].before == record("cy mail=c@x team=ops")
   expect basket.add(:set_field("bo", "mail", "c@z")) == 3
-  expect needs(basket, 3).is_empty()
+  expect needs_of(basket, 3).is_empty()
 }
 
 test "a corrected link no longer needs the creation of its old record" {
@@ -86,7 +59,7 @@ test "a rename's new key is corrected, and an earlier preview goes stale" {
   shown = basket.preview()
   basket.correct(1, :key, "bob")
   expect basket.apply(shown) fails Stale {}
-  expect needs(basket, 3) == ["1: it frees the key bo"]
+  expect needs_of(basket, 3) == ["1: it frees the key bo"]
 
   preview = basket.preview()
   expect lines(preview.applied) == ["rename bo to bob", "create bo"]
@@ -96,11 +69,11 @@ test "a rename's new key is corrected, and an earlier preview goes stale" {
 test "a corrected value needs the change that frees it" {
   var basket = office_with([:set_field("ann", "mail", "n@x"), :set_field("bo", "mail", "a@z")])
   basket.tick([2])
-  expect needs(basket, 2).is_empty()
+  expect needs_of(basket, 2).is_empty()
 
   basket.correct(2, mail, "a@x")
   expect basket.pending().map(change => change.mark) == [:needed, :ticked]
-  expect needs(basket, 2) == ["1: it frees the mail a@x"]
+  expect needs_of(basket, 2) == ["1: it frees the mail a@x"]
 }
 
 test "the new text is checked against the draft" {
@@ -110,9 +83,9 @@ test "the new text is checked against the draft" {
     :set_field("bo", "team", "dev"),
   ])
 
-  expect refusal(basket, 1, :key, "dev") == "another record has the key dev"
-  expect refusal(basket, 2, mail, "a@x") == "another record has the mail a@x"
-  expect refusal(basket, 3, team, "ops") == "no record has the key ops"
+  expect try_correcting(basket, 1, :key, "dev") == "another record has the key dev"
+  expect try_correcting(basket, 2, mail, "a@x") == "another record has the mail a@x"
+  expect try_correcting(basket, 3, team, "ops") == "no record has the key ops"
 
   shown = basket.preview()
   expect basket.correct(1, :key, "dev") fails
@@ -131,13 +104,15 @@ test "only a text that a pending change sets can be corrected" {
   ])
 
   id = each(1..=5)
-  expect refusal(basket, id, mail, "a@x") == "change {id} doesn't set a value in the field mail"
+  expect try_correcting(basket, id, mail, "a@x")
+    == "change {id} doesn't set a value in the field mail"
   expect basket.correct(id, team, "nope") fails NotSet { id, slot: team }
-  expect refusal(basket, 3, :key, "x") == "change 3 doesn't set a key"
-  expect refusal(basket, 4, :key, "x") == "change 4 doesn't set a key"
-  expect refusal(basket, 9, :key, "x") == "change 9 isn't pending"
-  expect refusal(basket, 2, :field("key"), "x") == "change 2 doesn't set a value in the field key"
-  expect refusal(basket, 2, :field("e mail"), "x")
+  expect try_correcting(basket, 3, :key, "x") == "change 3 doesn't set a key"
+  expect try_correcting(basket, 4, :key, "x") == "change 4 doesn't set a key"
+  expect try_correcting(basket, 9, :key, "x") == "change 9 isn't pending"
+  expect try_correcting(basket, 2, :field("key"), "x")
+    == "change 2 doesn't set a value in the field key"
+  expect try_correcting(basket, 2, :field("e mail"), "x")
     == `change 2 doesn't set a value in the field "e mail"`
 }
 
@@ -149,11 +124,11 @@ test "the same text is checked again, and the change's other texts aren't" {
     :create("cy", fields("mail=c@x")),
   ])
 
-  expect refusal(basket, 1, :key, "cy") == "another record has the key cy"
-  expect refusal(basket, 1, mail, "c@x") == "another record has the mail c@x"
-  expect refusal(basket, 1, team, "dev") == "no record has the key dev"
-  expect refusal(basket, 1, :field("role"), "y") == "accepted"
-  expect refusal(basket, 4, mail, "c@x") == "accepted"
+  expect try_correcting(basket, 1, :key, "cy") == "another record has the key cy"
+  expect try_correcting(basket, 1, mail, "c@x") == "another record has the mail c@x"
+  expect try_correcting(basket, 1, team, "dev") == "no record has the key dev"
+  expect try_correcting(basket, 1, :field("role"), "y") == "accepted"
+  expect try_correcting(basket, 4, mail, "c@x") == "accepted"
 }
 
 test "a link is looked up in the draft, and shown by its record's key in its own turn" {
@@ -201,8 +176,8 @@ test "a name is refused if it's only freed after the change's turn" {
     :set_field("ann", "mail", none),
   ])
 
-  expect refusal(basket, 1, :key, "ops") == "another record has the key ops until change 2"
-  expect refusal(basket, 1, mail, "a@x") == "another record has the mail a@x until change 3"
+  expect try_correcting(basket, 1, :key, "ops") == "another record has the key ops until change 2"
+  expect try_correcting(basket, 1, mail, "a@x") == "another record has the mail a@x until change 3"
 }
 
 test "a name is refused if a later change takes it for a while, unless it's been given up by then" {
@@ -212,13 +187,13 @@ test "a name is refused if a later change takes it for a while, unless it's been
     :set_field("bo", "mail", "z@x"),
   ]
 
-  expect refusal(office_with(actions), 1, mail, "a@x")
+  expect try_correcting(office_with(actions), 1, mail, "a@x")
     == "another record has the mail a@x until change 3"
 
   actions.insert(1, :set_field("ann", "mail", none))
   var basket = office_with(actions)
   basket.correct(1, mail, "a@x")
-  expect needs(basket, 3) == ["2: it frees the mail a@x"]
+  expect needs_of(basket, 3) == ["2: it frees the mail a@x"]
 }
 
 test "a link is refused if its record is only created later, even if another has that key then" {
@@ -229,13 +204,13 @@ test "a link is refused if its record is only created later, even if another has
     :create("dev", fields("desk=dev")),
   ])
 
-  expect refusal(basket, 1, team, "sec") == "sec is only created later, by change 2"
-  expect refusal(basket, 1, team, "dev") == "dev is only created later, by change 4"
+  expect try_correcting(basket, 1, team, "sec") == "sec is only created later, by change 2"
+  expect try_correcting(basket, 1, team, "dev") == "dev is only created later, by change 4"
 }
 
 test "a fault in the draft is reported before one on the way there" {
   basket = office_with([:set_field("bo", "desk", "ops"), :create("d1", fields("desk=d1"))])
-  expect refusal(basket, 1, desk, "d1") == "another record has the desk d1"
+  expect try_correcting(basket, 1, desk, "d1") == "another record has the desk d1"
 }
 
 test "a unique link that clashes on the way is named as it was given, and not by its key then" {
@@ -246,7 +221,7 @@ test "a unique link that clashes on the way is named as it was given, and not by
     :rename("dev", "web"),
   ])
 
-  expect refusal(basket, 2, desk, "web") == "another record has the desk web until change 3"
+  expect try_correcting(basket, 2, desk, "web") == "another record has the desk web until change 3"
 }
 
 test "a link to a record that's created later names its creation, and not its rename" {
@@ -256,15 +231,15 @@ test "a link to a record that's created later names its creation, and not its re
     :rename("sce", "sec"),
   ])
 
-  expect refusal(basket, 1, team, "sec") == "sec is only created later, by change 2"
-  expect refusal(basket, 1, team, "sce") == "no record has the key sce"
+  expect try_correcting(basket, 1, team, "sec") == "sec is only created later, by change 2"
+  expect try_correcting(basket, 1, team, "sce") == "no record has the key sce"
 }
 
 test "a name that's freed later says until when, and one that's in the draft doesn't" {
   basket = office_with([:create("di", fields("mail=d@x")), :delete("bo")])
-  expect refusal(basket, 1, mail, "b@x") == "another record has the mail b@x until change 2"
-  expect refusal(basket, 1, :key, "bo") == "another record has the key bo until change 2"
-  expect refusal(basket, 1, mail, "a@x") == "another record has the mail a@x"
+  expect try_correcting(basket, 1, mail, "b@x") == "another record has the mail b@x until change 2"
+  expect try_correcting(basket, 1, :key, "bo") == "another record has the key bo until change 2"
+  expect try_correcting(basket, 1, mail, "a@x") == "another record has the mail a@x"
 }
 
 test "a unique link stays taken while its record is renamed" {
@@ -275,7 +250,8 @@ test "a unique link stays taken while its record is renamed" {
     :set_field("bo", "desk", none),
   ])
 
-  expect refusal(basket, 1, desk, "infra") == "another record has the desk infra until change 4"
+  expect try_correcting(basket, 1, desk, "infra")
+    == "another record has the desk infra until change 4"
 }
 
 test "of several clashes, the first is reported, with the change that really ends it" {
@@ -287,7 +263,7 @@ test "of several clashes, the first is reported, with the change that really end
     :set_field("bo", "mail", none),
   ])
 
-  expect refusal(basket, 1, mail, "a@x") == "another record has the mail a@x until change 3"
+  expect try_correcting(basket, 1, mail, "a@x") == "another record has the mail a@x until change 3"
 }
 
 test "a name is accepted if the two records never have it at once" {
@@ -298,7 +274,7 @@ test "a name is accepted if the two records never have it at once" {
     :set_field("ann", "mail", none),
   ])
 
-  expect refusal(basket, 1, mail, "m@x") == "accepted"
+  expect try_correcting(basket, 1, mail, "m@x") == "accepted"
 }
 
 test "a refusal gives the other change's number and not its position, and quotes the text" {
@@ -310,8 +286,8 @@ test "a refusal gives the other change's number and not its position, and quotes
   ])
 
   basket.discard(basket.losses([1]))
-  expect refusal(basket, 2, team, "c d") == `"c d" is only created later, by change 3`
-  expect refusal(basket, 2, :key, "a b") == `another record has the key "a b" until change 4`
+  expect try_correcting(basket, 2, team, "c d") == `"c d" is only created later, by change 3`
+  expect try_correcting(basket, 2, :key, "a b") == `another record has the key "a b" until change 4`
 }
 
 test "a program can tell these refusals from those of the draft" {

@@ -1,14 +1,17 @@
 // Records that link to one another.
 
 import basket { Action, Basket, Link, Name, NameTaken, NoRecord, Record, Stale, StillLinked }
-import ../helpers { fields, lines, record }
+import ../helpers {
+  fields, lines, lost_with, needs_of, record, selected_ids, try_adding, with_changes,
+}
 
 fn started_from(records: [Record]) -> Basket {
   Basket.new(records, unique_fields: ["desk"], link_fields: ["team", "manager", "desk"])
 }
 
-fn office_with(actions: [Action]) -> Basket {
-  var basket = started_from([
+// Two teams, a desk and two people. Ann is her own manager, and Bo has the desk.
+fn org_with(actions: [Action]) -> Basket {
+  basket = started_from([
     record("ops"),
     record("dev"),
     record("d1"),
@@ -16,78 +19,83 @@ fn office_with(actions: [Action]) -> Basket {
     record("bo team=ops desk=d1"),
   ])
 
-  for action in actions { basket.add(action) }
-  basket
+  with_changes(basket, actions)
 }
 
-// Returns the refusal's line, and checks that it left no trace.
-fn refusal(start: Basket, action: Action) -> Text {
-  var basket = copy start
-  _ = basket.add(action) catch e {
-    expect "{basket.draft.list()}" == "{start.draft.list()}" and basket.pending() == start.pending()
-    return "{e}"
-  }
-
-  "accepted"
+fn team_renamed() -> Basket {
+  org_with([
+    :rename("ops", "infra"),
+    :create("cy", fields("team=infra")),
+    :set_field("ann", "team", "dev"),
+  ])
 }
 
-fn lost_with(basket: Basket, id: Int) -> List<Int> {
-  basket.losses([id]).also_lost.map(change => change.id)
+fn team_created() -> Basket {
+  org_with([
+    :create("sec", fields("")),
+    :set_field("bo", "team", "sec"),
+    :create("cy", fields("team=sec manager=cy")),
+  ])
+}
+
+fn key_reused() -> Basket {
+  org_with([:rename("ops", "old"), :create("ops", fields("")), :set_field("bo", "team", "ops")])
+}
+
+fn team_emptied() -> Basket {
+  org_with([
+    :set_field("ann", "team", "dev"),
+    :delete("bo"),
+    :set_field("dev", "color", "red"),
+    :delete("ops"),
+  ])
 }
 
 test "a link that names no record is refused" {
-  basket = office_with([])
-  expect refusal(basket, :set_field("bo", "team", "nope")) == "no record has the key nope"
-  expect refusal(basket, :create("cy", fields("team=nope"))) == "no record has the key nope"
-  expect refusal(basket, :set_field("bo", "team", "")) == `no record has the key ""`
-  expect refusal(basket, :set_field("bo", "role", "nope")) == "accepted"
+  basket = org_with([])
+  expect try_adding(basket, :set_field("bo", "team", "nope")) == "no record has the key nope"
+  expect try_adding(basket, :create("cy", fields("team=nope"))) == "no record has the key nope"
+  expect try_adding(basket, :set_field("bo", "team", "")) == `no record has the key ""`
+  expect try_adding(basket, :set_field("bo", "role", "nope")) == "accepted"
   expect started_from([record("bo team=ops")]) fails NoRecord { key: "ops" }
 }
 
 test "a link is looked up in the draft" {
-  basket = office_with([:rename("ops", "infra"), :delete("dev"), :create("", fields(""))])
-  expect refusal(basket, :set_field("bo", "team", "ops")) == "no record has the key ops"
-  expect refusal(basket, :set_field("bo", "team", "dev")) == "no record has the key dev"
-  expect refusal(basket, :set_field("bo", "team", each("infra", ""))) == "accepted"
+  basket = org_with([:rename("ops", "infra"), :delete("dev"), :create("", fields(""))])
+  expect try_adding(basket, :set_field("bo", "team", "ops")) == "no record has the key ops"
+  expect try_adding(basket, :set_field("bo", "team", "dev")) == "no record has the key dev"
+  expect try_adding(basket, :set_field("bo", "team", each("infra", ""))) == "accepted"
 }
 
 test "an unknown key is reported before a name that's taken" {
-  basket = office_with([])
-  expect refusal(basket, :set_field("cy", "team", "nope")) == "no record has the key cy"
-  expect refusal(basket, :create("bo", fields("manager=x team=y"))) == "no record has the key x"
-  expect refusal(basket, :create("bo", fields("manager=bo"))) == "another record has the key bo"
+  basket = org_with([])
+  expect try_adding(basket, :set_field("cy", "team", "nope")) == "no record has the key cy"
+  expect try_adding(basket, :create("bo", fields("manager=x team=y"))) == "no record has the key x"
+  expect try_adding(basket, :create("bo", fields("manager=bo"))) == "another record has the key bo"
   expect started_from([record("bo team=ops"), record("bo")]) fails NameTaken { .. }
 }
 
 test "links may form a circle, whose records then can't be deleted" {
   basket = started_from([record("ann manager=bo"), record("bo manager=ann")])
-  expect refusal(basket, :delete("ann"))
+  expect try_adding(basket, :delete("ann"))
     == "ann is still linked to by the field manager of bo (1 link in all)"
-  expect refusal(basket, :delete("bo"))
+  expect try_adding(basket, :delete("bo"))
     == "bo is still linked to by the field manager of ann (1 link in all)"
 }
 
 test "a deletion is refused with every other record's link, under the keys in the draft" {
-  var basket = office_with([])
+  var basket = org_with([])
   expect basket.add(:delete("ops")) fails StillLinked {
     key: "ops",
     links: [Link { key: "ann", field: "team" }, Link { key: "bo", field: "team" }],
   }
 
-  expect refusal(basket, :delete("ann")) == "accepted"  // She's her own manager.
+  expect try_adding(basket, :delete("ann")) == "accepted"  // She's her own manager.
 
   basket.add(:rename("bo", "al"))
   basket.add(:rename("ops", "infra"))
-  expect refusal(basket, :delete("infra"))
+  expect try_adding(basket, :delete("infra"))
     == "infra is still linked to by the field team of al (2 links in all)"
-}
-
-fn team_renamed() -> Basket {
-  office_with([
-    :rename("ops", "infra"),
-    :create("cy", fields("team=infra")),
-    :set_field("ann", "team", "dev"),
-  ])
 }
 
 test "a rename changes every link to its record, as one change" {
@@ -118,7 +126,7 @@ test "a rename can be applied after the changes that link to its record" {
 
 test "a rename can be applied before the changes that link to its record" {
   var basket =
-    office_with([:set_field("bo", "team", "dev"), :rename("dev", "web"), :rename("ops", "dev")])
+    org_with([:set_field("bo", "team", "dev"), :rename("dev", "web"), :rename("ops", "dev")])
   basket.tick([3])
   basket.apply(basket.preview())
   expect lines(basket.pending()) == ["edit bo: team dev -> web"]
@@ -134,41 +142,20 @@ test "discarding a rename restates the links to its record" {
 
 test "a record's links to itself follow it, from its creation on" {
   basket =
-    office_with([:create("cy", fields("team=dev manager=cy")), :rename("cy", "di"), :delete("di")])
+    org_with([:create("cy", fields("team=dev manager=cy")), :rename("cy", "di"), :delete("di")])
   expect basket.pending()[0].action is :create("cy", given) and given.keys() == ["team", "manager"]
   expect basket.pending().map(change => change.before)
     == [none, some(record("cy team=dev manager=cy")), some(record("di team=dev manager=di"))]
-}
-
-fn team_created() -> Basket {
-  office_with([
-    :create("sec", fields("")),
-    :set_field("bo", "team", "sec"),
-    :create("cy", fields("team=sec manager=cy")),
-  ])
 }
 
 test "an edit or a whole creation is lost if its linked record is never created" {
   expect lost_with(team_created(), 1) == [2, 3]
 }
 
-fn key_reused() -> Basket {
-  office_with([:rename("ops", "old"), :create("ops", fields("")), :set_field("bo", "team", "ops")])
-}
-
 test "a link never passes to another record that has its key" {
   basket = key_reused()
   expect "{basket.pending()[2]}" == "edit bo: team old -> ops"
   expect lost_with(basket, 1) == [2, 3]
-}
-
-fn team_emptied() -> Basket {
-  office_with([
-    :set_field("ann", "team", "dev"),
-    :delete("bo"),
-    :set_field("dev", "color", "red"),
-    :delete("ops"),
-  ])
 }
 
 test "a deletion is lost if its record would still be linked to in its turn" {
@@ -179,10 +166,10 @@ test "a deletion is lost if its record would still be linked to in its turn" {
 }
 
 test "no two records link to the same one by a unique field, whatever it's called" {
-  basket = office_with([:rename("d1", "d2"), :create("d1", fields("desk=d1"))])
-  expect refusal(basket, :set_field("ann", "desk", "d2")) == "another record has the desk d2"
-  expect refusal(basket, :set_field("ann", "desk", "d1")) == "another record has the desk d1"
-  expect refusal(basket, :set_field("ann", "team", "d2")) == "accepted"
+  basket = org_with([:rename("d1", "d2"), :create("d1", fields("desk=d1"))])
+  expect try_adding(basket, :set_field("ann", "desk", "d2")) == "another record has the desk d2"
+  expect try_adding(basket, :set_field("ann", "desk", "d1")) == "another record has the desk d1"
+  expect try_adding(basket, :set_field("ann", "team", "d2")) == "accepted"
   expect started_from([record("a desk=b"), record("b desk=b")]) fails NameTaken {
     name: Name { slot: :field("desk"), value: "b" },
   }
@@ -196,7 +183,7 @@ test "a list of losses is stale once a link in it would be shown by another key"
 }
 
 test "a preview isn't stale for a link that has come and gone" {
-  var basket = office_with([])
+  var basket = org_with([])
   shown = basket.preview()
   basket.add(:set_field("bo", "team", "dev"))
   basket.add(:set_field("bo", "team", "ops"))
@@ -205,43 +192,35 @@ test "a preview isn't stale for a link that has come and gone" {
   expect basket.apply(shown) succeeds
 }
 
-fn selected(basket: Basket) -> List<Int> {
-  basket.pending().filter(change => change.is_selected()).map(change => change.id)
-}
-
-fn needs(basket: Basket, id: Int) -> List<Text> {
-  basket.prerequisites(id).map(need => "{need.change.id}: {need.reason}")
-}
-
 test "a change that sets a link needs the creation of the linked record" {
   var basket = team_created()
-  expect needs(basket, each(2, 3)) == ["1: it creates the linked record"]
+  expect needs_of(basket, each(2, 3)) == ["1: it creates the linked record"]
   basket.tick([2])
-  expect selected(basket) == [1, 2]
+  expect selected_ids(basket) == [1, 2]
   basket.untick([1])
-  expect selected(basket).is_empty()
+  expect selected_ids(basket).is_empty()
 }
 
 test "a link to a new record needs whatever that record needs" {
   var basket = key_reused()
   basket.tick([3])
-  expect selected(basket) == [1, 2, 3]
+  expect selected_ids(basket) == [1, 2, 3]
   expect basket.preview().records.get("ann") == record("ann team=old manager=ann")
   expect basket.preview().records.get("bo") == record("bo team=ops desk=d1")
 }
 
 test "a deletion needs the changes that take away links to its record" {
   var basket = team_emptied()
-  expect needs(basket, 4)
+  expect needs_of(basket, 4)
     == ["1: it removes a link to the record", "2: it removes a link to the record"]
   basket.tick([4])
-  expect selected(basket) == [1, 2, 4]
+  expect selected_ids(basket) == [1, 2, 4]
   basket.untick([2])
-  expect selected(basket).is_empty()
+  expect selected_ids(basket).is_empty()
 }
 
 test "after a discard, a deletion needs whichever change takes the link away now" {
-  var basket = office_with([
+  var basket = org_with([
     :set_field("ann", "team", "dev"),
     :set_field("ann", "team", none),
     :delete("bo"),
@@ -255,7 +234,7 @@ test "after a discard, a deletion needs whichever change takes the link away now
 }
 
 test "a link is taken away even if its holder keeps another, but not by being set again" {
-  basket = office_with([
+  basket = org_with([
     :create("cy", fields("team=dev manager=dev")),
     :set_field("cy", "team", "dev"),
     :set_field("cy", "team", none),
@@ -267,26 +246,26 @@ test "a link is taken away even if its holder keeps another, but not by being se
 }
 
 test "a record's links to itself give the older reasons" {
-  basket = office_with([
+  basket = org_with([
     :create("cy", fields("")),
     :set_field("cy", "manager", "cy"),
     :set_field("ann", "manager", none),
     :delete("ann"),
   ])
 
-  expect needs(basket, 2) == ["1: it creates the record"]
-  expect needs(basket, 4) == ["3: it would be overwritten"]
+  expect needs_of(basket, 2) == ["1: it creates the record"]
+  expect needs_of(basket, 4) == ["3: it would be overwritten"]
 }
 
 test "a unique link needs the change that frees it, and not the rename of its record" {
   rename = Action.rename("d1", "d2")
   leave = Action.set_field("bo", "desk", none)
   (first, second, freeing) = each((rename, leave, 2), (leave, rename, 1))
-  var basket = office_with([first, second, :set_field("ann", "desk", "d2")])
-  expect needs(basket, 3) == ["{freeing}: it frees the desk d2"]
+  var basket = org_with([first, second, :set_field("ann", "desk", "d2")])
+  expect needs_of(basket, 3) == ["{freeing}: it frees the desk d2"]
 
   basket.tick([3])
-  expect selected(basket) == [freeing, 3]
+  expect selected_ids(basket) == [freeing, 3]
   expect lines(basket.preview().applied)
     == ["edit bo: desk d1 -> (none)", "edit ann: desk (none) -> d1"]
 }

@@ -145,16 +145,6 @@ fn link_actions_on(keys: [Text]) -> List<Action> {
   actions
 }
 
-test "every portion of every basket of three changes can be applied or discarded" {
-  set_time_limit(120s)
-  try_every_portion(Pair.new(), actions_on(["a", "b", "c"]))
-}
-
-test "with links too, every portion of every basket of three changes can be applied or discarded" {
-  set_time_limit(120s)
-  try_every_portion(Pair.with_links(), link_actions_on(["a", "b", "c"]))
-}
-
 fn baskets_of_three(start: Pair, actions: [Action]) -> List<Pair> {
   var pairs: List<Pair> = [start]
   for _ in 0..3 {
@@ -182,17 +172,6 @@ fn try_every_portion(start: Pair, actions: [Action]) {
   }
 }
 
-test "every correction to every basket of three changes agrees with the model" {
-  set_time_limit(120s)
-  try_every_correction(Pair.new(), actions_on(["a", "b", "c"]), [:key, :field("mail")])
-}
-
-test "with links too, every correction to every basket of three changes agrees with the model" {
-  set_time_limit(120s)
-  slot = each(Slot.key, Slot.field("boss"), Slot.field("desk"))
-  try_every_correction(Pair.with_links(), link_actions_on(["a", "b", "c"]), [slot])
-}
-
 fn try_every_correction(start: Pair, actions: [Action], places: [Slot]) {
   for pair in baskets_of_three(start, actions) {
     for id in 1..=3 {
@@ -205,17 +184,6 @@ fn try_every_correction(start: Pair, actions: [Action], places: [Slot]) {
       }
     }
   }
-}
-
-test "a long session agrees with the model" (seed: u32) {
-  set_time_limit(120s)
-  run_session(Pair.new(), actions_on(["a", "b", "c", "d"]), seed)
-}
-
-test "a long session with links agrees with the model" (seed: u32) {
-  set_time_limit(120s)
-  keys: List<Text> = ["a", "b", "c", "d"]
-  run_session(Pair.with_links(), actions_on(keys) + link_actions_on(keys), seed)
 }
 
 const slots: List<Slot> = [
@@ -249,4 +217,36 @@ fn run_session(take start: Pair, actions: [Action], seed: u32) {
       pair.expect_agreement()
     }
   }
+}
+
+test "every portion of every basket of three changes can be applied or discarded" {
+  set_time_limit(120s)
+  try_every_portion(Pair.new(), actions_on(["a", "b", "c"]))
+}
+
+test "with links too, every portion of every basket of three changes can be applied or discarded" {
+  set_time_limit(120s)
+  try_every_portion(Pair.with_links(), link_actions_on(["a", "b", "c"]))
+}
+
+test "every correction to every basket of three changes agrees with the model" {
+  set_time_limit(120s)
+  try_every_correction(Pair.new(), actions_on(["a", "b", "c"]), [:key, :field("mail")])
+}
+
+test "with links too, every correction to every basket of three changes agrees with the model" {
+  set_time_limit(120s)
+  slot = each(Slot.key, Slot.field("boss"), Slot.field("desk"))
+  try_every_correction(Pair.with_links(), link_actions_on(["a", "b", "c"]), [slot])
+}
+
+test "a long session agrees with the model" (seed: u32) {
+  set_time_limit(120s)
+  run_session(Pair.new(), actions_on(["a", "b", "c", "d"]), seed)
+}
+
+test "a long session with links agrees with the model" (seed: u32) {
+  set_time_limit(120s)
+  keys: List<Text> = ["a", "b", "c", "d"]
+  run_session(Pair.with_links(), actions_on(keys) + link_actions_on(keys), seed)
 }

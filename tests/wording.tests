@@ -51,6 +51,40 @@ fn names_with(a: Text, b: Text) -> List<Name> {
   [Name { slot: :key, value: a }, Name { slot: :field(a), value: b }]
 }
 
+fn refusals_with(a: Text, b: Text) -> List<StillLinked> {
+  [
+    StillLinked { key: a, links: [Link { key: "a", field: b }] },
+    StillLinked { key: "a", links: [Link { key: a, field: b }] },
+  ]
+}
+
+// Every kind of change, reason and refusal that shows a text, with this one in each of its places.
+fn lines_with(text: Text) -> List<Text> {
+  var shown = lines(changes_with(text, text))
+  shown.push("{NoRecord { key: text }}")
+  shown.push("{NotSet { id: 1, slot: :field(text) }}")
+  shown.push("{CreatedLater { key: text, by: 2 }}")
+  for refusal in refusals_with(text, text) { shown.push("{refusal}") }
+  for name in names_with(text, text) {
+    shown.push("{NameTaken { name }}")
+    shown.push("{NameTakenUntil { name, until: 2 }}")
+    shown.push("{Reason.frees_name(name)}")
+  }
+
+  shown
+}
+
+// Default_Ignorable_Code_Point, as Unicode lists it in DerivedCoreProperties.txt.
+fn is_ignorable(c: Char) -> Bool {
+  Int(c) is 0xad | 0x34f | 0x61c | 0x115f..=0x1160 | 0x17b4..=0x17b5 | 0x180b..=0x180f
+    | 0x200b..=0x200f | 0x202a..=0x202e | 0x2060..=0x206f | 0x3164 | 0xfe00..=0xfe0f | 0xfeff
+    | 0xffa0 | 0xfff0..=0xfff8 | 0x1bca0..=0x1bca3 | 0x1d173..=0x1d17a | 0xe0000..=0xe0fff
+}
+
+fn every_char() -> List<Char> {
+  List.filled_by(0x110000, code => Char.of(u32(code))).filter_map(c => c)
+}
+
 test "changes that differ in a key, a field or a value never read alike" {
   var meanings = Map<Text, Change>()
   texts = awkward_texts()
@@ -71,13 +105,6 @@ test "different names never read alike" {
   }
 }
 
-fn refusals_with(a: Text, b: Text) -> List<StillLinked> {
-  [
-    StillLinked { key: a, links: [Link { key: "a", field: b }] },
-    StillLinked { key: "a", links: [Link { key: a, field: b }] },
-  ]
-}
-
 test "refusals to delete that name different records or links never read alike" {
   var meanings = Map<Text, StillLinked>()
   texts = awkward_texts()
@@ -86,22 +113,6 @@ test "refusals to delete that name different records or links never read alike" 
       for meant in refusals_with(a, b) { expect meanings.get_or_insert("{meant}", meant) == meant }
     }
   }
-}
-
-// Every kind of change, reason and refusal that shows a text, with this one in each of its places.
-fn lines_with(text: Text) -> List<Text> {
-  var shown = lines(changes_with(text, text))
-  shown.push("{NoRecord { key: text }}")
-  shown.push("{NotSet { id: 1, slot: :field(text) }}")
-  shown.push("{CreatedLater { key: text, by: 2 }}")
-  for refusal in refusals_with(text, text) { shown.push("{refusal}") }
-  for name in names_with(text, text) {
-    shown.push("{NameTaken { name }}")
-    shown.push("{NameTakenUntil { name, until: 2 }}")
-    shown.push("{Reason.frees_name(name)}")
-  }
-
-  shown
 }
 
 test "no text can start a line, move the cursor or turn the line around" (a: Text, b: Text) {
@@ -130,17 +141,6 @@ test "a name with an invisible character doesn't print like the one without" {
 test "a joiner is escaped even inside an emoji or a word" {
   expect "{change(:delete("👩\u{200d}💻"))}" == `delete "👩\u{200d}💻"`
   expect "{change(:delete("auf\u{200c}lage"))}" == `delete "auf\u{200c}lage"`
-}
-
-// Default_Ignorable_Code_Point, as Unicode lists it in DerivedCoreProperties.txt.
-fn is_ignorable(c: Char) -> Bool {
-  Int(c) is 0xad | 0x34f | 0x61c | 0x115f..=0x1160 | 0x17b4..=0x17b5 | 0x180b..=0x180f
-    | 0x200b..=0x200f | 0x202a..=0x202e | 0x2060..=0x206f | 0x3164 | 0xfe00..=0xfe0f | 0xfeff
-    | 0xffa0 | 0xfff0..=0xfff8 | 0x1bca0..=0x1bca3 | 0x1d173..=0x1d17a | 0xe0000..=0xe0fff
-}
-
-fn every_char() -> List<Char> {
-  List.filled_by(0x110000, code => Char.of(u32(code))).filter_map(c => c)
 }
 
 test "no line hides a default ignorable character" {
