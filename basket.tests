@@ -1,3 +1,5 @@
+// Adding, choosing, applying and discarding, for records without links.
+
 import ./helpers { fields, lines, record, selected_ids, staff_with }
 
 // Returns what's selected when only the last of these changes is ticked.
@@ -16,6 +18,8 @@ fn swapping() -> Basket {
     :rename("spare", "bo"),
   ])
 }
+
+// Adding a change
 
 test "changes show in the draft, and leave the base alone" {
   var basket = staff_with([])
@@ -72,30 +76,14 @@ test "a change that alters nothing is still recorded" {
   expect basket.pending().size == 3 and basket.draft.list() == basket.base.list()
 }
 
-test "a refusal says what's wrong" {
-  expect "{NoRecord { key: "bo" }}" == "no record has the key bo"
-  expect "{NameTaken { name: Name { slot: :key, value: "bo" } }}" == "another record has the key bo"
-  expect "{Name { slot: :field("mail"), value: "a" }}" == "the mail a"
-  expect "{Name { slot: :field("key"), value: "a" }}" == "the field key a"
-  expect "{NotPending { id: 7 }}" == "change 7 isn't pending"
-  expect "{Stale {}}" == "the basket has changed since this was shown"
+test "a record that's created and deleted again leaves all its changes pending" {
+  basket =
+    staff_with([:create("cy", fields("team=ops")), :set_field("cy", "role", "x"), :delete("cy")])
+  expect lines(basket.pending()) == ["create cy", "edit cy: role (none) -> x", "delete cy"]
+  expect basket.pending()[2].before?.fields.keys() == ["role", "team"]
 }
 
-test "a value can't pass for a removal, or for another change in the list" {
-  basket = staff_with([
-    :set_field("bo", "role", "(none)"),
-    :set_field("bo", "role", "viewer\ndelete ann"),
-    :set_field("bo", "role", ""),
-    :rename("bo", "bo to bob"),
-  ])
-
-  expect lines(basket.pending()) == [
-    `edit bo: role viewer -> "(none)"`,
-    `edit bo: role "(none)" -> "viewer\u{a}delete ann"`,
-    `edit bo: role "viewer\u{a}delete ann" -> ""`,
-    `rename bo to "bo to bob"`,
-  ]
-}
+// What counts as a name
 
 test "an empty value is a name like any other, and a missing one isn't" {
   var basket = staff_with([:set_field("ann", "mail", "")])
@@ -128,12 +116,7 @@ test "a unique field may be listed twice, and one that's called key isn't the ke
   expect basket.prerequisites(3).map(need => need.change.id) == [2]
 }
 
-test "a record that's created and deleted again leaves all its changes pending" {
-  basket =
-    staff_with([:create("cy", fields("team=ops")), :set_field("cy", "role", "x"), :delete("cy")])
-  expect lines(basket.pending()) == ["create cy", "edit cy: role (none) -> x", "delete cy"]
-  expect basket.pending()[2].before?.fields.keys() == ["role", "team"]
-}
+// What a change needs
 
 test "a change needs the creation of its record" {
   later = each(Action.set_field("cy", "role", "x"), Action.rename("cy", "di"), Action.delete("cy"))
@@ -185,6 +168,8 @@ test "a prerequisite with two reasons is listed once, for the name that it frees
   expect basket.prerequisites(2).map(need => "{need.reason}") == ["it frees the key bo"]
 }
 
+// Unticking
+
 test "unticking releases what was only needed, and keeps what was ticked" {
   var basket = swapping()
   basket.tick([1, 4])
@@ -202,15 +187,7 @@ test "unticking a prerequisite unticks all that need it" {
   expect selected_ids(basket).is_empty()
 }
 
-test "an id that isn't pending is refused, along with the rest of its list" {
-  var basket = swapping()
-  basket.tick([3])
-  expect basket.tick([1, 9]) fails NotPending { id: 9 }
-  expect basket.untick([3, 0]) fails NotPending { id: 0 }
-  expect basket.losses([2, 8, 9]) fails NotPending { id: 8 }
-  expect basket.prerequisites(-1) fails NotPending { id: -1 }
-  expect selected_ids(basket) == [3]
-}
+// Previewing and applying
 
 test "a preview shows the result, and changes nothing" {
   var basket = swapping()
@@ -254,13 +231,13 @@ test "applying a selection and then the rest is the same as applying everything"
   expect basket.base.list() == [record("ann role=editor mail=b"), record("bo role=admin mail=a")]
 }
 
-test "an applied change is gone, and its id isn't used again" {
-  var basket = staff_with([:delete("bo")])
-  basket.tick_all()
+test "applying nothing changes nothing" {
+  var basket = swapping()
   basket.apply(basket.preview())
-  expect basket.add(:delete("ann")) == 2
-  expect basket.tick([1]) fails NotPending { id: 1 }
+  expect basket == swapping()
 }
+
+// Applying on a copy, while a database is written to
 
 test "a copy that's dropped when its transaction fails leaves the original ready to try again" {
   var basket = staff_with([:set_field("bo", "role", "editor"), :delete("ann")])
@@ -285,11 +262,63 @@ test "a copy doesn't get a change that's added to the original, and gives out it
   expect kept.pending().is_empty() and kept.add(:delete("bo")) == meanwhile
 }
 
-test "applying nothing changes nothing" {
+// Discarding
+
+test "discarding first lists all that would be lost, however indirectly" {
   var basket = swapping()
-  basket.apply(basket.preview())
+  losses = basket.losses([1])
+  expect lines(losses.chosen) == ["rename ann to spare"]
+  expect lines(losses.also_lost) == ["rename bo to ann", "rename spare to bo"]
+  expect basket == swapping()
+
+  basket.discard(losses)
+  expect lines(basket.pending()) == ["edit bo: role viewer -> editor"]
+  expect basket.base.list() == staff_with([]).base.list()
+  expect basket.draft.list() == [record("ann role=admin mail=a"), record("bo role=editor mail=b")]
+}
+
+test "a lost record's changes don't pass to the record that keeps its key" {
+  var basket = staff_with([:delete("bo"), :create("bo", fields("")), :set_field("bo", "role", "x")])
+  basket.discard(basket.losses([1]))
+  expect basket.pending().is_empty() and basket.draft.list() == staff_with([]).base.list()
+}
+
+test "a change outlives one that it only overwrites" {
+  var basket = staff_with([
+    :set_field("bo", "role", "editor"),
+    :set_field("bo", "role", "admin"),
+    :rename("ann", "anna"),
+    :delete("anna"),
+  ])
+
+  losses = basket.losses([3, 1])
+  expect losses.also_lost.is_empty()
+  basket.discard(losses)
+  expect lines(basket.pending()) == ["edit bo: role viewer -> admin", "delete ann"]
+}
+
+test "a change is lost if the name that it takes would only be freed after its turn" {
+  basket = staff_with([:rename("bo", "bob"), :create("bo", fields("")), :delete("bob")])
+  expect lines(basket.losses([1]).also_lost) == ["create bo"]
+}
+
+test "after a discard, a ticked change selects what it needs now" {
+  var basket = staff_with([:rename("bo", "bob"), :rename("bob", "rob"), :create("bo", fields(""))])
+  basket.tick([3])
+  expect selected_ids(basket) == [1, 3]
+  basket.discard(basket.losses([1]))
+  expect basket.pending().map(change => change.mark) == [:needed, :ticked]
+  expect lines(basket.preview().applied) == ["rename bo to rob", "create bo"]
+}
+
+test "the ids to discard may be repeated, out of order or none at all" {
+  var basket = swapping()
+  expect basket.losses([3, 1, 3]) == basket.losses([1, 3])
+  basket.discard(basket.losses([]))
   expect basket == swapping()
 }
+
+// A preview or a list of losses that has gone stale
 
 test "a preview can't be applied once the basket has moved on" {
   var basket = swapping()
@@ -325,48 +354,6 @@ test "a preview of another basket's records is refused" {
   expect other.apply(staff_with([]).preview()) fails Stale {}
 }
 
-test "discarding first lists all that would be lost, however indirectly" {
-  var basket = swapping()
-  losses = basket.losses([1])
-  expect lines(losses.chosen) == ["rename ann to spare"]
-  expect lines(losses.also_lost) == ["rename bo to ann", "rename spare to bo"]
-  expect basket == swapping()
-
-  basket.discard(losses)
-  expect lines(basket.pending()) == ["edit bo: role viewer -> editor"]
-  expect basket.base.list() == staff_with([]).base.list()
-  expect basket.draft.list() == [record("ann role=admin mail=a"), record("bo role=editor mail=b")]
-}
-
-test "a lost record's changes don't pass to the record that keeps its key" {
-  var basket = staff_with([:delete("bo"), :create("bo", fields("")), :set_field("bo", "role", "x")])
-  basket.discard(basket.losses([1]))
-  expect basket.pending().is_empty() and basket.draft.list() == staff_with([]).base.list()
-}
-
-test "a change outlives one that it only overwrites" {
-  var basket = staff_with([
-    :set_field("bo", "role", "editor"),
-    :set_field("bo", "role", "admin"),
-    :rename("ann", "anna"),
-    :delete("anna"),
-  ])
-
-  losses = basket.losses([3, 1])
-  expect losses.also_lost.is_empty()
-  basket.discard(losses)
-  expect lines(basket.pending()) == ["edit bo: role viewer -> admin", "delete ann"]
-}
-
-test "after a discard, a ticked change selects what it needs now" {
-  var basket = staff_with([:rename("bo", "bob"), :rename("bob", "rob"), :create("bo", fields(""))])
-  basket.tick([3])
-  expect selected_ids(basket) == [1, 3]
-  basket.discard(basket.losses([1]))
-  expect basket.pending().map(change => change.mark) == [:needed, :ticked]
-  expect lines(basket.preview().applied) == ["rename bo to rob", "create bo"]
-}
-
 test "a discard is refused if it would now lose something that wasn't listed" {
   var basket = staff_with([:create("cy", fields(""))])
   losses = basket.losses([1])
@@ -390,16 +377,24 @@ test "a list of losses is stale if a mark in it has changed, but not for a chang
   expect basket.pending().map(change => change.id) == [1, 3, 5] and selected_ids(basket) == [3]
 }
 
-test "the ids to discard may be repeated, out of order or none at all" {
+// Ids that aren't pending
+
+test "an id that isn't pending is refused, along with the rest of its list" {
   var basket = swapping()
-  expect basket.losses([3, 1, 3]) == basket.losses([1, 3])
-  basket.discard(basket.losses([]))
-  expect basket == swapping()
+  basket.tick([3])
+  expect basket.tick([1, 9]) fails NotPending { id: 9 }
+  expect basket.untick([3, 0]) fails NotPending { id: 0 }
+  expect basket.losses([2, 8, 9]) fails NotPending { id: 8 }
+  expect basket.prerequisites(-1) fails NotPending { id: -1 }
+  expect selected_ids(basket) == [3]
 }
 
-test "a change is lost if the name that it takes would only be freed after its turn" {
-  basket = staff_with([:rename("bo", "bob"), :create("bo", fields("")), :delete("bob")])
-  expect lines(basket.losses([1]).also_lost) == ["create bo"]
+test "an applied change is gone, and its id isn't used again" {
+  var basket = staff_with([:delete("bo")])
+  basket.tick_all()
+  basket.apply(basket.preview())
+  expect basket.add(:delete("ann")) == 2
+  expect basket.tick([1]) fails NotPending { id: 1 }
 }
 
 test "a discarded change is gone, and its id isn't used again" {

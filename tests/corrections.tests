@@ -7,6 +7,8 @@ const mail = Slot.field("mail")
 const team = Slot.field("team")
 const desk = Slot.field("desk")
 
+// What's replaced, and what's restated
+
 test "a creation's key is corrected, along with the links to its record" {
   var basket = office_with([
     :create("sce", fields("")),
@@ -38,6 +40,30 @@ test "a creation's value is corrected, and the old one was never taken" {
   expect needs_of(basket, 3).is_empty()
 }
 
+test "a link is looked up in the draft, and shown by its record's key in its own turn" {
+  var basket =
+    office_with([:create("cy", fields("team=ops")), :rename("cy", "di"), :rename("dev", "cy")])
+
+  basket.correct(1, team, "cy")
+  expect basket.pending()[0].action == :create("cy", fields("team=dev"))
+
+  basket.correct(1, team, "di")
+  expect basket.pending()[0].action == :create("cy", fields("team=cy"))
+
+  basket.correct(1, :key, "cyd")
+  expect basket.pending()[0].action == :create("cyd", fields("team=cyd"))
+  expect basket.draft.get("di") == record("di team=di")
+}
+
+test "plain text that repeats the typo is left alone" {
+  var basket = office_with([:create("sce", fields("name=sce")), :rename("sce", "sce")])
+  basket.correct(1, :key, "sec")
+  expect basket.pending()[0].action == :create("sec", fields("name=sce"))
+  expect "{basket.pending()[1]}" == "rename sec to sce"
+}
+
+// What a corrected change needs
+
 test "a corrected link no longer needs the creation of its old record" {
   var basket = office_with([:create("sec", fields("")), :set_field("bo", "team", "sec")])
   basket.tick([2])
@@ -47,6 +73,18 @@ test "a corrected link no longer needs the creation of its old record" {
   expect basket.pending().map(change => change.mark) == [:unticked, :ticked]
   expect basket.losses([1]).also_lost.is_empty()
 }
+
+test "a corrected value needs the change that frees it" {
+  var basket = office_with([:set_field("ann", "mail", "n@x"), :set_field("bo", "mail", "a@z")])
+  basket.tick([2])
+  expect needs_of(basket, 2).is_empty()
+
+  basket.correct(2, mail, "a@x")
+  expect basket.pending().map(change => change.mark) == [:needed, :ticked]
+  expect needs_of(basket, 2) == ["1: it frees the mail a@x"]
+}
+
+// What goes stale
 
 test "a rename's new key is corrected, and an earlier preview goes stale" {
   var basket = office_with([
@@ -66,33 +104,23 @@ test "a rename's new key is corrected, and an earlier preview goes stale" {
   expect lines(preview.remaining()) == ["edit bob: role (none) -> editor"]
 }
 
-test "a corrected value needs the change that frees it" {
-  var basket = office_with([:set_field("ann", "mail", "n@x"), :set_field("bo", "mail", "a@z")])
-  basket.tick([2])
-  expect needs_of(basket, 2).is_empty()
-
-  basket.correct(2, mail, "a@x")
-  expect basket.pending().map(change => change.mark) == [:needed, :ticked]
-  expect needs_of(basket, 2) == ["1: it frees the mail a@x"]
-}
-
-test "the new text is checked against the draft" {
-  var basket = office_with([
-    :rename("ops", "infra"),
-    :set_field("bo", "mail", "n@x"),
-    :set_field("bo", "team", "dev"),
-  ])
-
-  expect try_correcting(basket, 1, :key, "dev") == "another record has the key dev"
-  expect try_correcting(basket, 2, mail, "a@x") == "another record has the mail a@x"
-  expect try_correcting(basket, 3, team, "ops") == "no record has the key ops"
-
+test "a preview or a list of losses only goes stale if something in it would differ" {
+  var basket = office_with([:rename("bo", "bbo"), :set_field("ann", "mail", "n@x")])
   shown = basket.preview()
-  expect basket.correct(1, :key, "dev") fails
-  expect basket.correct(2, mail, "a@x") fails
-  expect basket.correct(3, team, "ops") fails
+  (of_rename, of_edit) = (basket.losses([1]), basket.losses([2]))
+  basket.correct(1, :key, "bob")
+  expect basket.apply(shown) fails Stale {}
+  expect basket.discard(of_rename) fails Stale {}
+
+  var other = copy basket
+  expect other.discard(of_edit) succeeds
+
+  basket.correct(1, :key, "bbo")
+  basket.correct(2, mail, "n@x")
   expect basket.apply(shown) succeeds
 }
+
+// Which texts can be corrected
 
 test "only a text that a pending change sets can be corrected" {
   var basket = office_with([
@@ -116,6 +144,26 @@ test "only a text that a pending change sets can be corrected" {
     == `change 2 doesn't set a value in the field "e mail"`
 }
 
+// Checking the new text against the draft
+
+test "the new text is checked against the draft" {
+  var basket = office_with([
+    :rename("ops", "infra"),
+    :set_field("bo", "mail", "n@x"),
+    :set_field("bo", "team", "dev"),
+  ])
+
+  expect try_correcting(basket, 1, :key, "dev") == "another record has the key dev"
+  expect try_correcting(basket, 2, mail, "a@x") == "another record has the mail a@x"
+  expect try_correcting(basket, 3, team, "ops") == "no record has the key ops"
+
+  shown = basket.preview()
+  expect basket.correct(1, :key, "dev") fails
+  expect basket.correct(2, mail, "a@x") fails
+  expect basket.correct(3, team, "ops") fails
+  expect basket.apply(shown) succeeds
+}
+
 test "the same text is checked again, and the change's other texts aren't" {
   basket = office_with([
     :create("cy", fields("mail=c@x team=dev role=x")),
@@ -131,43 +179,37 @@ test "the same text is checked again, and the change's other texts aren't" {
   expect try_correcting(basket, 4, mail, "c@x") == "accepted"
 }
 
-test "a link is looked up in the draft, and shown by its record's key in its own turn" {
-  var basket =
-    office_with([:create("cy", fields("team=ops")), :rename("cy", "di"), :rename("dev", "cy")])
-
-  basket.correct(1, team, "cy")
-  expect basket.pending()[0].action == :create("cy", fields("team=dev"))
-
-  basket.correct(1, team, "di")
-  expect basket.pending()[0].action == :create("cy", fields("team=cy"))
-
-  basket.correct(1, :key, "cyd")
-  expect basket.pending()[0].action == :create("cyd", fields("team=cyd"))
-  expect basket.draft.get("di") == record("di team=di")
+test "a fault in the draft is reported before one on the way there" {
+  basket = office_with([:set_field("bo", "desk", "ops"), :create("d1", fields("desk=d1"))])
+  expect try_correcting(basket, 1, desk, "d1") == "another record has the desk d1"
 }
 
-test "plain text that repeats the typo is left alone" {
-  var basket = office_with([:create("sce", fields("name=sce")), :rename("sce", "sce")])
-  basket.correct(1, :key, "sec")
-  expect basket.pending()[0].action == :create("sec", fields("name=sce"))
-  expect "{basket.pending()[1]}" == "rename sec to sce"
+// A link to a record that's only created later
+
+test "a link is refused if its record is only created later, even if another has that key then" {
+  basket = office_with([
+    :set_field("bo", "team", "ops"),
+    :create("sec", fields("")),
+    :delete("dev"),
+    :create("dev", fields("desk=dev")),
+  ])
+
+  expect try_correcting(basket, 1, team, "sec") == "sec is only created later, by change 2"
+  expect try_correcting(basket, 1, team, "dev") == "dev is only created later, by change 4"
 }
 
-test "a preview or a list of losses only goes stale if something in it would differ" {
-  var basket = office_with([:rename("bo", "bbo"), :set_field("ann", "mail", "n@x")])
-  shown = basket.preview()
-  (of_rename, of_edit) = (basket.losses([1]), basket.losses([2]))
-  basket.correct(1, :key, "bob")
-  expect basket.apply(shown) fails Stale {}
-  expect basket.discard(of_rename) fails Stale {}
+test "a link to a record that's created later names its creation, and not its rename" {
+  basket = office_with([
+    :create("cy", fields("team=ops")),
+    :create("sce", fields("")),
+    :rename("sce", "sec"),
+  ])
 
-  var other = copy basket
-  expect other.discard(of_edit) succeeds
-
-  basket.correct(1, :key, "bbo")
-  basket.correct(2, mail, "n@x")
-  expect basket.apply(shown) succeeds
+  expect try_correcting(basket, 1, team, "sec") == "sec is only created later, by change 2"
+  expect try_correcting(basket, 1, team, "sce") == "no record has the key sce"
 }
+
+// A name that's only freed later
 
 test "a name is refused if it's only freed after the change's turn" {
   basket = office_with([
@@ -178,6 +220,13 @@ test "a name is refused if it's only freed after the change's turn" {
 
   expect try_correcting(basket, 1, :key, "ops") == "another record has the key ops until change 2"
   expect try_correcting(basket, 1, mail, "a@x") == "another record has the mail a@x until change 3"
+}
+
+test "a name that's freed later says until when, and one that's in the draft doesn't" {
+  basket = office_with([:create("di", fields("mail=d@x")), :delete("bo")])
+  expect try_correcting(basket, 1, mail, "b@x") == "another record has the mail b@x until change 2"
+  expect try_correcting(basket, 1, :key, "bo") == "another record has the key bo until change 2"
+  expect try_correcting(basket, 1, mail, "a@x") == "another record has the mail a@x"
 }
 
 test "a name is refused if a later change takes it for a while, unless it's been given up by then" {
@@ -196,62 +245,15 @@ test "a name is refused if a later change takes it for a while, unless it's been
   expect needs_of(basket, 3) == ["2: it frees the mail a@x"]
 }
 
-test "a link is refused if its record is only created later, even if another has that key then" {
+test "a name is accepted if the two records never have it at once" {
   basket = office_with([
-    :set_field("bo", "team", "ops"),
-    :create("sec", fields("")),
-    :delete("dev"),
-    :create("dev", fields("desk=dev")),
+    :create("cy", fields("mail=c@x")),
+    :set_field("cy", "mail", "d@x"),
+    :set_field("ann", "mail", "m@x"),
+    :set_field("ann", "mail", none),
   ])
 
-  expect try_correcting(basket, 1, team, "sec") == "sec is only created later, by change 2"
-  expect try_correcting(basket, 1, team, "dev") == "dev is only created later, by change 4"
-}
-
-test "a fault in the draft is reported before one on the way there" {
-  basket = office_with([:set_field("bo", "desk", "ops"), :create("d1", fields("desk=d1"))])
-  expect try_correcting(basket, 1, desk, "d1") == "another record has the desk d1"
-}
-
-test "a unique link that clashes on the way is named as it was given, and not by its key then" {
-  basket = office_with([
-    :set_field("bo", "desk", "dev"),
-    :set_field("ann", "desk", "ops"),
-    :set_field("bo", "desk", none),
-    :rename("dev", "web"),
-  ])
-
-  expect try_correcting(basket, 2, desk, "web") == "another record has the desk web until change 3"
-}
-
-test "a link to a record that's created later names its creation, and not its rename" {
-  basket = office_with([
-    :create("cy", fields("team=ops")),
-    :create("sce", fields("")),
-    :rename("sce", "sec"),
-  ])
-
-  expect try_correcting(basket, 1, team, "sec") == "sec is only created later, by change 2"
-  expect try_correcting(basket, 1, team, "sce") == "no record has the key sce"
-}
-
-test "a name that's freed later says until when, and one that's in the draft doesn't" {
-  basket = office_with([:create("di", fields("mail=d@x")), :delete("bo")])
-  expect try_correcting(basket, 1, mail, "b@x") == "another record has the mail b@x until change 2"
-  expect try_correcting(basket, 1, :key, "bo") == "another record has the key bo until change 2"
-  expect try_correcting(basket, 1, mail, "a@x") == "another record has the mail a@x"
-}
-
-test "a unique link stays taken while its record is renamed" {
-  basket = office_with([
-    :create("cy", fields("desk=dev")),
-    :set_field("bo", "desk", "ops"),
-    :rename("ops", "infra"),
-    :set_field("bo", "desk", none),
-  ])
-
-  expect try_correcting(basket, 1, desk, "infra")
-    == "another record has the desk infra until change 4"
+  expect try_correcting(basket, 1, mail, "m@x") == "accepted"
 }
 
 test "of several clashes, the first is reported, with the change that really ends it" {
@@ -266,16 +268,30 @@ test "of several clashes, the first is reported, with the change that really end
   expect try_correcting(basket, 1, mail, "a@x") == "another record has the mail a@x until change 3"
 }
 
-test "a name is accepted if the two records never have it at once" {
+test "a unique link that clashes on the way is named as it was given, and not by its key then" {
   basket = office_with([
-    :create("cy", fields("mail=c@x")),
-    :set_field("cy", "mail", "d@x"),
-    :set_field("ann", "mail", "m@x"),
-    :set_field("ann", "mail", none),
+    :set_field("bo", "desk", "dev"),
+    :set_field("ann", "desk", "ops"),
+    :set_field("bo", "desk", none),
+    :rename("dev", "web"),
   ])
 
-  expect try_correcting(basket, 1, mail, "m@x") == "accepted"
+  expect try_correcting(basket, 2, desk, "web") == "another record has the desk web until change 3"
 }
+
+test "a unique link stays taken while its record is renamed" {
+  basket = office_with([
+    :create("cy", fields("desk=dev")),
+    :set_field("bo", "desk", "ops"),
+    :rename("ops", "infra"),
+    :set_field("bo", "desk", none),
+  ])
+
+  expect try_correcting(basket, 1, desk, "infra")
+    == "another record has the desk infra until change 4"
+}
+
+// What those two refusals hold
 
 test "a refusal gives the other change's number and not its position, and quotes the text" {
   var basket = office_with([

@@ -51,6 +51,8 @@ fn team_emptied() -> Basket {
   ])
 }
 
+// Looking up a link
+
 test "a link that names no record is refused" {
   basket = org_with([])
   expect try_adding(basket, :set_field("bo", "team", "nope")) == "no record has the key nope"
@@ -75,28 +77,7 @@ test "an unknown key is reported before a name that's taken" {
   expect started_from([record("bo team=ops"), record("bo")]) fails NameTaken { .. }
 }
 
-test "links may form a circle, whose records then can't be deleted" {
-  basket = started_from([record("ann manager=bo"), record("bo manager=ann")])
-  expect try_adding(basket, :delete("ann"))
-    == "ann is still linked to by the field manager of bo (1 link in all)"
-  expect try_adding(basket, :delete("bo"))
-    == "bo is still linked to by the field manager of ann (1 link in all)"
-}
-
-test "a deletion is refused with every other record's link, under the keys in the draft" {
-  var basket = org_with([])
-  expect basket.add(:delete("ops")) fails StillLinked {
-    key: "ops",
-    links: [Link { key: "ann", field: "team" }, Link { key: "bo", field: "team" }],
-  }
-
-  expect try_adding(basket, :delete("ann")) == "accepted"  // She's her own manager.
-
-  basket.add(:rename("bo", "al"))
-  basket.add(:rename("ops", "infra"))
-  expect try_adding(basket, :delete("infra"))
-    == "infra is still linked to by the field team of al (2 links in all)"
-}
+// A link stays with its record
 
 test "a rename changes every link to its record, as one change" {
   basket = team_renamed()
@@ -148,49 +129,13 @@ test "a record's links to itself follow it, from its creation on" {
     == [none, some(record("cy team=dev manager=cy")), some(record("di team=dev manager=di"))]
 }
 
-test "an edit or a whole creation is lost if its linked record is never created" {
-  expect lost_with(team_created(), 1) == [2, 3]
-}
-
 test "a link never passes to another record that has its key" {
   basket = key_reused()
   expect "{basket.pending()[2]}" == "edit bo: team old -> ops"
   expect lost_with(basket, 1) == [2, 3]
 }
 
-test "a deletion is lost if its record would still be linked to in its turn" {
-  var basket = team_emptied()
-  expect lost_with(basket, 1) == [4]
-  basket.add(:delete("ann"))
-  expect lost_with(basket, 1) == [4]
-}
-
-test "no two records link to the same one by a unique field, whatever it's called" {
-  basket = org_with([:rename("d1", "d2"), :create("d1", fields("desk=d1"))])
-  expect try_adding(basket, :set_field("ann", "desk", "d2")) == "another record has the desk d2"
-  expect try_adding(basket, :set_field("ann", "desk", "d1")) == "another record has the desk d1"
-  expect try_adding(basket, :set_field("ann", "team", "d2")) == "accepted"
-  expect started_from([record("a desk=b"), record("b desk=b")]) fails NameTaken {
-    name: Name { slot: :field("desk"), value: "b" },
-  }
-}
-
-test "a list of losses is stale once a link in it would be shown by another key" {
-  var basket = team_renamed()
-  losses = basket.losses([2])
-  basket.discard(basket.losses([1]))
-  expect basket.discard(losses) fails Stale {}
-}
-
-test "a preview isn't stale for a link that has come and gone" {
-  var basket = org_with([])
-  shown = basket.preview()
-  basket.add(:set_field("bo", "team", "dev"))
-  basket.add(:set_field("bo", "team", "ops"))
-  basket.tick_all()
-  basket.apply(basket.preview())
-  expect basket.apply(shown) succeeds
-}
+// A change that sets a link
 
 test "a change that sets a link needs the creation of the linked record" {
   var basket = team_created()
@@ -209,6 +154,35 @@ test "a link to a new record needs whatever that record needs" {
   expect basket.preview().records.get("bo") == record("bo team=ops desk=d1")
 }
 
+test "an edit or a whole creation is lost if its linked record is never created" {
+  expect lost_with(team_created(), 1) == [2, 3]
+}
+
+// Deleting a record that's linked to
+
+test "links may form a circle, whose records then can't be deleted" {
+  basket = started_from([record("ann manager=bo"), record("bo manager=ann")])
+  expect try_adding(basket, :delete("ann"))
+    == "ann is still linked to by the field manager of bo (1 link in all)"
+  expect try_adding(basket, :delete("bo"))
+    == "bo is still linked to by the field manager of ann (1 link in all)"
+}
+
+test "a deletion is refused with every other record's link, under the keys in the draft" {
+  var basket = org_with([])
+  expect basket.add(:delete("ops")) fails StillLinked {
+    key: "ops",
+    links: [Link { key: "ann", field: "team" }, Link { key: "bo", field: "team" }],
+  }
+
+  expect try_adding(basket, :delete("ann")) == "accepted"  // She's her own manager.
+
+  basket.add(:rename("bo", "al"))
+  basket.add(:rename("ops", "infra"))
+  expect try_adding(basket, :delete("infra"))
+    == "infra is still linked to by the field team of al (2 links in all)"
+}
+
 test "a deletion needs the changes that take away links to its record" {
   var basket = team_emptied()
   expect needs_of(basket, 4)
@@ -217,20 +191,6 @@ test "a deletion needs the changes that take away links to its record" {
   expect selected_ids(basket) == [1, 2, 4]
   basket.untick([2])
   expect selected_ids(basket).is_empty()
-}
-
-test "after a discard, a deletion needs whichever change takes the link away now" {
-  var basket = org_with([
-    :set_field("ann", "team", "dev"),
-    :set_field("ann", "team", none),
-    :delete("bo"),
-    :delete("ops"),
-  ])
-
-  expect basket.prerequisites(4).map(need => need.change.id) == [1, 3]
-  expect lost_with(basket, 1).is_empty()
-  basket.discard(basket.losses([1]))
-  expect basket.prerequisites(4).map(need => need.change.id) == [2, 3]
 }
 
 test "a link is taken away even if its holder keeps another, but not by being set again" {
@@ -257,6 +217,39 @@ test "a record's links to itself give the older reasons" {
   expect needs_of(basket, 4) == ["3: it would be overwritten"]
 }
 
+test "a deletion is lost if its record would still be linked to in its turn" {
+  var basket = team_emptied()
+  expect lost_with(basket, 1) == [4]
+  basket.add(:delete("ann"))
+  expect lost_with(basket, 1) == [4]
+}
+
+test "after a discard, a deletion needs whichever change takes the link away now" {
+  var basket = org_with([
+    :set_field("ann", "team", "dev"),
+    :set_field("ann", "team", none),
+    :delete("bo"),
+    :delete("ops"),
+  ])
+
+  expect basket.prerequisites(4).map(need => need.change.id) == [1, 3]
+  expect lost_with(basket, 1).is_empty()
+  basket.discard(basket.losses([1]))
+  expect basket.prerequisites(4).map(need => need.change.id) == [2, 3]
+}
+
+// Unique links
+
+test "no two records link to the same one by a unique field, whatever it's called" {
+  basket = org_with([:rename("d1", "d2"), :create("d1", fields("desk=d1"))])
+  expect try_adding(basket, :set_field("ann", "desk", "d2")) == "another record has the desk d2"
+  expect try_adding(basket, :set_field("ann", "desk", "d1")) == "another record has the desk d1"
+  expect try_adding(basket, :set_field("ann", "team", "d2")) == "accepted"
+  expect started_from([record("a desk=b"), record("b desk=b")]) fails NameTaken {
+    name: Name { slot: :field("desk"), value: "b" },
+  }
+}
+
 test "a unique link needs the change that frees it, and not the rename of its record" {
   rename = Action.rename("d1", "d2")
   leave = Action.set_field("bo", "desk", none)
@@ -268,4 +261,23 @@ test "a unique link needs the change that frees it, and not the rename of its re
   expect selected_ids(basket) == [freeing, 3]
   expect lines(basket.preview().applied)
     == ["edit bo: desk d1 -> (none)", "edit ann: desk (none) -> d1"]
+}
+
+// What goes stale
+
+test "a list of losses is stale once a link in it would be shown by another key" {
+  var basket = team_renamed()
+  losses = basket.losses([2])
+  basket.discard(basket.losses([1]))
+  expect basket.discard(losses) fails Stale {}
+}
+
+test "a preview isn't stale for a link that has come and gone" {
+  var basket = org_with([])
+  shown = basket.preview()
+  basket.add(:set_field("bo", "team", "dev"))
+  basket.add(:set_field("bo", "team", "ops"))
+  basket.tick_all()
+  basket.apply(basket.preview())
+  expect basket.apply(shown) succeeds
 }

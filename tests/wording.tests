@@ -1,10 +1,10 @@
 // Keys, fields and values can be any text, and what's shown of them mustn't mislead.
 
 import basket {
-  Action, Basket, Change, CreatedLater, Link, Name, NameTaken, NameTakenUntil, NoRecord, NotSet,
-  Reason, Record, StillLinked,
+  Action, Basket, Change, CreatedLater, Link, Name, NameTaken, NameTakenUntil, NoRecord, NotPending,
+  NotSet, Reason, Record, Stale, StillLinked,
 }
-import ../helpers { lines, record }
+import ../helpers { lines, record, staff_with }
 
 // Each text that's one or two of these pieces, which resemble the wording itself and its escapes.
 fn awkward_texts() -> List<Text> {
@@ -85,6 +85,43 @@ fn every_char() -> List<Char> {
   List.filled_by(0x110000, code => Char.of(u32(code))).filter_map(c => c)
 }
 
+// Plain text
+
+test "a refusal says what's wrong" {
+  expect "{NoRecord { key: "bo" }}" == "no record has the key bo"
+  expect "{NameTaken { name: Name { slot: :key, value: "bo" } }}" == "another record has the key bo"
+  expect "{Name { slot: :field("mail"), value: "a" }}" == "the mail a"
+  expect "{Name { slot: :field("key"), value: "a" }}" == "the field key a"
+  expect "{NotPending { id: 7 }}" == "change 7 isn't pending"
+  expect "{Stale {}}" == "the basket has changed since this was shown"
+}
+
+test "any other character that's safe to print is shown as it is" {
+  for c in every_char() {
+    if is_ignorable(c) or c.is_unsafe_to_print() or c == '"' { continue }
+    key = if c == '(' or c.is_space() { "\"{c}\"" } else { "{c}" }
+    expect "{change(:delete("{c}"))}" == "delete {key}"
+  }
+}
+
+// Text that resembles the wording around it
+
+test "a value can't pass for a removal, or for another change in the list" {
+  basket = staff_with([
+    :set_field("bo", "role", "(none)"),
+    :set_field("bo", "role", "viewer\ndelete ann"),
+    :set_field("bo", "role", ""),
+    :rename("bo", "bo to bob"),
+  ])
+
+  expect lines(basket.pending()) == [
+    `edit bo: role viewer -> "(none)"`,
+    `edit bo: role "(none)" -> "viewer\u{a}delete ann"`,
+    `edit bo: role "viewer\u{a}delete ann" -> ""`,
+    `rename bo to "bo to bob"`,
+  ]
+}
+
 test "changes that differ in a key, a field or a value never read alike" {
   var meanings = Map<Text, Change>()
   texts = awkward_texts()
@@ -114,6 +151,8 @@ test "refusals to delete that name different records or links never read alike" 
     }
   }
 }
+
+// Control characters and invisible ones
 
 test "no text can start a line, move the cursor or turn the line around" (a: Text, b: Text) {
   text = a + each("", "\n", "\r", "\u{1b}[2K", "\u{9b}", "\u{2028}", "\u{202e}") + b
@@ -150,13 +189,5 @@ test "no line hides a default ignorable character" {
     for line in lines_with("{before}{c}{after}") {
       expect line.contains(quoted) and not line.chars.any(is_ignorable)
     }
-  }
-}
-
-test "any other character that's safe to print is shown as it is" {
-  for c in every_char() {
-    if is_ignorable(c) or c.is_unsafe_to_print() or c == '"' { continue }
-    key = if c == '(' or c.is_space() { "\"{c}\"" } else { "{c}" }
-    expect "{change(:delete("{c}"))}" == "delete {key}"
   }
 }
