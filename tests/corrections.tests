@@ -1,7 +1,9 @@
 // Correcting a text in a pending change.
 
 import basket { Action, CreatedLater, Name, NameTakenUntil, NotSet, Slot, Stale }
-import ../helpers { fields, lines, needs_of, office_with, record, try_correcting }
+import ../helpers {
+  fields, lines, lost_with, needs_of, office_with, record, selected_ids, try_adding, try_correcting,
+}
 
 const mail = Slot.field("mail")
 const team = Slot.field("team")
@@ -84,6 +86,23 @@ test "a corrected value needs the change that frees it" {
   expect needs_of(basket, 2) == ["1: it frees the mail a@x"]
 }
 
+test "a deletion no longer needs the change that took away a link that's been corrected" {
+  var basket = office_with([
+    :create("sec", fields("")),
+    :set_field("bo", "team", "sec"),
+    :set_field("bo", "team", "dev"),
+    :delete("sec"),
+  ])
+
+  expect basket.prerequisites(4).map(need => need.change.id) == [1, 3]
+  basket.tick([4])
+  expect selected_ids(basket) == [1, 2, 3, 4]
+
+  basket.correct(2, team, "ops")
+  expect basket.prerequisites(4).map(need => need.change.id) == [1]
+  expect basket.pending().map(change => change.mark) == [:needed, :unticked, :unticked, :ticked]
+}
+
 // What goes stale
 
 test "a rename's new key is corrected, and an earlier preview goes stale" {
@@ -118,6 +137,17 @@ test "a preview or a list of losses only goes stale if something in it would dif
   basket.correct(1, :key, "bbo")
   basket.correct(2, mail, "n@x")
   expect basket.apply(shown) succeeds
+}
+
+test "a list of losses goes stale if a correction makes other changes depend on it" {
+  var basket =
+    office_with([:delete("dev"), :create("dve", fields("")), :set_field("bo", "team", "dve")])
+  losses = basket.losses([1])
+  expect losses.also_lost.is_empty()
+
+  basket.correct(2, :key, "dev")
+  expect basket.discard(losses) fails Stale {}
+  expect lost_with(basket, 1) == [2, 3]
 }
 
 // Which texts can be corrected
@@ -209,6 +239,16 @@ test "a link to a record that's created later names its creation, and not its re
   expect try_correcting(basket, 1, team, "sce") == "no record has the key sce"
 }
 
+test "a link to a record that's created later can be set once that creation has been applied" {
+  var basket = office_with([:create("cy", fields("team=ops")), :create("sec", fields(""))])
+  basket.tick([2])
+  basket.apply(basket.preview())
+  basket.correct(1, team, "sec")
+  expect needs_of(basket, 1).is_empty()
+  expect try_adding(basket, :delete("sec"))
+    == "sec is still linked to by the field team of cy (1 link in all)"
+}
+
 // A name that's only freed later
 
 test "a name is refused if it's only freed after the change's turn" {
@@ -289,6 +329,30 @@ test "a unique link stays taken while its record is renamed" {
 
   expect try_correcting(basket, 1, desk, "infra")
     == "another record has the desk infra until change 4"
+}
+
+test "a name that's freed later can be taken once that change has been applied" {
+  var basket = office_with([:create("di", fields("mail=d@x")), :delete("bo")])
+  expect try_correcting(basket, 1, mail, "b@x") == "another record has the mail b@x until change 2"
+
+  basket.tick([2])
+  basket.apply(basket.preview())
+  basket.correct(1, mail, "b@x")
+  expect needs_of(basket, 1).is_empty()
+  expect try_correcting(basket, 2, :key, "x") == "change 2 isn't pending"
+}
+
+test "a rename can be corrected to its old key once the record that took it is discarded" {
+  var basket = office_with([:rename("bo", "bob"), :create("bo", fields(""))])
+  expect try_correcting(basket, 1, :key, "bo") == "another record has the key bo"
+
+  basket.add(:delete("bo"))
+  expect try_correcting(basket, 1, :key, "bo") == "another record has the key bo until change 3"
+  expect lost_with(basket, 2) == [3]
+
+  basket.discard(basket.losses([2]))
+  basket.correct(1, :key, "bo")
+  expect lines(basket.pending()) == ["rename bo to bo"]
 }
 
 // What those two refusals hold

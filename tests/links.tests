@@ -2,7 +2,8 @@
 
 import basket { Action, Basket, Link, Name, NameTaken, NoRecord, Record, Stale, StillLinked }
 import ../helpers {
-  fields, lines, lost_with, needs_of, record, selected_ids, try_adding, with_changes,
+  fields, lines, lost_with, needs_of, office_records, office_with, record, selected_ids, try_adding,
+  with_changes,
 }
 
 fn started_from(records: [Record]) -> Basket {
@@ -168,6 +169,28 @@ test "links may form a circle, whose records then can't be deleted" {
     == "bo is still linked to by the field manager of ann (1 link in all)"
 }
 
+test "the records of a circle can be deleted once one of its links is removed" {
+  var basket = office_with([
+    :create("x", fields("")),
+    :create("y", fields("team=x")),
+    :set_field("x", "team", "y"),
+  ])
+  expect try_adding(basket, :delete("x"))
+    == "x is still linked to by the field team of y (1 link in all)"
+
+  basket = with_changes(basket, [:set_field("y", "team", none), :delete("x"), :delete("y")])
+  expect needs_of(basket, 6) == [
+    "2: it creates the record",
+    "4: it would be overwritten",
+    "5: it removes a link to the record",
+  ]
+
+  basket.tick([6])
+  expect selected_ids(basket) == [1, 2, 3, 4, 5, 6]
+  expect basket.preview().records.list() == office_with([]).base.list()
+  expect lost_with(basket, 4) == [5, 6]
+}
+
 test "a deletion is refused with every other record's link, under the keys in the draft" {
   var basket = org_with([])
   expect basket.add(:delete("ops")) fails StillLinked {
@@ -191,6 +214,20 @@ test "a deletion needs the changes that take away links to its record" {
   expect selected_ids(basket) == [1, 2, 4]
   basket.untick([2])
   expect selected_ids(basket).is_empty()
+}
+
+test "a link field that's listed twice still counts each link once" {
+  var basket = Basket.new(office_records(), ["mail", "desk"], ["team", "desk", "team"])
+  expect try_adding(basket, :delete("ops"))
+    == "ops is still linked to by the field team of ann (2 links in all)"
+
+  basket.add(:set_field("ann", "team", "dev"))
+  expect try_adding(basket, :delete("ops"))
+    == "ops is still linked to by the field team of bo (1 link in all)"
+
+  basket.add(:set_field("bo", "team", "dev"))
+  basket.add(:delete("ops"))
+  expect basket.prerequisites(3).map(need => need.change.id) == [1, 2]
 }
 
 test "a link is taken away even if its holder keeps another, but not by being set again" {
