@@ -8,7 +8,7 @@ import ./changes { Step }
 import ./corrections { Correction }
 import ./database
 import ./needs
-import ./records { NameId, RecordId }
+import ./records { StoredName, RecordId }
 import ./survival
 import ./wording { word }
 
@@ -158,9 +158,9 @@ pub fn Basket.add(edit self, action: Action) -> ignorable ChangeId
   // A change is only refused if its key or a link is unknown, if it would take another record's
   // name, or if it would delete a record that another one links to.
   claim if action is :create(_, _) {
-    fails == changes.must_refuse(old @draft, old @next_record, action)
+    fails == changes.refuses_action(old @draft, old @next_record, action)
   } else if (old @draft).id_of(action.key()) is some(found) {
-    fails == changes.must_refuse(old @draft, found, action)
+    fails == changes.refuses_action(old @draft, found, action)
   } else {
     fails NoRecord
   }
@@ -218,7 +218,7 @@ pub fn Basket.correct(edit self, id: ChangeId, slot: Slot, text: Str)
     if step.change.id == id {
       fails
         == (step.change.action.given(slot) is none
-          or (old @draft).refuses(step.record, slot, text)
+          or (old @draft).refuses_text(step.record, slot, text)
           or ((old @draft).value_for(slot, text) is some(value)
             and corrections.is_blocked(
               Correction { at, slot, value },
@@ -234,7 +234,7 @@ pub fn Basket.correct(edit self, id: ChangeId, slot: Slot, text: Str)
   claim if fails CreatedLater(refusal) {
     refusal.key == text and @draft.value_for(slot, text) is some(value) and any at, step in @steps {
       step.change.id == id
-        and not @draft.refuses(step.record, slot, text)
+        and not @draft.refuses_text(step.record, slot, text)
         and corrections.is_created_by(Correction { at, slot, value }, @steps, refusal.by)
     }
   }
@@ -245,7 +245,7 @@ pub fn Basket.correct(edit self, id: ChangeId, slot: Slot, text: Str)
       and @draft.value_for(slot, text) is some(value)
       and any at, step in @steps {
         step.change.id == id
-          and not @draft.refuses(step.record, slot, text)
+          and not @draft.refuses_text(step.record, slot, text)
           and corrections.is_taken_until(
             Correction { at, slot, value },
             @base,
@@ -260,7 +260,7 @@ pub fn Basket.correct(edit self, id: ChangeId, slot: Slot, text: Str)
     (old @draft).value_for(slot, text) is some(value) and every at, step in old @steps {
       if step.change.id == id {
         fix = Correction { at, slot, value }
-        corrections.is_made(fix, old @steps, @steps)
+        corrections.is_corrected(fix, old @steps, @steps)
           and corrections.is_only_difference(fix, old @steps, old @draft, @draft)
       }
     }
@@ -294,7 +294,7 @@ pub fn Basket.correct(edit self, id: ChangeId, slot: Slot, text: Str)
 
     // No change frees the name before it's shared, so the first that does ends the first clash.
     proof corrections.first_to_free_ends_it(fix, @base, @steps, @draft)
-    freeing = later.first_where(step => step.frees.has(NameId { slot, value }))
+    freeing = later.first_where(step => step.frees.has(StoredName { slot, value }))
       else panic("a name that's free in the draft is freed on the way there")
     fail NameTakenUntil { name: Name { slot, value: text }, until: freeing.change.id }
   }

@@ -5,7 +5,7 @@ part proofs/changes
 must only panic explicitly
 
 import ./records {
-  Fields, NameId, NameTaken, NoRecord, Record, RecordId, Records, Row, Slot, StillLinked, Value,
+  Fields, StoredName, NameTaken, NoRecord, Record, RecordId, Records, Row, Slot, StillLinked, Value,
   as_text, is_link, is_readable, is_unique, names_are_unique, read_alike, suits, text_in, value_in,
 }
 import ./wording { word, word_or_none }
@@ -53,15 +53,17 @@ internal type Operation =
   | rename(new_key: Text)
   | delete
 
-// An operation on a record. The first two fields never change, and the rest follow from them and
-// from the earlier steps: how it's stated, the unique names that it moves, and the other records
-// that it takes a link away from.
+// A pending change as the basket stores it. Its record and its id never change, and only a
+// correction replaces its operation. Apart from its mark, the rest follows from those and from the
+// earlier steps, and is worked out again whenever it's restated.
 internal data Step {
   record: RecordId,
   operation: Operation,
   change: Change,
-  takes: List<NameId>,
-  frees: List<NameId>,
+  // The unique names that its record gains, and those that it gives up.
+  takes: List<StoredName>,
+  frees: List<StoredName>,
+  // The other records that it takes a link away from.
   unlinks: List<RecordId>,
 }
 
@@ -82,8 +84,8 @@ internal fn Action.given(self, slot: Slot) -> Text? {
   }
 }
 
-// The same, for a `proved require`. If one calls ordinary code, an importer's `must not panic`
-// can't rely on it.
+// Returns the text that an action puts in a slot. It stays apart from `Action.given`, because an
+// importer's `must not panic` can't rely on a `proved require` that calls ordinary code.
 spec fn text_given(action: Action, slot: Slot) -> Text? {
   match action {
     :create(key, fields) => text_in(Record { key, fields }, slot)
@@ -103,18 +105,18 @@ internal spec fn written(operation: Operation, slot: Slot, before: Value?) -> Va
   }
 }
 
-// The same, for any record, after a step.
+// Returns what a slot of any record holds after a step, given what it held before.
 internal spec fn value_after(step: Step, record: RecordId, slot: Slot, before: Value?) -> Value? {
   if step.record == record { written(step.operation, slot, before) } else { before }
 }
 
-// The same, after a list of steps.
+// Returns what a slot holds after a list of steps, given what it held at the start.
 internal spec fn outcome(steps: [Step], record: RecordId, slot: Slot, start: Value?) -> Value? {
   last = steps.last() else return start
   value_after(last, record, slot, outcome(steps[..steps.size - 1], record, slot, start))
 }
 
-// The same, starting from some records.
+// Returns what a slot holds once these steps have been made to the base.
 internal spec fn value_at(base: Records, steps: [Step], record: RecordId, slot: Slot) -> Value? {
   outcome(steps, record, slot, base.value(record, slot))
 }
@@ -141,7 +143,12 @@ internal spec fn links_hold(base: Records, steps: [Step]) -> Bool {
   }
 }
 
-internal spec fn has_name(base: Records, steps: [Step], record: RecordId, name: NameId) -> Bool {
+internal spec fn has_name(
+  base: Records,
+  steps: [Step],
+  record: RecordId,
+  name: StoredName,
+) -> Bool {
   is_unique(base.unique_fields, name.slot)
     and value_at(base, steps, record, name.slot) == name.value
 }
@@ -166,7 +173,7 @@ internal spec fn fits(base: Records, earlier: [Step], step: Step) -> Bool {
 
   has_record(base, earlier, step)
     and links_hold(base, earlier + [step])
-    and every other: RecordId, name: NameId {
+    and every other: RecordId, name: StoredName {
       if other != step.record and has_name(base, earlier, other, name) {
         not has_name(base, earlier + [step], step.record, name)
       }
@@ -198,7 +205,7 @@ internal spec fn is_still_linked(base: Records, earlier: [Step], step: Step) -> 
 }
 
 // None of the steps at these positions frees the name.
-internal spec fn none_frees(steps: [Step], from: Int, to: Int, name: NameId) -> Bool {
+internal spec fn none_frees(steps: [Step], from: Int, to: Int, name: StoredName) -> Bool {
   every at in max(from, 0)..min(to, steps.size) { not steps[at].frees.has(name) }
 }
 
@@ -249,7 +256,7 @@ internal spec fn is_up_to_date(base: Records, earlier: [Step], step: Step) -> Bo
         takes_link_away(step, target, slot, value_at(base, earlier, step.record, slot))
       }
     })
-    and every name: NameId {
+    and every name: StoredName {
       had = has_name(base, earlier, step.record, name)
       has = has_name(base, earlier + [step], step.record, name)
       step.takes.has(name) == (has and not had) and step.frees.has(name) == (had and not has)
@@ -314,7 +321,8 @@ internal spec fn only_marks_differ(a: [Step], b: [Step]) -> Bool {
   }
 }
 
-spec fn is_made(step: Step, before: Records, after: Records) -> Bool {
+// Making the step to `before` gives `after`.
+spec fn step_leads_to(step: Step, before: Records, after: Records) -> Bool {
   every record: RecordId, slot: Slot {
     after.value(record, slot) == value_after(step, record, slot, before.value(record, slot))
   }
@@ -334,7 +342,7 @@ internal spec fn describes(step: Step, before: Records, after: Records) -> Bool 
         takes_link_away(step, target, slot, before.value(step.record, slot))
       }
     })
-    and every name: NameId {
+    and every name: StoredName {
       had = before.has_name(step.record, name)
       has = after.has_name(step.record, name)
       step.takes.has(name) == (has and not had) and step.frees.has(name) == (had and not has)
@@ -343,7 +351,7 @@ internal spec fn describes(step: Step, before: Records, after: Records) -> Bool 
 
 // The operation would give a record a name that another one has.
 internal spec fn clashes(records: Records, record: RecordId, operation: Operation) -> Bool {
-  any other: RecordId, name: NameId {
+  any other: RecordId, name: StoredName {
     other != record
       and records.has_name(other, name)
       and written(operation, name.slot, records.value(record, name.slot)) == name.value
@@ -361,14 +369,20 @@ internal spec fn finds_all(records: Records, record: RecordId, operation: Operat
     and every slot: Slot { records.finds(record, written(operation, slot, none)) }
 }
 
-internal spec fn is_refused(records: Records, record: RecordId, operation: Operation) -> Bool {
+// The records rule out an operation, judged by the ids and the values that they store.
+internal spec fn refuses_operation(
+  records: Records,
+  record: RecordId,
+  operation: Operation,
+) -> Bool {
   not finds_all(records, record, operation)
     or clashes(records, record, operation)
     or (operation is :delete and records.is_linked_to(record))
 }
 
-// The same, for an action on a record that's there, in the keys and the text that a caller sees.
-internal spec fn must_refuse(records: Records, record: RecordId, action: Action) -> Bool {
+// The records rule out an action on a record that's there, judged by the keys and the text that a
+// caller sees.
+internal spec fn refuses_action(records: Records, record: RecordId, action: Action) -> Bool {
   names_no_record(records, action)
     or takes_a_name(records, record, action)
     or (action is :delete(_) and records.is_linked_to(record))
@@ -478,7 +492,7 @@ internal fn make(
 ) -> Step fails NameTaken | StillLinked {
   proved require finds_all(records, record, operation) and is_suited(records.link_fields, operation)
 
-  claim fails == is_refused(old records, record, operation)
+  claim fails == refuses_operation(old records, record, operation)
   claim if fails { identical(records, old records) }
   claim if fails NameTaken(refusal) { records.is_in_use(refusal.name) }
   claim if fails StillLinked(refusal) {
@@ -495,7 +509,7 @@ internal fn make(
   }
 
   claim if succeeds { identical(result.operation, operation) }
-  claim if succeeds { is_made(result, old records, records) }
+  claim if succeeds { step_leads_to(result, old records, records) }
   claim if succeeds { describes(result, old records, records) }
 
   before = records.record(record)
@@ -541,7 +555,7 @@ internal fn restate(edit records: Records, step: Step) -> Step
     fails Missing | NameTaken | StillLinked {
   proved require is_suited(records.link_fields, step.operation)
 
-  claim fails == is_refused(old records, step.record, step.operation)
+  claim fails == refuses_operation(old records, step.record, step.operation)
   claim if fails StillLinked(_) {
     step.operation is :delete and records.is_linked_to(step.record)
   }
@@ -552,7 +566,7 @@ internal fn restate(edit records: Records, step: Step) -> Step
     is_same_change(result, step)
       and result.change.mark == step.change.mark
       and describes(result, old records, records)
-      and is_made(step, old records, records)
+      and step_leads_to(step, old records, records)
   } else {
     identical(records, old records)
   }

@@ -7,13 +7,13 @@ import ./changes {
   is_replaced, links_hold, value_at, written,
 }
 import ./needs
-import ./records { NameId, RecordId, Records, Slot, Value, suits }
+import ./records { StoredName, RecordId, Records, Slot, Value, suits }
 
 // The step at position `at` now puts `value` in `slot`.
 internal data Correction { at: Int, slot: Slot, value: Value }
 
 // These are the same changes to the same records, in the same order, but for that one value.
-internal spec fn is_made(fix: Correction, before: [Step], after: [Step]) -> Bool {
+internal spec fn is_corrected(fix: Correction, before: [Step], after: [Step]) -> Bool {
   after.size == before.size and every at in 0..before.size {
     after[at].change.id == before[at].change.id
       and after[at].record == before[at].record
@@ -33,10 +33,11 @@ internal spec fn is_held(fix: Correction, steps: [Step], count: Int, record: Rec
     and every later in fix.at + 1..count { not needs.writes(steps[later], record, fix.slot) }
 }
 
-// At that point it would be a link to a missing record, or a name that another record has.
+// Once `count` steps have been made, the corrected value would be a link to a missing record, or a
+// name that another record has.
 spec fn is_in_the_way(fix: Correction, base: Records, steps: [Step], count: Int) -> Bool {
   step = steps.get(fix.at) else return false
-  name = NameId { slot: fix.slot, value: fix.value }
+  name = StoredName { slot: fix.slot, value: fix.value }
   is_held(fix, steps, count, step.record)
     and ((fix.value is :link(target) and value_at(base, steps[..count], target, :key) is none)
       or any other: RecordId {
@@ -44,7 +45,7 @@ spec fn is_in_the_way(fix: Correction, base: Records, steps: [Step], count: Int)
       })
 }
 
-// That happens somewhere in the first `count` steps.
+// Something is in the way of the corrected value, somewhere in the first `count` steps.
 internal spec fn is_blocked(fix: Correction, base: Records, steps: [Step], count: Int) -> Bool {
   count > 0 and (is_blocked(fix, base, steps, count - 1) or is_in_the_way(fix, base, steps, count))
 }
@@ -65,7 +66,7 @@ spec fn is_shared_until(
   first: Int,
   end: Int,
 ) -> Bool {
-  name = NameId { slot: fix.slot, value: fix.value }
+  name = StoredName { slot: fix.slot, value: fix.value }
   0 <= fix.at < first <= end < steps.size
     and not is_blocked(fix, base, steps, first - 1)
     and is_held(fix, steps, first, steps[fix.at].record)
@@ -74,7 +75,7 @@ spec fn is_shared_until(
     and not has_name(base, steps[..end + 1], steps[end].record, name)
 }
 
-// That step is this change.
+// The corrected value would be shared with another record, and this change ends the first clash.
 internal spec fn is_taken_until(
   fix: Correction,
   base: Records,

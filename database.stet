@@ -7,7 +7,7 @@ import ./changes {
   Action, Change, Step, are_up_to_date, can_be_made, fits, is_up_to_date, key_at, text_at, value_at,
 }
 import ./records {
-  Name, NameId, Record, RecordId, Records, Slot, Value, is_link, is_unique, suits, text_in,
+  Name, StoredName, Record, RecordId, Records, Slot, Value, is_link, is_unique, suits, text_in,
 }
 
 // Returns what the record with this key has in a slot, once the changes have been made in order.

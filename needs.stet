@@ -11,7 +11,7 @@ import ./changes {
   Change, ChangeId, Mark, Step, are_up_to_date, can_be_made, fits, has_name, is_new, is_up_to_date,
   only_marks_differ, outcome, value_at,
 }
-import ./records { Name, NameId, RecordId, Records, Slot, Value, suits }
+import ./records { Name, StoredName, RecordId, Records, Slot, Value, suits }
 
 // What an earlier change does that makes a later one need it.
 pub type Reason =
@@ -36,7 +36,7 @@ Reason is Shown {
 
 pub data Prerequisite { change: Change, reason: Reason }
 
-// The rule itself, which the resources below are a faster way to follow.
+// The rule for when one step needs another. Resources are a faster way to follow it.
 internal spec fn directly_needs(later: Step, earlier: Step) -> Bool {
   overlaps = match (earlier.operation, later.operation) {
     (:create(_) | :delete, _) | (_, :create(_) | :delete) => true
@@ -131,12 +131,24 @@ internal spec fn are_unticked(after: [Step], before: [Step], ids: Set<ChangeId>)
   }
 }
 
+// Something that one step provides and a later one uses, so that the later one needs it.
 type Resource =
+  // Whether the record is there. Every step on it uses this, and its creation provides it. So does
+  // its deletion. That adds no need, since no step on a record follows its deletion, but it lets
+  // the proofs rely on a rule with no exception: any two steps that write one slot keep their
+  // order.
   | existence(RecordId)
+  // All that the record holds. Every step on it provides this. Its deletion uses it, and so needs
+  // them all. Its creation uses it too, but no step on the record comes before that.
   | contents(RecordId)
+  // The record's key or one of its fields. A rename or an edit both uses and provides the one that
+  // it writes, so it needs those that it overwrites.
   | slot(RecordId, Slot)
-  | name(NameId)
+  // A key or a unique value. The step that frees it provides it, and one that takes it uses it.
+  | name(StoredName)
+  // The record as something to link to. Its creation provides this, and setting a link uses it.
   | link_target(RecordId)
+  // The end of a link to the record. Taking one away provides this, and its deletion uses it.
   | link_removal(RecordId)
 
 // Returns the one slot that a step writes, or none if it writes the whole record.

@@ -60,17 +60,17 @@ internal type Value = text(Text) | link(RecordId)
 
 // A Record, a Name and a Link as they're stored.
 internal data Row { key: Text, fields: Map<Text, Value> }
-internal data NameId { slot: Slot, value: Value }
-data LinkId { holder: RecordId, field: Text }
+internal data StoredName { slot: Slot, value: Value }
+data StoredLink { holder: RecordId, field: Text }
 
 // For each record that others link to, where those links are.
-type Incoming = Map<RecordId, Set<LinkId>>
+type Incoming = Map<RecordId, Set<StoredLink>>
 
 pub type Records {
   internal readonly unique_fields: List<Text>,
   internal readonly link_fields: List<Text>,
   rows: Map<RecordId, Row> = Map(),
-  holders: Map<NameId, RecordId> = Map(),
+  holders: Map<StoredName, RecordId> = Map(),
   incoming: Incoming = Map(),
 }
   // No link points at a missing record. Link fields hold only links, and other slots hold none.
@@ -80,12 +80,12 @@ pub type Records {
   }
 
   // The indexes say exactly who holds each name, and who else links to each record.
-  claim every id: RecordId, name: NameId {
+  claim every id: RecordId, name: StoredName {
     (@holders.get(name) == id) == holds(@unique_fields, @rows.get(id), name)
   }
 
-  claim every target: RecordId, link: LinkId {
-    is_listed(@incoming, target, link)
+  claim every target: RecordId, link: StoredLink {
+    lists_link(@incoming, target, link)
       == (link.holder != target and links_by(@rows.get(link.holder), link.field, target))
   }
 
@@ -98,7 +98,7 @@ internal spec fn value_in(row: Row?, slot: Slot) -> Value? {
   }
 }
 
-// The same, for a record as a caller sees it.
+// Returns the text in a slot of a record as a caller sees it, or none if there's no record.
 internal spec fn text_in(record: Record?, slot: Slot) -> Text? {
   held = try record
   match slot {
@@ -138,7 +138,7 @@ internal spec fn Records.text_by_key(self, key: Text, slot: Slot) -> Text? {
 
   // A proof's text may be longer than any that a record can hold.
   if key.size > Size.max_items() { return none }
-  @text(try @holders.get(NameId { slot: :key, value: :text(key) }), slot)
+  @text(try @holders.get(StoredName { slot: :key, value: :text(key) }), slot)
 }
 
 // The record is the one with this id, as a caller should see it.
@@ -146,7 +146,7 @@ internal spec fn Records.shows(self, id: RecordId, record: Record?) -> Bool {
   every slot: Slot { text_in(record, slot) == @text(id, slot) }
 }
 
-internal spec fn Records.has_name(self, id: RecordId, name: NameId) -> Bool {
+internal spec fn Records.has_name(self, id: RecordId, name: StoredName) -> Bool {
   holds(@unique_fields, @rows.get(id), name)
 }
 
@@ -204,12 +204,12 @@ internal spec fn Records.are_links_to(self, links: [Link], target: RecordId) -> 
 
 // The row has a name that a record other than this one holds.
 spec fn Records.would_clash(self, id: RecordId, row: Row) -> Bool {
-  any other: RecordId, name: NameId {
+  any other: RecordId, name: StoredName {
     other != id and holds(@unique_fields, row, name) and @has_name(other, name)
   }
 }
 
-spec fn holds(unique_fields: [Text], row: Row?, name: NameId) -> Bool {
+spec fn holds(unique_fields: [Text], row: Row?, name: StoredName) -> Bool {
   is_unique(unique_fields, name.slot) and value_in(row, name.slot) == name.value
 }
 
@@ -217,7 +217,8 @@ spec fn links_by(row: Row?, field: Text, target: RecordId) -> Bool {
   value_in(row, :field(field)) == Value.link(target)
 }
 
-spec fn is_listed(incoming: Incoming, target: RecordId, link: LinkId) -> Bool {
+// The index has this link among those to the target.
+spec fn lists_link(incoming: Incoming, target: RecordId, link: StoredLink) -> Bool {
   incoming.get(target) is some(links) and links.has(link)
 }
 
@@ -249,7 +250,7 @@ pub proof fn names_are_unique(all: Records, a: RecordId, b: RecordId, slot: Slot
 
   claim all.value(a, slot) != all.value(b, slot) and all.text(a, slot) != all.text(b, slot)
 
-  if all.value(a, slot) is some(value) { prove all.holders.get(NameId { slot, value }) == a }
+  if all.value(a, slot) is some(value) { prove all.holders.get(StoredName { slot, value }) == a }
   read_alike(all, slot, all.value(a, slot), all.value(b, slot))
 }
 
@@ -355,7 +356,7 @@ pub fn Records.list(self) -> List<Record> {
 internal fn Records.id_of(self, key: Str) -> RecordId? {
   claim every id: RecordId { (result == id) == (@key(id) == key) }
 
-  @holders.get(NameId { slot: :key, value: :text(key) })
+  @holders.get(StoredName { slot: :key, value: :text(key) })
 }
 
 internal fn Records.has(self, id: RecordId) -> Bool {
@@ -429,9 +430,9 @@ internal spec fn Records.value_for(self, slot: Slot, text: Text) -> Value? {
   if is_link(@link_fields, slot) { :link(try @id_of(text)) } else { :text(text) }
 }
 
-// In the keys and the text that a caller sees, it's a link that names no record, or a name that a
-// record other than this one has.
-internal spec fn Records.refuses(self, id: RecordId, slot: Slot, text: Text) -> Bool {
+// The records rule out a text for one slot of this record, since it's a link that names no record,
+// or a name that another record has.
+internal spec fn Records.refuses_text(self, id: RecordId, slot: Slot, text: Text) -> Bool {
   (is_link(@link_fields, slot) and @id_of(text) is none)
     or (is_unique(@unique_fields, slot)
       and any other: RecordId { other != id and @text(other, slot) == text })
@@ -441,7 +442,7 @@ internal spec fn Records.refuses(self, id: RecordId, slot: Slot, text: Text) -> 
 // record, or a name that another record has.
 internal fn Records.admit(self, id: RecordId, slot: Slot, text: Str) -> Value
     fails NoRecord | NameTaken {
-  claim fails == @refuses(id, slot, text)
+  claim fails == @refuses_text(id, slot, text)
   claim if fails NoRecord(refusal) { refusal.key == text and @id_of(text) is none }
   claim if fails NameTaken(refusal) {
     refusal.name.slot == slot and refusal.name.value == text and @is_in_use(refusal.name)
@@ -453,13 +454,13 @@ internal fn Records.admit(self, id: RecordId, slot: Slot, text: Str) -> Value
 
   claim if succeeds {
     every other: RecordId {
-      other == id or not @has_name(other, NameId { slot, value: result })
+      other == id or not @has_name(other, StoredName { slot, value: result })
     }
   }
 
   value: Value = if slot is :field(field) { @resolve_field(field, text) } else { :text(text) }
-  if @holders.get(NameId { slot, value }) is some(holder) and holder != id {
-    prove holds(@unique_fields, @rows.get(holder), NameId { slot, value })
+  if @holders.get(StoredName { slot, value }) is some(holder) and holder != id {
+    prove holds(@unique_fields, @rows.get(holder), StoredName { slot, value })
     fail NameTaken { name: Name { slot, value: text } }
   }
 
@@ -494,13 +495,15 @@ internal fn Records.resolve(self, id: RecordId, key: Str, fields: Fields) -> Row
 }
 
 // Returns the unique names that a record holds.
-internal fn Records.names(self, row: Row?) -> List<NameId> {
-  claim every name: NameId { result.has(name) == holds(@unique_fields, row, name) }
+internal fn Records.names(self, row: Row?) -> List<StoredName> {
+  claim every name: StoredName { result.has(name) == holds(@unique_fields, row, name) }
 
   held = row else return []
-  var names: List<NameId> = [NameId { slot: :key, value: :text(held.key) }]
+  var names: List<StoredName> = [StoredName { slot: :key, value: :text(held.key) }]
   for field in @unique_fields {
-    if held.fields.get(field) is some(value) { names.push(NameId { slot: :field(field), value }) }
+    if held.fields.get(field) is some(value) {
+      names.push(StoredName { slot: :field(field), value })
+    }
   }
 
   names
@@ -607,7 +610,7 @@ fn Records.links_to(self, target: RecordId) -> List<Link> {
 
   prove every holder: RecordId, slot: Slot {
     if holder != target and @value(holder, slot) == Value.link(target) {
-      slot is :field(field) and is_listed(@incoming, target, LinkId { holder, field })
+      slot is :field(field) and lists_link(@incoming, target, StoredLink { holder, field })
     }
   }
 
@@ -615,7 +618,7 @@ fn Records.links_to(self, target: RecordId) -> List<Link> {
   prove every link in incoming.keys() {
     link.holder != target and @value(link.holder, :field(link.field)) == Value.link(target)
   } by {
-    prove is_listed(@incoming, target, link)
+    prove lists_link(@incoming, target, link)
   }
 
   var links = incoming.keys().map(link => Link { key: @rows[link.holder].key, field: link.field })
@@ -632,8 +635,13 @@ fn Records.links_to(self, target: RecordId) -> List<Link> {
 }
 
 // Frees the names that a record held, and gives it the ones that it wants.
-fn hand_over(edit holders: Map<NameId, RecordId>, id: RecordId, held: [NameId], wanted: [NameId]) {
-  claim every name: NameId {
+fn hand_over(
+  edit holders: Map<StoredName, RecordId>,
+  id: RecordId,
+  held: [StoredName],
+  wanted: [StoredName],
+) {
+  claim every name: StoredName {
     holders.get(name)
       == if wanted.has(name) {
         some(id)
@@ -650,9 +658,9 @@ fn hand_over(edit holders: Map<NameId, RecordId>, id: RecordId, held: [NameId], 
 
 // Adds a record's links to the index, except for those to itself.
 fn list_links(edit incoming: Incoming, holder: RecordId, row: Row, link_fields: [Text]) {
-  claim every target: RecordId, link: LinkId {
-    is_listed(incoming, target, link)
-      == (is_listed(old incoming, target, link)
+  claim every target: RecordId, link: StoredLink {
+    lists_link(incoming, target, link)
+      == (lists_link(old incoming, target, link)
         or (link.holder == holder
           and holder != target
           and link_fields.has(link.field)
@@ -661,16 +669,16 @@ fn list_links(edit incoming: Incoming, holder: RecordId, row: Row, link_fields: 
 
   for field in link_fields {
     if row.fields.get(field) is some(:link(target)) and target != holder {
-      incoming.get_or_insert(target, Set()).add(LinkId { holder, field })
+      incoming.get_or_insert(target, Set()).add(StoredLink { holder, field })
     }
   }
 }
 
 // Takes a record's links out of the index.
 fn unlist_links(edit incoming: Incoming, holder: RecordId, row: Row, link_fields: [Text]) {
-  claim every target: RecordId, link: LinkId {
-    is_listed(incoming, target, link)
-      == (is_listed(old incoming, target, link)
+  claim every target: RecordId, link: StoredLink {
+    lists_link(incoming, target, link)
+      == (lists_link(old incoming, target, link)
         and not (link.holder == holder
           and link_fields.has(link.field)
           and links_by(row, link.field, target)))
@@ -679,7 +687,7 @@ fn unlist_links(edit incoming: Incoming, holder: RecordId, row: Row, link_fields
   for field in link_fields {
     some(:link(target)) = row.fields.get(field) else continue
     edit links = incoming.get(target) else continue
-    links.swap_remove(LinkId { holder, field })
+    links.swap_remove(StoredLink { holder, field })
 
     // An empty entry would make the same records compare as different, and a preview as stale.
     if links.is_empty() { incoming.swap_remove(target) }

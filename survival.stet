@@ -27,14 +27,14 @@ internal spec fn chosen(steps: [Step], ids: Set<ChangeId>) -> [Change] {
   steps.filter(step => ids.has(step.change.id)).map(step => step.change)
 }
 
-spec fn is_listed(list: [Change], id: ChangeId) -> Bool {
+spec fn lists_change(list: [Change], id: ChangeId) -> Bool {
   any change in list { change.id == id }
 }
 
 // Each listed change needs one of these, directly or not.
 internal spec fn all_rest_on(list: [Change], steps: [Step], ids: Set<ChangeId>) -> Bool {
   every at, step in steps {
-    if is_listed(list, step.change.id) { needs.rests_on(steps, at, ids) }
+    if lists_change(list, step.change.id) { needs.rests_on(steps, at, ids) }
   }
 }
 

@@ -11,7 +11,7 @@ internal fn word(text: Str) -> Text {
   if is_word { text } else { quoted(text) }
 }
 
-// The same for a value that may be missing.
+// Returns a value as `word` writes it, or (none) if it's missing.
 internal fn word_or_none(value: Str?) -> Text {
   if value is some(text) { word(text) } else { "(none)" }
 }

@@ -92,7 +92,7 @@ internal proof fn refused_unless_it_fits(
   require leads_to(base, earlier, records) and is_suited(base.link_fields, step.operation)
   require if step.operation is :create(_) { is_new(base, earlier, step.record) }
 
-  claim is_refused(records, step.record, step.operation) == not fits(base, earlier, step)
+  claim refuses_operation(records, step.record, step.operation) == not fits(base, earlier, step)
 
   spec steps = earlier + [step]
   if finds_all(records, step.record, step.operation)
@@ -182,10 +182,10 @@ internal proof fn refused_as_shown(
     spec value = records.value(other, slot) else Value.text("")
     if action is :create(key, _) and action.given(slot) == key and value is :link(target) {
       // A creation that links to a key that's in use already clashes on that key.
-      prove records.has_name(target, NameId { slot: :key, value: :text(key) })
+      prove records.has_name(target, StoredName { slot: :key, value: :text(key) })
     } else {
       read_alike(records, slot, value, written(operation, slot, none))
-      prove records.has_name(other, NameId { slot, value })
+      prove records.has_name(other, StoredName { slot, value })
     }
   }
 }
@@ -193,7 +193,7 @@ internal proof fn refused_as_shown(
 // A new change is stated just as it was given.
 internal proof fn stated_as_given(before: Records, after: Records, action: Action, step: Step) {
   require is_resolved(before, step.record, action, step.operation)
-  require describes(step, before, after) and is_made(step, before, after)
+  require describes(step, before, after) and step_leads_to(step, before, after)
   require if action is :create(_, _) {
     before.key(step.record) is none
   } else {
@@ -224,7 +224,7 @@ internal proof fn stated_as_given(before: Records, after: Records, action: Actio
 }
 
 internal spec fn has_no_clash(base: Records, steps: [Step]) -> Bool {
-  every a: RecordId, b: RecordId, name: NameId {
+  every a: RecordId, b: RecordId, name: StoredName {
     if a != b and has_name(base, steps, a, name) { not has_name(base, steps, b, name) }
   }
 }
@@ -250,7 +250,7 @@ internal proof fn fits_if_sound(base: Records, earlier: [Step], step: Step) {
   names_stay_unique(base, earlier)
 
   // The step leaves the other records' names alone, so any clash is with its own record.
-  prove every other: RecordId, name: NameId {
+  prove every other: RecordId, name: StoredName {
     if other != step.record {
       has_name(base, earlier + [step], other, name) == has_name(base, earlier, other, name)
     }
@@ -329,7 +329,7 @@ internal proof fn created_in_between(base: Records, steps: [Step], count: Int) {
 }
 
 // A step frees a name just if some record loses it there, and that can only be the step's own.
-internal proof fn frees_what_is_lost(base: Records, steps: [Step], at: Int, name: NameId) {
+internal proof fn frees_what_is_lost(base: Records, steps: [Step], at: Int, name: StoredName) {
   require are_up_to_date(base, steps) and 0 <= at < steps.size
 
   claim steps[at].frees.has(name)
@@ -344,7 +344,13 @@ internal proof fn frees_what_is_lost(base: Records, steps: [Step], at: Int, name
   if at < steps.size - 1 { frees_what_is_lost(base, steps[..steps.size - 1], at, name) }
 }
 
-internal proof fn kept_until_freed(base: Records, steps: [Step], from: Int, to: Int, name: NameId) {
+internal proof fn kept_until_freed(
+  base: Records,
+  steps: [Step],
+  from: Int,
+  to: Int,
+  name: StoredName,
+) {
   require are_up_to_date(base, steps) and 0 <= from <= to <= steps.size
   require none_frees(steps, from, to, name)
 

@@ -16,7 +16,9 @@ proof fn one_value_differs(
   after: [Step],
   count: Int,
 ) {
-  require is_made(fix, before, after) and is_apt(fix, base, before) and 0 <= count <= before.size
+  require is_corrected(fix, before, after)
+    and is_apt(fix, base, before)
+    and 0 <= count <= before.size
 
   claim every record: RecordId, slot: Slot {
     if slot == fix.slot and is_held(fix, before, count, record) {
@@ -37,7 +39,9 @@ proof fn sound_unless_in_the_way(
   after: [Step],
   count: Int,
 ) {
-  require is_made(fix, before, after) and is_apt(fix, base, before) and 0 <= count <= before.size
+  require is_corrected(fix, before, after)
+    and is_apt(fix, base, before)
+    and 0 <= count <= before.size
   require can_be_made(base, before[..count])
 
   claim (links_hold(base, after[..count]) and has_no_clash(base, after[..count]))
@@ -55,7 +59,9 @@ proof fn made_unless_blocked(
   after: [Step],
   count: Int,
 ) {
-  require is_made(fix, before, after) and is_apt(fix, base, before) and 0 <= count <= before.size
+  require is_corrected(fix, before, after)
+    and is_apt(fix, base, before)
+    and 0 <= count <= before.size
   require can_be_made(base, before[..count])
 
   claim can_be_made(base, after[..count]) == not is_blocked(fix, base, before, count)
@@ -75,7 +81,9 @@ proof fn made_unless_blocked(
 
 // A link's new record is in the draft, so no step deletes it.
 proof fn deletion_is_clear(fix: Correction, base: Records, before: [Step], after: [Step], at: Int) {
-  require is_made(fix, before, after) and is_apt(fix, base, before) and can_be_made(base, before)
+  require is_corrected(fix, before, after)
+    and is_apt(fix, base, before)
+    and can_be_made(base, before)
   require if fix.value is :link(target) { value_at(base, before, target, :key) is not none }
   require 0 <= at < before.size
 
@@ -89,7 +97,9 @@ proof fn deletion_is_clear(fix: Correction, base: Records, before: [Step], after
 
 // All that `correct` needs to know before it replays the steps.
 internal proof fn can_be_tried(fix: Correction, base: Records, before: [Step], after: [Step]) {
-  require is_made(fix, before, after) and is_apt(fix, base, before) and can_be_made(base, before)
+  require is_corrected(fix, before, after)
+    and is_apt(fix, base, before)
+    and can_be_made(base, before)
   require if fix.value is :link(target) { value_at(base, before, target, :key) is not none }
 
   claim changes.are_well_formed(base, after)
@@ -114,7 +124,7 @@ internal proof fn draft_follows(
   old_draft: Records,
   draft: Records,
 ) {
-  require is_made(fix, before, after) and is_apt(fix, base, before)
+  require is_corrected(fix, before, after) and is_apt(fix, base, before)
   require changes.leads_to(base, before, old_draft) and changes.leads_to(base, after, draft)
 
   claim is_only_difference(fix, before, old_draft, draft)
@@ -122,7 +132,7 @@ internal proof fn draft_follows(
   one_value_differs(fix, base, before, after, before.size)
 }
 
-spec fn name_of(fix: Correction) -> NameId { NameId { slot: fix.slot, value: fix.value } }
+spec fn name_of(fix: Correction) -> StoredName { StoredName { slot: fix.slot, value: fix.value } }
 
 // While the record holds its new value and nothing is in the way, nobody else has it to free.
 proof fn not_freed_while_clear(fix: Correction, base: Records, steps: [Step], count: Int) {

@@ -42,7 +42,7 @@ proof fn keys_are_unique(base: Records, steps: [Step], a: RecordId, b: RecordId)
       a == b
     }
   } by {
-    prove changes.has_name(base, steps, a, NameId { slot: :key, value })
+    prove changes.has_name(base, steps, a, StoredName { slot: :key, value })
   }
 }
 
@@ -196,7 +196,7 @@ proof fn no_index_breaks(base: Records, steps: [Step]) {
         keys_are_unique(base, steps, one, other)
       }
 
-      prove changes.has_name(base, steps, a, NameId { slot: name.slot, value })
+      prove changes.has_name(base, steps, a, StoredName { slot: name.slot, value })
     }
   }
 }

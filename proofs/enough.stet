@@ -52,7 +52,7 @@ internal spec fn differs_by(base: Records, steps: [Step], made: [Step], left_out
   }
 
   // A name is only still in use if a step that frees it was left out.
-  names = every record: RecordId, name: NameId {
+  names = every record: RecordId, name: StoredName {
     if has_name(base, made, record, name) and not has_name(base, steps, record, name) {
       any step in left_out { step.frees.has(name) }
     }
@@ -162,7 +162,7 @@ internal proof fn prerequisites_are_enough(
 
   breaks_no_link(base, steps, made, left_out, step)
   changes.names_stay_unique(base, made)
-  prove every other: RecordId, name: NameId {
+  prove every other: RecordId, name: StoredName {
     if other != step.record and has_name(base, made, other, name) {
       not has_name(base, made + [step], step.record, name)
     }
@@ -278,7 +278,7 @@ internal proof fn remainder_can_be_made(
     prove identical(unselected(front), unselected(earlier) + [step])
     finds_its_record(base, applied, earlier, step, back)
     sound_partway(base, applied, front, back)
-    prove every other: RecordId, name: NameId {
+    prove every other: RecordId, name: StoredName {
       if other != step.record and has_name(applied, unselected(earlier), other, name) {
         not has_name(applied, unselected(earlier) + [step], step.record, name)
       }

@@ -10,7 +10,7 @@ internal proof fn read_alike(all: Records, slot: Slot, a: Value?, b: Value?) {
   claim (all.reading(a) == all.reading(b)) == (a == b)
 
   if a is some(:link(target)) and all.key(target) is some(key) {
-    prove all.holders.get(NameId { slot: :key, value: :text(key) }) == target
+    prove all.holders.get(StoredName { slot: :key, value: :text(key) }) == target
   }
 }
 

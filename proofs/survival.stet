@@ -65,7 +65,7 @@ proof fn where_each_id_goes(
 
   claim is_pending(kept(base, steps, ids, count), id)
     == any at in 0..count { steps[at].change.id == id and survives(base, steps, ids, at) }
-  claim is_listed(lost(base, steps, ids, count), id) == any at in 0..count {
+  claim lists_change(lost(base, steps, ids, count), id) == any at in 0..count {
     steps[at].change.id == id and not ids.has(id) and not survives(base, steps, ids, at)
   }
 
@@ -88,14 +88,14 @@ internal proof fn does_no_harm(base: Records, steps: [Step], ids: Set<ChangeId>,
   }
 
   prove every at in 0..steps.size {
-    if is_listed(also_lost, steps[at].change.id) { not survives(base, steps, ids, at) }
+    if lists_change(also_lost, steps[at].change.id) { not survives(base, steps, ids, at) }
   } by {
     where_each_id_goes(base, steps, ids, steps.size, steps[at].change.id)
   }
 
   prove every id: ChangeId {
     if is_pending(kept(base, steps, ids, steps.size), id) {
-      not ids.has(id) and not is_listed(also_lost, id)
+      not ids.has(id) and not lists_change(also_lost, id)
     }
   } by {
     where_each_id_goes(base, steps, ids, steps.size, id)
@@ -109,7 +109,7 @@ internal proof fn listed_again(
   ids: Set<ChangeId>,
   again: Set<ChangeId>,
 ) {
-  require every id: ChangeId { again.has(id) == is_listed(chosen(steps, ids), id) }
+  require every id: ChangeId { again.has(id) == lists_change(chosen(steps, ids), id) }
 
   claim identical(chosen(steps, again), chosen(steps, ids))
   claim identical(lost(base, steps, again, steps.size), lost(base, steps, ids, steps.size))

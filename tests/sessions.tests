@@ -128,7 +128,7 @@ fn actions_on(keys: [Text]) -> List<Action> {
   actions
 }
 
-// The same for links, of which `desk` is unique.
+// Every action that involves links among a few keys. The link field `desk` is unique.
 fn link_actions_on(keys: [Text]) -> List<Action> {
   var actions = List<Action>()
   for key in keys {
