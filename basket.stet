@@ -8,7 +8,7 @@ import ./changes { Step }
 import ./corrections { Correction }
 import ./database
 import ./needs
-import ./records { StoredName, RecordId }
+import ./records { RecordId }
 import ./survival
 import ./wording { word }
 
@@ -208,62 +208,37 @@ pub fn Basket.add(edit self, action: Action) -> ignorable ChangeId
 // the later ones are restated. A refusal leaves the basket as it was.
 pub fn Basket.correct(edit self, id: ChangeId, slot: Slot, text: Str)
     fails NotPending | NotSet | NoRecord | NameTaken | CreatedLater | NameTakenUntil {
+  spec asked = corrections.asked_for(old @steps, old @draft, id, slot, text)
+
   claim never panics
   claim if fails { identical(self, old self) }
   claim (fails NotPending) == not changes.is_pending(old @steps, id)
 
-  // It's refused just if the change doesn't set that text, if the draft rules the new one out, or
-  // if that would break a link or share a name on the way to the draft.
-  claim every at, step in old @steps {
-    if step.change.id == id {
-      fails
-        == (step.change.action.given(slot) is none
-          or (old @draft).refuses_text(step.record, slot, text)
-          or ((old @draft).value_for(slot, text) is some(value)
-            and corrections.is_blocked(
-              Correction { at, slot, value },
-              @base,
-              old @steps,
-              (old @steps).size,
-            )))
-    }
+  // A correction that suits the draft is refused just if something is in its way.
+  claim if asked is some(fix) {
+    fails == corrections.is_blocked(fix, @base, old @steps, (old @steps).size)
+  } else {
+    fails
   }
 
-  // A text that only suits the draft is repeated as it was given, with the change that's in its
-  // way.
+  // Such a refusal repeats the text as it was given, and gives the change that's in the way.
   claim if fails CreatedLater(refusal) {
-    refusal.key == text and @draft.value_for(slot, text) is some(value) and any at, step in @steps {
-      step.change.id == id
-        and not @draft.refuses_text(step.record, slot, text)
-        and corrections.is_created_by(Correction { at, slot, value }, @steps, refusal.by)
-    }
+    refusal.key == text
+      and asked is some(fix)
+      and corrections.is_created_by(fix, @steps, refusal.by)
   }
 
   claim if fails NameTakenUntil(refusal) {
-    refusal.name.slot == slot
-      and refusal.name.value == text
-      and @draft.value_for(slot, text) is some(value)
-      and any at, step in @steps {
-        step.change.id == id
-          and not @draft.refuses_text(step.record, slot, text)
-          and corrections.is_taken_until(
-            Correction { at, slot, value },
-            @base,
-            @steps,
-            refusal.until,
-          )
-      }
+    refusal.name == Name { slot, value: text }
+      and asked is some(fix)
+      and corrections.is_taken_until(fix, @base, @steps, refusal.until)
   }
 
   // Nothing but that text is replaced, in the changes or in the draft, and the ticks are kept.
   claim if succeeds {
-    (old @draft).value_for(slot, text) is some(value) and every at, step in old @steps {
-      if step.change.id == id {
-        fix = Correction { at, slot, value }
-        corrections.is_corrected(fix, old @steps, @steps)
-          and corrections.is_only_difference(fix, old @steps, old @draft, @draft)
-      }
-    }
+    asked is some(fix)
+      and corrections.is_corrected(fix, old @steps, @steps)
+      and corrections.is_only_difference(fix, old @steps, old @draft, @draft)
   }
 
   claim @steps.size == (old @steps).size and every at, step in old @steps {
@@ -272,40 +247,16 @@ pub fn Basket.correct(edit self, id: ChangeId, slot: Slot, text: Str)
 
   at = @steps.find_where(step => step.change.id == id) else fail NotPending { id }
   if @steps[at].change.action.given(slot) is none { fail NotSet { id, slot } }
+  fix = Correction { at, slot, value: @draft.admit(@steps[at].record, slot, text) }
   proof changes.sets_what_it_gives(@base, @steps, at, slot)
-  value = @draft.admit(@steps[at].record, slot, text)
 
-  // What suits the draft may not suit the way there: the linked record may only be created later,
-  // or another record may have the name for a while.
-  var steps = copy @steps
-  steps[at].operation = changes.corrected(@steps[at].operation, slot, value)
-  spec fix = Correction { at, slot, value }
-  proof corrections.can_be_tried(fix, @base, @steps, steps)
-  replayed = changes.try_replay(@base, steps) catch e {
-    if e is StillLinked(_) {
-      panic("no pending change deletes a record that's in the draft")
-    }
-
-    later = @steps[at + 1..]
-    if value is :link(target)
-        and later.first_where(step => step.creates(target)) is some(creation) {
-      fail CreatedLater { key: text, by: creation.change.id }
-    }
-
-    // No change frees the name before it's shared, so the first that does ends the first clash.
-    proof corrections.first_to_free_ends_it(fix, @base, @steps, @draft)
-    freeing = later.first_where(step => step.frees.has(StoredName { slot, value }))
-      else panic("a name that's free in the draft is freed on the way there")
-    fail NameTakenUntil { name: Name { slot, value: text }, until: freeing.change.id }
+  // What suits the draft may not suit the way there.
+  if fix.created_later_by(@base, @steps) is some(by) { fail CreatedLater { key: text, by } }
+  if fix.taken_until(@base, @steps) is some(until) {
+    fail NameTakenUntil { name: Name { slot, value: text }, until }
   }
 
-  proof corrections.draft_follows(fix, @base, @steps, steps, @draft, replayed.records)
-  proof changes.same_outcome(replayed.steps, steps)
-  spec restated = replayed.steps
-  @draft = replayed.records
-  @steps = replayed.steps
-  needs.mark_needed(edit @steps)
-  proof changes.marks_dont_matter(@base, @steps, restated)
+  fix.make(@base, edit @steps, edit @draft)
 }
 
 // Returns the pending changes, oldest first. Making them to the base in that order gives the draft.

@@ -86,7 +86,7 @@ internal fn Action.given(self, slot: Slot) -> Text? {
 
 // Returns the text that an action puts in a slot. It stays apart from `Action.given`, because an
 // importer's `must not panic` can't rely on a `proved require` that calls ordinary code.
-spec fn text_given(action: Action, slot: Slot) -> Text? {
+internal spec fn text_given(action: Action, slot: Slot) -> Text? {
   match action {
     :create(key, fields) => text_in(Record { key, fields }, slot)
     :set_field(_, field, value) if slot == :field(field) => value
@@ -186,27 +186,14 @@ internal spec fn can_be_made(base: Records, steps: [Step]) -> Bool {
   can_be_made(base, earlier) and fits(base, earlier, last)
 }
 
-// What's true of a step whether or not it fits: it writes links just in link fields, and doesn't
-// create a record that has been there before.
-internal spec fn is_well_formed(base: Records, earlier: [Step], step: Step) -> Bool {
-  is_suited(base.link_fields, step.operation)
-    and if step.operation is :create(_) { is_new(base, earlier, step.record) }
-}
-
-internal spec fn are_well_formed(base: Records, steps: [Step]) -> Bool {
-  every at, step in steps { is_well_formed(base, steps[..at], step) }
-}
-
-// The step would delete a record that another one links to.
-internal spec fn is_still_linked(base: Records, earlier: [Step], step: Step) -> Bool {
-  step.operation is :delete and any holder: RecordId, slot: Slot {
-    holder != step.record and value_at(base, earlier, holder, slot) == Value.link(step.record)
-  }
-}
-
 // None of the steps at these positions frees the name.
 internal spec fn none_frees(steps: [Step], from: Int, to: Int, name: StoredName) -> Bool {
   every at in max(from, 0)..min(to, steps.size) { not steps[at].frees.has(name) }
+}
+
+// None of the steps at these positions takes the name.
+internal spec fn none_takes(steps: [Step], from: Int, to: Int, name: StoredName) -> Bool {
+  every at in max(from, 0)..min(to, steps.size) { not steps[at].takes.has(name) }
 }
 
 // Of the changes to a step's record, none comes before its creation or after its deletion.
@@ -581,7 +568,7 @@ internal fn restate(edit records: Records, step: Step) -> Step
   restated
 }
 
-internal fn Step.creates(self, record: RecordId) -> Bool {
+internal spec fn Step.creates(self, record: RecordId) -> Bool {
   @record == record and @operation is :create(_)
 }
 
@@ -629,45 +616,18 @@ internal fn replay(base: Records, steps: [Step]) -> Replayed {
   claim every at, step in result.steps { step.change.mark == steps[at].change.mark }
   claim can_be_made(base, result.steps) and are_up_to_date(base, result.steps)
 
-  proof all_are_well_formed(base, steps)
-  try_replay(base, steps) catch _ {
-    panic("a change can be made once its prerequisites have been")
-  }
-}
-
-// Restates each step in turn. Fails for the first one that can't be made.
-internal fn try_replay(base: Records, steps: [Step]) -> Replayed
-    fails Missing | NameTaken | StillLinked {
-  proved require are_well_formed(base, steps)
-
-  claim never panics
-  claim fails == not can_be_made(base, steps)
-  claim if fails StillLinked(_) {
-    any at, step in steps { is_still_linked(base, steps[..at], step) }
-  }
-
-  claim if succeeds {
-    are_same_changes(result.steps, steps)
-      and leads_to(base, steps, result.records)
-      and can_be_made(base, result.steps)
-      and are_up_to_date(base, result.steps)
-      and every at, step in result.steps { step.change.mark == steps[at].change.mark }
-  }
-
   var records = copy base, restated = List<Step>()
   for at, step in steps {
+    invariant are_same_changes(restated, steps[..at]) and leads_to(base, steps[..at], records)
     invariant leads_to(base, restated, records) and are_up_to_date(base, restated)
 
-    // Every step so far has fitted, so the loop only finishes if they all do.
-    invariant can_be_made(base, steps[..at])
-
     spec before = records
-    prove if can_be_made(base, steps) { fits(base, steps[..at], step) } by {
-      each_one_fits(base, steps, at)
+    proof each_one_fits(base, steps, at)
+    proof refused_unless_it_fits(base, steps[..at], step, records)
+    made = restate(edit records, step) catch _ {
+      panic("a change can be made once its prerequisites have been")
     }
 
-    proof refused_unless_it_fits(base, steps[..at], step, records)
-    made = restate(edit records, step)
     proof stays_up_to_date(base, restated, made, before, records)
     restated.push(made)
   }

@@ -1,16 +1,128 @@
-// What a correction does to a list of steps, and when it can't be made. Only claims use this.
+// Replaces one value in a pending change, and finds what would be in the way of that.
 
 part proofs/corrections
 
+must only panic explicitly
+
 import ./changes {
-  ChangeId, Step, are_same_changes, are_up_to_date, can_be_made, fits, has_name, has_no_clash,
-  is_replaced, links_hold, value_at, written,
+  ChangeId, Step, are_up_to_date, can_be_made, fits, has_name, has_no_clash, is_replaced,
+  links_hold, value_at, written,
 }
 import ./needs
 import ./records { StoredName, RecordId, Records, Slot, Value, suits }
 
 // The step at position `at` now puts `value` in `slot`.
 internal data Correction { at: Int, slot: Slot, value: Value }
+
+// If the value is a link to a record that a later change creates, returns that change.
+internal fn Correction.created_later_by(self, base: Records, steps: [Step]) -> ChangeId? {
+  proved require can_be_made(base, steps) and is_apt(self, base, steps)
+
+  claim never panics
+  claim if result is some(id) {
+    is_created_by(self, steps, id) and is_blocked(self, base, steps, steps.size)
+  } else {
+    not is_created_later(self, steps)
+  }
+
+  :link(target) = @value else return none
+  proof blocked_if_created_later(self, base, steps)
+  later = steps[@at + 1..]
+  later.first_where(step => step.record == target and step.operation is :create(_))?.change.id
+}
+
+// If another record would share the value as a name on the way to the draft, returns the change
+// that takes it from the first such record.
+internal fn Correction.taken_until(self, base: Records, steps: [Step]) -> ChangeId? {
+  proved require can_be_made(base, steps) and are_up_to_date(base, steps)
+  proved require suits_the_draft(self, base, steps) and not is_created_later(self, steps)
+
+  claim never panics
+  claim (result is not none) == is_blocked(self, base, steps, steps.size)
+  claim if result is some(id) { is_taken_until(self, base, steps, id) }
+
+  record = steps[@at].record
+  name = StoredName { slot: @slot, value: @value }
+  later = steps[@at + 1..]
+
+  // No other record has the name in the draft, so any that has it on the way frees it. Only the
+  // first to do so matters, since the corrected value is never held again once it's overwritten.
+  proof if is_blocked(self, base, steps, steps.size) { first_to_free_ends_it(self, base, steps) }
+  end = try later.find_where(step => step.frees.has(name))
+  start = later[..end].find_last_where(step => step.takes.has(name)) else 0
+  proof blocked_unless_overwritten(self, base, steps, @at + 1 + start, @at + 1 + end)
+
+  // That record has the name from `start` until `end`.
+  is_overwritten_first = later[..start].any(step => needs.overwrites(step, record, @slot))
+  if later[end].record == record or is_overwritten_first { none } else { later[end].change.id }
+}
+
+// Replaces the value, once nothing is in its way, and restates the steps and the draft.
+internal fn Correction.make(self, base: Records, edit steps: List<Step>, edit draft: Records) {
+  proved require can_be_made(base, steps) and changes.leads_to(base, steps, draft)
+  proved require is_apt(self, base, steps) and not is_blocked(self, base, steps, steps.size)
+
+  claim never panics
+  claim is_corrected(self, old steps, steps)
+    and is_only_difference(self, old steps, old draft, draft)
+  claim every at, step in old steps {
+    (steps[at].change.mark == :ticked) == (step.change.mark == :ticked)
+  }
+
+  claim changes.leads_to(base, steps, draft)
+  claim can_be_made(base, steps) and are_up_to_date(base, steps)
+  claim needs.is_closed(steps) and needs.is_minimal(steps)
+
+  steps[@at].operation = changes.corrected(steps[@at].operation, @slot, @value)
+  proof made_unless_blocked(self, base, old steps, steps, steps.size)
+  replayed = changes.replay(base, steps)
+  proof draft_follows(self, base, old steps, steps, draft, replayed.records)
+  proof changes.same_outcome(replayed.steps, steps)
+  spec restated = replayed.steps
+  draft = replayed.records
+  steps = replayed.steps
+  needs.mark_needed(edit steps)
+  proof changes.marks_dont_matter(base, steps, restated)
+}
+
+// Returns the correction that a caller asks for. It's none if the change isn't pending or doesn't
+// set that text, or if the draft rules the new one out.
+internal spec fn asked_for(
+  steps: [Step],
+  draft: Records,
+  id: ChangeId,
+  slot: Slot,
+  text: Text,
+) -> Correction? {
+  at = try steps.find_where(step => step.change.id == id)
+  if changes.text_given(steps[at].change.action, slot) is none { return none }
+  if draft.refuses_text(steps[at].record, slot, text) { return none }
+  Correction { at, slot, value: try draft.value_for(slot, text) }
+}
+
+// The step does set that slot, and the new value is of the slot's kind.
+spec fn is_apt(fix: Correction, base: Records, steps: [Step]) -> Bool {
+  steps.get(fix.at) is some(step)
+    and written(step.operation, fix.slot, none) is not none
+    and suits(base.link_fields, fix.slot, fix.value)
+}
+
+spec fn name_of(fix: Correction) -> StoredName { StoredName { slot: fix.slot, value: fix.value } }
+
+// After all the steps, a link's record is there, and no other record has the value as a name.
+spec fn suits_the_draft(fix: Correction, base: Records, steps: [Step]) -> Bool {
+  steps.get(fix.at) is some(step)
+    and (if fix.value is :link(target) { value_at(base, steps, target, :key) is not none })
+    and every other: RecordId {
+      other == step.record or not has_name(base, steps, other, name_of(fix))
+    }
+}
+
+// The value is a link, and its record is created after the corrected step.
+spec fn is_created_later(fix: Correction, steps: [Step]) -> Bool {
+  fix.value is :link(target)
+    and any later in max(fix.at + 1, 0)..steps.size { steps[later].creates(target) }
+}
 
 // These are the same changes to the same records, in the same order, but for that one value.
 internal spec fn is_corrected(fix: Correction, before: [Step], after: [Step]) -> Bool {

@@ -160,6 +160,13 @@ fn only_slot(step: Step) -> Slot? {
   }
 }
 
+// Says whether a step replaces or removes what this slot of a record holds.
+internal fn overwrites(step: Step, record: RecordId, slot: Slot) -> Bool {
+  claim result == writes(step, record, slot)
+
+  step.record == record and (only_slot(step) is none or only_slot(step) == slot)
+}
+
 fn provided(step: Step) -> List<Resource> {
   claim every resource: Resource { result.has(resource) == provides(step, resource) }
 

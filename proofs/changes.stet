@@ -144,12 +144,6 @@ internal proof fn each_one_fits(base: Records, steps: [Step], at: Int) {
   if at < steps.size - 1 { each_one_fits(base, steps[..steps.size - 1], at) }
 }
 
-internal proof fn all_are_well_formed(base: Records, steps: [Step]) {
-  require can_be_made(base, steps)
-
-  claim are_well_formed(base, steps)
-}
-
 // No link is broken, even partway through a list.
 internal proof fn links_stay_whole(base: Records, steps: [Step]) {
   require can_be_made(base, steps)
@@ -361,4 +355,45 @@ internal proof fn kept_until_freed(
   if from == to { return }
   kept_until_freed(base, steps, from, to - 1, name)
   frees_what_is_lost(base, steps, to - 1, name)
+}
+
+// A step takes a name just if its own record gains it there.
+internal proof fn takes_what_is_gained(base: Records, steps: [Step], at: Int, name: StoredName) {
+  require are_up_to_date(base, steps) and 0 <= at < steps.size
+
+  claim steps[at].takes.has(name)
+    == (has_name(base, steps[..at + 1], steps[at].record, name)
+      and not has_name(base, steps[..at], steps[at].record, name))
+
+  if at < steps.size - 1 {
+    takes_what_is_gained(base, steps[..steps.size - 1], at, name)
+  }
+}
+
+internal proof fn held_since_taken(
+  base: Records,
+  steps: [Step],
+  from: Int,
+  to: Int,
+  name: StoredName,
+) {
+  require are_up_to_date(base, steps) and 0 <= from <= to <= steps.size
+  require none_takes(steps, from, to, name)
+
+  claim every record: RecordId {
+    if has_name(base, steps[..to], record, name) { has_name(base, steps[..from], record, name) }
+  }
+
+  if from == to { return }
+  held_since_taken(base, steps, from, to - 1, name)
+  frees_what_is_lost(base, steps, to - 1, name)
+  takes_what_is_gained(base, steps, to - 1, name)
+}
+
+internal proof fn front_can_be_made(base: Records, steps: [Step], count: Int) {
+  require can_be_made(base, steps) and 0 <= count <= steps.size
+
+  claim can_be_made(base, steps[..count])
+
+  if count < steps.size { front_can_be_made(base, steps[..steps.size - 1], count) }
 }

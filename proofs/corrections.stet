@@ -2,13 +2,6 @@
 
 part of corrections
 
-// The step does set that slot, and the new value is of the slot's kind.
-spec fn is_apt(fix: Correction, base: Records, steps: [Step]) -> Bool {
-  steps.get(fix.at) is some(step)
-    and written(step.operation, fix.slot, none) is not none
-    and suits(base.link_fields, fix.slot, fix.value)
-}
-
 proof fn one_value_differs(
   fix: Correction,
   base: Records,
@@ -79,44 +72,7 @@ proof fn made_unless_blocked(
   }
 }
 
-// A link's new record is in the draft, so no step deletes it.
-proof fn deletion_is_clear(fix: Correction, base: Records, before: [Step], after: [Step], at: Int) {
-  require is_corrected(fix, before, after)
-    and is_apt(fix, base, before)
-    and can_be_made(base, before)
-  require if fix.value is :link(target) { value_at(base, before, target, :key) is not none }
-  require 0 <= at < before.size
-
-  claim not changes.is_still_linked(base, after[..at], after[at])
-
-  one_value_differs(fix, base, before, after, at)
-  changes.each_one_fits(base, before, at)
-  prove not changes.is_still_linked(base, before[..at], before[at])
-  if fix.value is :link(target) { changes.stays_deleted(base, before, target) }
-}
-
-// All that `correct` needs to know before it replays the steps.
-internal proof fn can_be_tried(fix: Correction, base: Records, before: [Step], after: [Step]) {
-  require is_corrected(fix, before, after)
-    and is_apt(fix, base, before)
-    and can_be_made(base, before)
-  require if fix.value is :link(target) { value_at(base, before, target, :key) is not none }
-
-  claim changes.are_well_formed(base, after)
-  claim can_be_made(base, after) == not is_blocked(fix, base, before, before.size)
-  claim every at, step in after { not changes.is_still_linked(base, after[..at], step) }
-
-  made_unless_blocked(fix, base, before, after, before.size)
-  prove every at, step in after { not changes.is_still_linked(base, after[..at], step) } by {
-    deletion_is_clear(fix, base, before, after, at)
-  }
-
-  prove every at, step in after { changes.is_well_formed(base, after[..at], step) } by {
-    changes.each_one_fits(base, before, at)
-  }
-}
-
-internal proof fn draft_follows(
+proof fn draft_follows(
   fix: Correction,
   base: Records,
   before: [Step],
@@ -131,8 +87,6 @@ internal proof fn draft_follows(
 
   one_value_differs(fix, base, before, after, before.size)
 }
-
-spec fn name_of(fix: Correction) -> StoredName { StoredName { slot: fix.slot, value: fix.value } }
 
 // While the record holds its new value and nothing is in the way, nobody else has it to free.
 proof fn not_freed_while_clear(fix: Correction, base: Records, steps: [Step], count: Int) {
@@ -164,6 +118,7 @@ proof fn shared_until_freed(fix: Correction, base: Records, steps: [Step], first
   require steps[end].frees.has(name_of(fix))
   require changes.none_frees(steps, fix.at + 1, end, name_of(fix))
 
+  claim is_shared_until(fix, base, steps, first, end)
   claim is_taken_until(fix, base, steps, steps[end].change.id)
 
   not_freed_while_clear(fix, base, steps, first)
@@ -185,7 +140,8 @@ proof fn shared_until_freed(fix: Correction, base: Records, steps: [Step], first
 // If no link is broken, what's first in the way is a name that's shared.
 proof fn only_a_name_blocks(fix: Correction, base: Records, steps: [Step], count: Int) {
   require can_be_made(base, steps) and 0 <= count <= steps.size
-  require is_blocked(fix, base, steps, count) and has_its_target(fix, base, steps)
+  require is_blocked(fix, base, steps, count)
+  require suits_the_draft(fix, base, steps) and not is_created_later(fix, steps)
 
   claim any first in 0..=count { is_first_shared(fix, base, steps, first) }
 
@@ -196,27 +152,11 @@ proof fn only_a_name_blocks(fix: Correction, base: Records, steps: [Step], count
   }
 }
 
-// If the value is a link, its record is there at the end, and no later step creates it.
-spec fn has_its_target(fix: Correction, base: Records, steps: [Step]) -> Bool {
-  if fix.value is :link(target) {
-    value_at(base, steps, target, :key) is not none
-      and every later in max(fix.at + 1, 0)..steps.size { not steps[later].creates(target) }
-  }
-}
-
 // If only a name is in the way, a later step frees it, and the first to do so ends the first clash.
-internal proof fn first_to_free_ends_it(
-  fix: Correction,
-  base: Records,
-  steps: [Step],
-  draft: Records,
-) {
-  require can_be_made(base, steps) and are_up_to_date(base, steps) and 0 <= fix.at < steps.size
-  require is_blocked(fix, base, steps, steps.size) and has_its_target(fix, base, steps)
-  require changes.leads_to(base, steps, draft)
-  require every other: RecordId {
-    other == steps[fix.at].record or not draft.has_name(other, name_of(fix))
-  }
+proof fn first_to_free_ends_it(fix: Correction, base: Records, steps: [Step]) {
+  require can_be_made(base, steps) and are_up_to_date(base, steps)
+  require is_blocked(fix, base, steps, steps.size)
+  require suits_the_draft(fix, base, steps) and not is_created_later(fix, steps)
 
   claim not changes.none_frees(steps, fix.at + 1, steps.size, name_of(fix))
   claim every end in fix.at + 1..steps.size {
@@ -243,5 +183,121 @@ internal proof fn first_to_free_ends_it(
     }
   } by {
     shared_until_freed(fix, base, steps, first, end)
+  }
+}
+
+proof fn stays_blocked(fix: Correction, base: Records, steps: [Step], count: Int, to: Int) {
+  require is_in_the_way(fix, base, steps, count) and count <= to
+
+  claim is_blocked(fix, base, steps, to)
+
+  if count < to { stays_blocked(fix, base, steps, count, to - 1) }
+}
+
+// A record that's created later is missing just after the corrected step.
+proof fn blocked_if_created_later(fix: Correction, base: Records, steps: [Step]) {
+  require can_be_made(base, steps) and 0 <= fix.at < steps.size
+
+  claim if is_created_later(fix, steps) { is_blocked(fix, base, steps, steps.size) }
+
+  if fix.value is :link(target) and is_created_later(fix, steps) {
+    prove every later in fix.at + 1..steps.size {
+      if steps[later].creates(target) { changes.is_new(base, steps[..fix.at + 1], target) }
+    } by {
+      changes.each_one_fits(base, steps, later)
+      prove changes.is_new(base, steps[..later], target)
+    }
+
+    changes.others_stay_absent(base, steps[..fix.at + 1])
+    stays_blocked(fix, base, steps, fix.at + 1, steps.size)
+  }
+}
+
+// After the corrected step, the one at `end` is the first to free the name. The one at `start` took
+// it, unless that's the very next step and the name was in use already.
+spec fn is_first_holding(fix: Correction, steps: [Step], start: Int, end: Int) -> Bool {
+  0 <= fix.at < start <= end < steps.size
+    and steps[end].frees.has(name_of(fix))
+    and changes.none_frees(steps, fix.at + 1, end, name_of(fix))
+    and changes.none_takes(steps, start + 1, end, name_of(fix))
+    and (start == fix.at + 1 or (start < end and steps[start].takes.has(name_of(fix))))
+}
+
+// Another record that gets the name while the corrected value is still held is in its way.
+proof fn blocked_while_held(fix: Correction, base: Records, steps: [Step], start: Int, end: Int) {
+  require can_be_made(base, steps) and are_up_to_date(base, steps)
+  require is_first_holding(fix, steps, start, end)
+  require steps[end].record != steps[fix.at].record
+    and is_held(fix, steps, start, steps[fix.at].record)
+
+  claim is_blocked(fix, base, steps, steps.size)
+
+  spec name = name_of(fix)
+  changes.frees_what_is_lost(base, steps, end, name)
+  if start < end and steps[start].takes.has(name) {
+    changes.held_since_taken(base, steps, start + 1, end, name)
+    changes.takes_what_is_gained(base, steps, start, name)
+    changes.front_can_be_made(base, steps, start + 1)
+    changes.names_stay_unique(base, steps[..start + 1])
+    prove has_name(base, steps[..start + 1], steps[end].record, name)
+    prove steps[start].record == steps[end].record
+    stays_blocked(fix, base, steps, start + 1, steps.size)
+  } else {
+    changes.held_since_taken(base, steps, start, end, name)
+    prove has_name(base, steps[..start], steps[end].record, name)
+    stays_blocked(fix, base, steps, start, steps.size)
+  }
+}
+
+// The first clash comes after the other record has taken the name.
+proof fn taken_before_shared(
+  fix: Correction,
+  base: Records,
+  steps: [Step],
+  first: Int,
+  start: Int,
+  end: Int,
+) {
+  require can_be_made(base, steps) and are_up_to_date(base, steps)
+  require is_first_holding(fix, steps, start, end) and is_first_shared(fix, base, steps, first)
+
+  claim steps[end].record != steps[fix.at].record
+    and is_held(fix, steps, start, steps[fix.at].record)
+
+  shared_until_freed(fix, base, steps, first, end)
+  if first < start {
+    spec name = name_of(fix)
+    changes.takes_what_is_gained(base, steps, start, name)
+    changes.front_can_be_made(base, steps, start + 1)
+    changes.names_stay_unique(base, steps[..start + 1])
+    prove has_name(base, steps[..start], steps[end].record, name)
+    prove has_name(base, steps[..start + 1], steps[end].record, name)
+    prove steps[start].record == steps[end].record
+  }
+}
+
+// So the first record to free the name settles whether anything is in the way.
+proof fn blocked_unless_overwritten(
+  fix: Correction,
+  base: Records,
+  steps: [Step],
+  start: Int,
+  end: Int,
+) {
+  require can_be_made(base, steps) and are_up_to_date(base, steps)
+  require suits_the_draft(fix, base, steps) and not is_created_later(fix, steps)
+  require is_first_holding(fix, steps, start, end)
+
+  spec record = steps[fix.at].record
+  claim is_blocked(fix, base, steps, steps.size)
+    == (steps[end].record != record and is_held(fix, steps, start, record))
+
+  if steps[end].record != record and is_held(fix, steps, start, record) {
+    blocked_while_held(fix, base, steps, start, end)
+  } else if is_blocked(fix, base, steps, steps.size) {
+    only_a_name_blocks(fix, base, steps, steps.size)
+    prove every first in 0..=steps.size { not is_first_shared(fix, base, steps, first) } by {
+      taken_before_shared(fix, base, steps, first, start, end)
+    }
   }
 }

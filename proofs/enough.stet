@@ -27,8 +27,13 @@ internal proof fn selected_can_go_first(
   }
 }
 
+// The step replaces or removes what this slot of a record holds.
 internal spec fn writes(step: Step, record: RecordId, slot: Slot) -> Bool {
-  step.record == record and (only_slot(step) is none or only_slot(step) == slot)
+  step.record == record and match step.operation {
+    :create(_) | :delete => true
+    :set_field(field, _) => slot == :field(field)
+    :rename(_) => slot == :key
+  }
 }
 
 proof fn left_alone(steps: [Step], record: RecordId, slot: Slot, start: Value?) {
