@@ -117,12 +117,6 @@ pub type Basket {
     changes.only_marks_differ(@steps, old @steps)
   }
 
-  // A refusal never says that a key is unknown, or that a name is taken, unless the draft agrees.
-  claim every method except [apply, discard, tick, tick_all, untick, untick_all] {
-    (if fails NoRecord(refusal) { @draft.id_of(refusal.key) is none })
-      and if fails NameTaken(refusal) { @draft.is_in_use(refusal.name) }
-  }
-
   // A creation always gets a record of its own.
   claim every record: RecordId {
     if record >= @next_record { changes.is_new(@base, @steps, record) }
@@ -165,6 +159,9 @@ pub fn Basket.add(edit self, action: Action) -> ignorable ChangeId
     fails NoRecord
   }
 
+  // A refusal never says that a key is unknown, or that a name is taken, unless the draft agrees.
+  claim if fails NoRecord(refusal) { @draft.id_of(refusal.key) is none }
+  claim if fails NameTaken(refusal) { @draft.is_in_use(refusal.name) }
   claim if fails StillLinked(refusal) {
     action is :delete(key)
       and refusal.key == key
@@ -213,6 +210,10 @@ pub fn Basket.correct(edit self, id: ChangeId, slot: Slot, text: Str)
   claim never panics
   claim if fails { identical(self, old self) }
   claim (fails NotPending) == not changes.is_pending(old @steps, id)
+
+  // A refusal never says that a key is unknown, or that a name is taken, unless the draft agrees.
+  claim if fails NoRecord(refusal) { @draft.id_of(refusal.key) is none }
+  claim if fails NameTaken(refusal) { @draft.is_in_use(refusal.name) }
 
   // A correction that suits the draft is refused just if something is in its way.
   claim if asked is some(fix) {
@@ -337,6 +338,9 @@ pub fn Basket.untick_all(edit self) {
 
 // Shows what applying the selected changes would do, without doing it.
 pub fn Basket.preview(self) -> Preview {
+  spec selection = needs.selection(@steps)
+  spec remainder = needs.remainder(@steps)
+
   // The prerequisites are enough: neither replay meets a missing record or a name that's in use.
   claim never panics
 
@@ -344,19 +348,19 @@ pub fn Basket.preview(self) -> Preview {
   claim database.arrives_at(@base, result.applied, result.records)
   claim database.arrives_at(result.records, result.remaining(), @draft)
 
-  claim every at, step in needs.selected(@steps) {
+  // Just the selection is applied, and it's stated against the base.
+  claim result.applied.map(change => change.id) == selection.map(step => step.change.id)
+  claim changes.leads_to(@base, selection, result.records)
+  claim every at, step in selection {
     result.applied.get(at) is some(change)
-      and changes.is_stated(@base, needs.selected(@steps)[..at], step, change.action)
+      and changes.is_stated(@base, selection[..at], step, change.action)
       and change.mark == step.change.mark
   }
 
-  claim result.applied.map(change => change.id)
-    == @steps.filter(step => step.change.is_selected()).map(step => step.change.id)
-  claim changes.are_same_changes(result.rest, @steps.filter(step => not step.change.is_selected()))
+  // The whole remainder is kept, and it's restated against the new records.
+  claim changes.are_same_changes(result.rest, remainder)
   claim every step in result.rest { step.change.mark == :unticked }
   claim changes.are_numbered(result.rest, @next_change)
-
-  claim changes.leads_to(@base, @steps.filter(step => step.change.is_selected()), result.records)
   claim changes.leads_to(result.records, result.rest, @draft)
   claim changes.can_be_made(result.records, result.rest)
   claim changes.are_up_to_date(result.records, result.rest)
@@ -365,16 +369,12 @@ pub fn Basket.preview(self) -> Preview {
   applied = changes.replay(@base, @steps.filter(step => step.change.is_selected()))
   proof needs.remainder_can_be_made(@base, applied.records, @steps, [])
   rest = changes.replay(applied.records, @steps.filter(step => not step.change.is_selected()))
-  proof changes.same_outcome(rest.steps, @steps.filter(step => not step.change.is_selected()))
-  prove every record: RecordId, slot: Slot {
-    rest.records.value(record, slot) == @draft.value(record, slot)
-  } by {
-    needs.selected_can_go_first(@steps, record, slot, @base.value(record, slot))
-  }
 
+  proof changes.same_outcome(rest.steps, remainder)
+  proof needs.parts_make_the_whole(@base, @steps, applied.records, rest.records, @draft)
   proof needs.remainder_stays_numbered(@steps, @next_change)
-  proof changes.same_outcome(applied.steps, needs.selected(@steps))
-  proof changes.each_is_stated(@base, applied.steps, needs.selected(@steps))
+  proof changes.same_outcome(applied.steps, selection)
+  proof changes.each_is_stated(@base, applied.steps, selection)
   proof database.keeps_in_step(@base, applied.steps, applied.records)
   proof database.keeps_in_step(applied.records, rest.steps, @draft)
   Preview { applied: into_changes(applied.steps), records: applied.records, rest: rest.steps }
@@ -405,7 +405,7 @@ pub fn Basket.apply(edit self, shown: Preview) fails Stale {
   current = @preview()
   if current != shown { fail Stale {} }
 
-  proof changes.others_stay_absent(@base, @steps.filter(step => step.change.is_selected()))
+  proof changes.others_stay_absent(@base, needs.selection(@steps))
 
   // The draft stays as it is, since the order of independent changes makes no difference to it.
   @base = current.records

@@ -79,11 +79,11 @@ internal spec fn are_prerequisites(list: [Prerequisite], step: Step, earlier: [S
   }
 }
 
-internal spec fn selected(steps: [Step]) -> [Step] {
+internal spec fn selection(steps: [Step]) -> [Step] {
   steps.filter(step => step.change.is_selected())
 }
 
-internal spec fn unselected(steps: [Step]) -> [Step] {
+internal spec fn remainder(steps: [Step]) -> [Step] {
   steps.filter(step => not step.change.is_selected())
 }
 

@@ -8,22 +8,36 @@ part of needs
 
 // The selected steps can go ahead of the others, since any two that write one slot keep their
 // order.
-internal proof fn selected_can_go_first(
-  steps: [Step],
-  record: RecordId,
-  slot: Slot,
-  start: Value?,
-) {
+proof fn selected_can_go_first(steps: [Step], record: RecordId, slot: Slot, start: Value?) {
   require is_closed(steps)
 
-  claim outcome(unselected(steps), record, slot, outcome(selected(steps), record, slot, start))
+  claim outcome(remainder(steps), record, slot, outcome(selection(steps), record, slot, start))
     == outcome(steps, record, slot, start)
 
   last = steps.last() else return
   selected_can_go_first(steps[..steps.size - 1], record, slot, start)
   if last.change.is_selected() and writes(last, record, slot) {
-    prove every step in unselected(steps) { not writes(step, record, slot) }
-    left_alone(unselected(steps), record, slot, outcome(selected(steps), record, slot, start))
+    prove every step in remainder(steps) { not writes(step, record, slot) }
+    left_alone(remainder(steps), record, slot, outcome(selection(steps), record, slot, start))
+  }
+}
+
+// Making the selection and then the remainder gives the same records as making all the steps.
+internal proof fn parts_make_the_whole(
+  base: Records,
+  steps: [Step],
+  applied: Records,
+  in_parts: Records,
+  whole: Records,
+) {
+  require is_closed(steps) and changes.leads_to(base, steps, whole)
+  require changes.leads_to(base, selection(steps), applied)
+  require changes.leads_to(applied, remainder(steps), in_parts)
+
+  claim every record: RecordId, slot: Slot {
+    in_parts.value(record, slot) == whole.value(record, slot)
+  } by {
+    selected_can_go_first(steps, record, slot, base.value(record, slot))
   }
 }
 
@@ -189,21 +203,21 @@ internal proof fn prerequisites_are_enough(
 internal proof fn selection_can_be_made(base: Records, front: [Step], back: [Step]) {
   require can_be_made(base, front + back) and are_up_to_date(base, front + back) and is_closed(back)
 
-  claim can_be_made(base, front + selected(back))
-  claim differs_by(base, front + back, front + selected(back), unselected(back))
+  claim can_be_made(base, front + selection(back))
+  claim differs_by(base, front + back, front + selection(back), remainder(back))
 
   last = back.last() else return
   spec earlier = back[..back.size - 1]
   spec steps = front + earlier
-  spec made = front + selected(earlier)
+  spec made = front + selection(earlier)
   selection_can_be_made(base, front, earlier)
   if last.change.is_selected() {
     // The selection is closed, so it leaves out nothing that this step needs.
-    prove every other in unselected(earlier) { not directly_needs(last, other) }
-    prerequisites_are_enough(base, steps, made, unselected(earlier), last)
-    making_one(base, steps, made, unselected(earlier), last, last)
+    prove every other in remainder(earlier) { not directly_needs(last, other) }
+    prerequisites_are_enough(base, steps, made, remainder(earlier), last)
+    making_one(base, steps, made, remainder(earlier), last, last)
   } else {
-    leaving_one_out(base, steps, made, unselected(earlier), last)
+    leaving_one_out(base, steps, made, remainder(earlier), last)
   }
 }
 
@@ -212,27 +226,27 @@ proof fn partway(front: [Step], back: [Step], record: RecordId, slot: Slot, star
   require is_closed(front + back)
 
   claim outcome(
-    unselected(front),
+    remainder(front),
     record,
     slot,
-    outcome(selected(front + back), record, slot, start),
-  ) == outcome(front + selected(back), record, slot, start)
+    outcome(selection(front + back), record, slot, start),
+  ) == outcome(front + selection(back), record, slot, start)
 
   if back.last() is some(last) {
     spec earlier = back[..back.size - 1]
     prove identical(front + back, (front + earlier) + [last])
     partway(front, earlier, record, slot, start)
     if last.change.is_selected() {
-      prove identical(selected(front + back), selected(front + earlier) + [last])
-      prove identical(front + selected(back), (front + selected(earlier)) + [last])
+      prove identical(selection(front + back), selection(front + earlier) + [last])
+      prove identical(front + selection(back), (front + selection(earlier)) + [last])
       if writes(last, record, slot) {
         // An earlier step that writes this slot is needed, so it isn't in the remainder.
         closed_in_parts(front, back)
         left_alone(
-          unselected(front),
+          remainder(front),
           record,
           slot,
-          outcome(selected(front + back), record, slot, start),
+          outcome(selection(front + back), record, slot, start),
         )
       }
     }
@@ -269,45 +283,45 @@ internal proof fn remainder_can_be_made(
   back: [Step],
 ) {
   require can_be_made(base, front + back) and are_up_to_date(base, front + back)
-  require is_closed(front + back) and changes.leads_to(base, selected(front + back), applied)
+  require is_closed(front + back) and changes.leads_to(base, selection(front + back), applied)
 
-  claim can_be_made(applied, unselected(front))
+  claim can_be_made(applied, remainder(front))
 
   step = front.last() else return
   spec earlier = front[..front.size - 1]
   prove identical(earlier + [step], front) and identical(earlier + ([step] + back), front + back)
   remainder_can_be_made(base, applied, earlier, [step] + back)
   if step.change.is_selected() {
-    prove identical(unselected(front), unselected(earlier))
+    prove identical(remainder(front), remainder(earlier))
   } else {
-    prove identical(unselected(front), unselected(earlier) + [step])
+    prove identical(remainder(front), remainder(earlier) + [step])
     finds_its_record(base, applied, earlier, step, back)
     sound_partway(base, applied, front, back)
     prove every other: RecordId, name: StoredName {
-      if other != step.record and has_name(applied, unselected(earlier), other, name) {
-        not has_name(applied, unselected(earlier) + [step], step.record, name)
+      if other != step.record and has_name(applied, remainder(earlier), other, name) {
+        not has_name(applied, remainder(earlier) + [step], step.record, name)
       }
     } by {
-      prove has_name(applied, unselected(front), other, name)
+      prove has_name(applied, remainder(front), other, name)
     }
 
-    prove fits(applied, unselected(earlier), step)
+    prove fits(applied, remainder(earlier), step)
   }
 }
 
 proof fn sound_partway(base: Records, applied: Records, front: [Step], back: [Step]) {
   require can_be_made(base, front + back) and are_up_to_date(base, front + back)
-  require is_closed(front + back) and changes.leads_to(base, selected(front + back), applied)
+  require is_closed(front + back) and changes.leads_to(base, selection(front + back), applied)
 
-  claim changes.has_no_clash(applied, unselected(front))
-  claim changes.links_hold(applied, unselected(front))
+  claim changes.has_no_clash(applied, remainder(front))
+  claim changes.links_hold(applied, remainder(front))
 
   selection_can_be_made(base, front, back)
-  changes.names_stay_unique(base, front + selected(back))
-  changes.links_stay_whole(base, front + selected(back))
+  changes.names_stay_unique(base, front + selection(back))
+  changes.links_stay_whole(base, front + selection(back))
   prove every record: RecordId, slot: Slot {
-    value_at(applied, unselected(front), record, slot)
-      == value_at(base, front + selected(back), record, slot)
+    value_at(applied, remainder(front), record, slot)
+      == value_at(base, front + selection(back), record, slot)
   } by {
     partway(front, back, record, slot, base.value(record, slot))
   }
@@ -325,20 +339,20 @@ proof fn finds_its_record(
   spec steps = earlier + [step] + back
 
   require can_be_made(base, steps) and is_closed(steps) and not step.change.is_selected()
-  require changes.leads_to(base, selected(steps), applied)
+  require changes.leads_to(base, selection(steps), applied)
 
   claim if step.operation is :create(_) {
-    is_new(applied, unselected(earlier), step.record)
+    is_new(applied, remainder(earlier), step.record)
   } else {
-    value_at(applied, unselected(earlier), step.record, :key) is not none
+    value_at(applied, remainder(earlier), step.record, :key) is not none
   }
 
   changes.each_one_fits(base, steps, earlier.size)
   if step.operation is :create(_) {
-    prove is_new(base, selected(steps), step.record)
-    changes.others_stay_absent(base, selected(steps))
+    prove is_new(base, selection(steps), step.record)
+    changes.others_stay_absent(base, selection(steps))
   } else {
-    still_exists(base, earlier, selected(back), step.record)
+    still_exists(base, earlier, selection(back), step.record)
     partway(earlier, [step] + back, step.record, :key, base.value(step.record, :key))
   }
 }

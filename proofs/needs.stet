@@ -45,7 +45,7 @@ proof fn needs_by_resources(later: Step, earlier: Step) {
 internal proof fn remainder_stays_numbered(steps: [Step], limit: Int) {
   require changes.are_numbered(steps, limit)
 
-  claim changes.are_numbered(unselected(steps), limit)
+  claim changes.are_numbered(remainder(steps), limit)
 
   if steps.last() is some(last) {
     remainder_stays_numbered(steps[..steps.size - 1], last.change.id)
