@@ -34,12 +34,19 @@ internal fn Correction.created_later_by(self, base: Records, steps: [Step]) -> C
 // If another record would share the value as a name on the way to the draft, returns the change
 // that takes it from the first such record.
 internal fn Correction.taken_until(self, base: Records, steps: [Step]) -> ChangeId? {
-  proved require can_be_made(base, steps) and are_up_to_date(base, steps)
+  // An importer's `must not panic` can't rely on a `proved require` that calls ordinary code, as
+  // this does. So it's a condition of the claims.
+  spec is_current = are_up_to_date(base, steps)
+
+  proved require can_be_made(base, steps)
   proved require suits_the_draft(self, base, steps) and not is_created_later(self, steps)
 
   claim never panics
-  claim (result is not none) == is_blocked(self, base, steps, steps.size)
-  claim if result is some(id) { is_taken_until(self, base, steps, id) }
+  claim if is_current {
+    (result is not none) == is_blocked(self, base, steps, steps.size)
+  }
+
+  claim if is_current and result is some(id) { is_taken_until(self, base, steps, id) }
 
   record = steps[@at].record
   name = StoredName { slot: @slot, value: @value }
@@ -47,10 +54,15 @@ internal fn Correction.taken_until(self, base: Records, steps: [Step]) -> Change
 
   // No other record has the name in the draft, so any that has it on the way frees it. Only the
   // first to do so matters, since the corrected value is never held again once it's overwritten.
-  proof if is_blocked(self, base, steps, steps.size) { first_to_free_ends_it(self, base, steps) }
+  proof if is_current and is_blocked(self, base, steps, steps.size) {
+    first_to_free_ends_it(self, base, steps)
+  }
+
   end = try later.find_where(step => step.frees.has(name))
   start = later[..end].find_last_where(step => step.takes.has(name)) else 0
-  proof blocked_unless_overwritten(self, base, steps, @at + 1 + start, @at + 1 + end)
+  proof if is_current {
+    blocked_unless_overwritten(self, base, steps, @at + 1 + start, @at + 1 + end)
+  }
 
   // That record has the name from `start` until `end`.
   is_overwritten_first = later[..start].any(step => needs.overwrites(step, record, @slot))
