@@ -6,6 +6,7 @@ part proofs/database
 import ./changes {
   Action, Change, Step, are_up_to_date, can_be_made, fits, is_up_to_date, key_at, text_at, value_at,
 }
+import ./proofs/for_importers
 import ./records {
   Name, StoredName, Record, RecordId, Records, Slot, Value, is_link, is_unique, suits, text_in,
 }

@@ -4,6 +4,7 @@ part proofs/records
 
 must only panic explicitly
 
+import ./proofs/for_importers
 import ./wording { word }
 
 pub type Fields = Map<Text, Text>
@@ -136,9 +137,9 @@ internal spec fn Records.text_by_key(self, key: Text, slot: Slot) -> Text? {
 
   claim result is none or any id: RecordId { @key(id) == key }
 
-  // A proof's text may be longer than any that a record can hold.
-  if key.size > Size.max_items() { return none }
-  @text(try @holders.get(StoredName { slot: :key, value: :text(key) }), slot)
+  proof keys_name_one_record(self)
+
+  @text(try @rows.keys().first_where(id => @key(id) == key), slot)
 }
 
 // The record is the one with this id, as a caller should see it.

@@ -1,4 +1,7 @@
 // Why making changes by key does the same as making their steps by record id.
+//
+// Keep each limit from `for_importers`, though the gate may pass without it. A user's release may
+// not, as proofs/for_importers.stet explains.
 
 part of database
 
@@ -21,17 +24,15 @@ spec fn mirrors(base: Records, steps: [Step]) -> Bool {
 
 // The step can follow the earlier ones in a real list, and is stated rightly there.
 spec fn comes_next(base: Records, earlier: [Step], step: Step) -> Bool {
-  earlier.size < Size.max_items()
+  for_importers.size_is_in_range(earlier.size + 1)
     and can_be_made(base, earlier)
     and fits(base, earlier, step)
     and is_up_to_date(base, earlier, step)
 }
 
-// A lemma's Int can be any size, but `every record: RecordId` only covers those that code can hold.
-spec fn is_id(record: RecordId) -> Bool { Int.min_value() <= record <= Int.max_value() }
-
 proof fn keys_are_unique(base: Records, steps: [Step], a: RecordId, b: RecordId) {
-  require can_be_made(base, steps) and is_id(a) and is_id(b)
+  require can_be_made(base, steps)
+  require for_importers.id_is_in_range(a) and for_importers.id_is_in_range(b)
 
   claim a == b or key_at(base, steps, a) is none or key_at(base, steps, a) != key_at(base, steps, b)
 
@@ -48,7 +49,8 @@ proof fn keys_are_unique(base: Records, steps: [Step], a: RecordId, b: RecordId)
 
 // What a slot shows is of its kind, and a link shows the key of a record that's there.
 proof fn what_is_shown(base: Records, steps: [Step], record: RecordId, slot: Slot) {
-  require changes.links_hold(base, steps) and is_id(record)
+  require changes.links_hold(base, steps)
+  require for_importers.id_is_in_range(record)
 
   claim (text_at(base, steps, record, slot) is none)
     == (value_at(base, steps, record, slot) is none)
@@ -86,7 +88,8 @@ proof fn one_slot_follows(
   record: RecordId,
   slot: Slot,
 ) {
-  require comes_next(base, earlier, step) and is_id(record)
+  require comes_next(base, earlier, step)
+  require for_importers.id_is_in_range(record)
 
   claim text_at(base, earlier + [step], record, slot) == shown_after(
     base.link_fields,
@@ -115,7 +118,8 @@ proof fn one_slot_follows(
 }
 
 proof fn one_key_follows(base: Records, earlier: [Step], step: Step, record: RecordId) {
-  require comes_next(base, earlier, step) and is_id(record)
+  require comes_next(base, earlier, step)
+  require for_importers.id_is_in_range(record)
 
   claim key_at(base, earlier + [step], record) == shown_after(
     base.link_fields,
@@ -128,7 +132,8 @@ proof fn one_key_follows(base: Records, earlier: [Step], step: Step, record: Rec
 
 // The action's key is its own record's, and no other record has that or the one that it's given.
 proof fn keys_are_its_own(base: Records, earlier: [Step], step: Step, other: RecordId) {
-  require comes_next(base, earlier, step) and is_id(other)
+  require comes_next(base, earlier, step)
+  require for_importers.id_is_in_range(other)
 
   spec action = step.change.action
   claim if action is :create(_, _) {
@@ -242,9 +247,8 @@ proof fn one_is_accepted(base: Records, earlier: [Step], step: Step) {
 }
 
 proof fn all_are_accepted(base: Records, steps: [Step]) {
-  require can_be_made(base, steps)
-    and are_up_to_date(base, steps)
-    and steps.size <= Size.max_items()
+  require can_be_made(base, steps) and are_up_to_date(base, steps)
+  require for_importers.size_is_in_range(steps.size)
 
   claim mirrors(base, steps) and are_accepted(base, listed(steps))
 
@@ -257,7 +261,8 @@ proof fn all_are_accepted(base: Records, steps: [Step]) {
 
 internal proof fn keeps_in_step(base: Records, steps: [Step], end: Records) {
   require can_be_made(base, steps) and are_up_to_date(base, steps)
-  require changes.leads_to(base, steps, end) and steps.size <= Size.max_items()
+  require changes.leads_to(base, steps, end)
+  require for_importers.size_is_in_range(steps.size)
 
   claim arrives_at(base, steps.map(step => step.change), end)
 

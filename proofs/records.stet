@@ -1,4 +1,7 @@
 // Why records that store their links as ids behave as they would with keys.
+//
+// Keep each limit from `for_importers`, though the gate may pass without it. A user's release may
+// not, as proofs/for_importers.stet explains.
 
 part of records
 
@@ -11,6 +14,14 @@ internal proof fn read_alike(all: Records, slot: Slot, a: Value?, b: Value?) {
 
   if a is some(:link(target)) and all.key(target) is some(key) {
     prove all.holders.get(StoredName { slot: :key, value: :text(key) }) == target
+  }
+}
+
+proof fn keys_name_one_record(all: Records) {
+  claim every a: RecordId, b: RecordId {
+    if a != b and all.key(a) is not none { all.key(a) != all.key(b) }
+  } by {
+    names_are_unique(all, a, b, :key)
   }
 }
 
@@ -50,7 +61,8 @@ proof fn clash_is_listed(all: Records, records: [Record], id: RecordId, row: Row
 
 // A list that could be loaded has nothing wrong with it.
 proof fn has_no_fault(all: Records, records: [Record]) {
-  require all.are_just(records) and records.size <= Size.max_items()
+  require all.are_just(records)
+  require for_importers.size_is_in_range(records.size)
 
   claim not have_a_clash(records, all.unique_fields)
   claim not have_a_broken_link(records, all.link_fields)
@@ -103,7 +115,8 @@ proof fn one_more_loaded(
 }
 
 proof fn keys_are_loaded(all: Records, records: [Record], linked: Int) {
-  require all.are_loaded(records, linked) and records.size <= Size.max_items()
+  require all.are_loaded(records, linked)
+  require for_importers.size_is_in_range(records.size)
 
   claim every id, record in records { all.key(id) == record.key }
 
