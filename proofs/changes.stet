@@ -322,6 +322,16 @@ internal proof fn created_in_between(base: Records, steps: [Step], count: Int) {
   created_in_between(base, steps[..steps.size - 1], count)
 }
 
+// None of the steps at these positions frees the name.
+internal spec fn none_frees(steps: [Step], from: Int, to: Int, name: StoredName) -> Bool {
+  every at in max(from, 0)..min(to, steps.size) { not steps[at].frees.has(name) }
+}
+
+// None of the steps at these positions takes the name.
+internal spec fn none_takes(steps: [Step], from: Int, to: Int, name: StoredName) -> Bool {
+  every at in max(from, 0)..min(to, steps.size) { not steps[at].takes.has(name) }
+}
+
 // A step frees a name just if some record loses it there, and that can only be the step's own.
 internal proof fn frees_what_is_lost(base: Records, steps: [Step], at: Int, name: StoredName) {
   require are_up_to_date(base, steps) and 0 <= at < steps.size
