@@ -2,6 +2,8 @@
 
 pub module
 
+part promises/basket
+
 must only panic explicitly
 
 import ./changes { Step }
@@ -462,20 +464,6 @@ pub fn Basket.discard(edit self, shown: Losses) fails Stale {
   proof changes.marks_dont_matter(@base, @steps, survivors)
 }
 
-spec fn are_losses(losses: Losses, base: Records, steps: [Step], ids: Set<ChangeId>) -> Bool {
-  survival.chosen(steps, ids) == losses.chosen
-    and survival.lost(base, steps, ids, steps.size) == losses.also_lost
-}
-
-// Each step has either been kept, as the same change to the same record, or been listed.
-spec fn is_accounted_for(before: [Step], kept: [Step], losses: Losses) -> Bool {
-  before.size == kept.size + losses.chosen.size + losses.also_lost.size and every step in before {
-    kept.any(other => changes.is_same_change(other, step))
-      or losses.chosen.any(change => change.id == step.change.id)
-      or losses.also_lost.any(change => change.id == step.change.id)
-  }
-}
-
 type Survivors { steps: List<Step>, draft: Records, losses: Losses }
 
 // Tries the other changes on the base, in order. Following prerequisites would lose too many, since
@@ -532,10 +520,6 @@ fn Basket.without(self, ids: Set<ChangeId>) -> Survivors {
   }
 
   Survivors { steps, draft, losses: Losses { chosen, also_lost } }
-}
-
-spec fn are_pending(steps: [Step], ids: [ChangeId]) -> Bool {
-  every id in ids { changes.is_pending(steps, id) }
 }
 
 fn Basket.pending_set(self, ids: [ChangeId]) -> Set<ChangeId> fails NotPending {

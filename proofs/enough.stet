@@ -41,15 +41,6 @@ internal proof fn parts_make_the_whole(
   }
 }
 
-// The step replaces or removes what this slot of a record holds.
-internal spec fn writes(step: Step, record: RecordId, slot: Slot) -> Bool {
-  step.record == record and match step.operation {
-    :create(_) | :delete => true
-    :set_field(field, _) => slot == :field(field)
-    :rename(_) => slot == :key
-  }
-}
-
 proof fn left_alone(steps: [Step], record: RecordId, slot: Slot, start: Value?) {
   require every step in steps { not writes(step, record, slot) }
 

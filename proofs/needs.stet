@@ -2,28 +2,6 @@
 
 part of needs
 
-spec fn provides(step: Step, resource: Resource) -> Bool {
-  match resource {
-    :existence(record) => record == step.record and only_slot(step) is none
-    :contents(record) => record == step.record
-    :slot(record, slot) => record == step.record and only_slot(step) == slot
-    :name(name) => step.frees.has(name)
-    :link_target(record) => record == step.record and step.operation is :create(_)
-    :link_removal(record) => step.unlinks.has(record)
-  }
-}
-
-spec fn makes_use_of(step: Step, resource: Resource) -> Bool {
-  match resource {
-    :existence(record) => record == step.record
-    :contents(record) => record == step.record and only_slot(step) is none
-    :slot(record, slot) => record == step.record and only_slot(step) == slot
-    :name(name) => step.takes.has(name)
-    :link_target(record) => changes.sets_link(step, record)
-    :link_removal(record) => record == step.record and step.operation is :delete
-  }
-}
-
 proof fn needs_by_resources(later: Step, earlier: Step) {
   about directly_needs(later, earlier)
   claim directly_needs(later, earlier) == any resource: Resource {
