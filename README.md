@@ -163,7 +163,7 @@ These hold for any records and any changes, with or without links.
 - `discard` fails exactly when its list is out of date, and then changes nothing. Making a list and discarding it at once is never refused as stale, and never panics (proved.stet).
 
 ## Where the proofs stop
-- The database is the one that database.stet describes: it compares text byte for byte, has just the unique indexes and foreign keys that you declared, holds links as keys, and nobody else writes to it. One that ignores case, say, may refuse a change that the basket accepts.
+- The database is the one that promises/database.stet describes: it compares text byte for byte, has just the unique indexes and foreign keys that you declared, holds links as keys, and nobody else writes to it. One that ignores case, say, may refuse a change that the basket accepts.
 - The five rules are proved to be enough, but not to be the fewest that would do. An edit needs an earlier edit of the same field even if both set the same value.
 - Unless a rule above says that a call never panics, it only covers calls that return. No proof covers running out of memory, or of 64-bit ids.
 

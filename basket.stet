@@ -8,10 +8,12 @@ must only panic explicitly
 
 import ./changes { Step }
 import ./corrections { Correction }
-import ./database
 import ./needs
+import ./promises/database
+import ./promises/survival
+import ./proofs/database as database_proofs
+import ./proofs/survival as survival_proofs
 import ./records { RecordId }
-import ./survival
 import ./wording { word }
 
 pub type Action = changes.Action
@@ -267,7 +269,7 @@ pub fn Basket.pending(self) -> List<Change> {
   claim changes.are_shown(result, @steps)
   claim database.arrives_at(@base, result, @draft)
 
-  proof database.keeps_in_step(@base, @steps, @draft)
+  proof database_proofs.keeps_in_step(@base, @steps, @draft)
   @steps.map(step => step.change)
 }
 
@@ -377,8 +379,8 @@ pub fn Basket.preview(self) -> Preview {
   proof needs.remainder_stays_numbered(@steps, @next_change)
   proof changes.same_outcome(applied.steps, selection)
   proof changes.each_is_stated(@base, applied.steps, selection)
-  proof database.keeps_in_step(@base, applied.steps, applied.records)
-  proof database.keeps_in_step(applied.records, rest.steps, @draft)
+  proof database_proofs.keeps_in_step(@base, applied.steps, applied.records)
+  proof database_proofs.keeps_in_step(applied.records, rest.steps, @draft)
   Preview { applied: into_changes(applied.steps), records: applied.records, rest: rest.steps }
 }
 
@@ -423,9 +425,9 @@ pub fn Basket.losses(self, ids: [ChangeId]) -> Losses fails NotPending {
   // I never lose a change that's independent of those I chose.
   claim if succeeds { survival.all_rest_on(result.also_lost, @steps, Set.of(ids)) }
 
-  proof survival.does_no_harm(@base, @steps, Set.of(ids), @next_change)
+  proof survival_proofs.does_no_harm(@base, @steps, Set.of(ids), @next_change)
   losses = @without(@pending_set(ids)).losses
-  proof survival.listed_again(@base, @steps, Set.of(ids), losses.chosen_ids())
+  proof survival_proofs.listed_again(@base, @steps, Set.of(ids), losses.chosen_ids())
   losses
 }
 
@@ -456,7 +458,7 @@ pub fn Basket.discard(edit self, shown: Losses) fails Stale {
   left = @without(shown.chosen_ids())
   if left.losses != shown { fail Stale {} }
 
-  proof survival.does_no_harm(@base, @steps, ids, @next_change)
+  proof survival_proofs.does_no_harm(@base, @steps, ids, @next_change)
   spec survivors = left.steps
   @draft = left.draft
   @steps = left.steps

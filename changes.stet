@@ -5,7 +5,7 @@ part promises/changes, proofs/changes
 must only panic explicitly
 
 import ./records {
-  Fields, StoredName, NameTaken, NoRecord, Record, RecordId, Records, Row, Slot, StillLinked, Value,
+  Fields, NameTaken, NoRecord, Record, RecordId, Records, Row, Slot, StillLinked, StoredName, Value,
   as_text, is_link, is_readable, is_unique, names_are_unique, read_alike, suits, text_in, value_in,
 }
 import ./wording { word, word_or_none }

@@ -9,7 +9,7 @@ import ./changes {
   links_hold, value_at, written,
 }
 import ./needs
-import ./records { StoredName, RecordId, Records, Slot, Value, suits }
+import ./records { RecordId, Records, Slot, StoredName, Value, suits }
 
 // The step at position `at` now puts `value` in `slot`.
 internal data Correction { at: Int, slot: Slot, value: Value }

@@ -11,7 +11,7 @@ import ./changes {
   Change, ChangeId, Mark, Step, are_up_to_date, can_be_made, fits, has_name, is_new, is_up_to_date,
   only_marks_differ, outcome, value_at,
 }
-import ./records { Name, StoredName, RecordId, Records, Slot, Value, suits }
+import ./records { Name, RecordId, Records, Slot, StoredName, Value, suits }
 
 // What an earlier change does that makes a later one need it.
 pub type Reason =

@@ -3,7 +3,16 @@
 // Keep each limit from `for_importers`, though the gate may pass without it. A user's release may
 // not, as proofs/for_importers.stet explains.
 
-part of database
+import ../changes {
+  Action, Change, Step, are_up_to_date, can_be_made, fits, is_up_to_date, key_at, text_at, value_at,
+}
+import ../promises/database {
+  are_accepted, arrives_at, foreign_keys_hold, indexes_hold, is_accepted, stored,
+}
+import ../records {
+  Name, RecordId, Records, Slot, StoredName, Value, is_link, is_unique, suits, text_in,
+}
+import ./for_importers
 
 spec fn listed(steps: [Step]) -> [Change] { steps.map(step => step.change) }
 
@@ -259,7 +268,7 @@ proof fn all_are_accepted(base: Records, steps: [Step]) {
   one_is_accepted(base, earlier, last)
 }
 
-internal proof fn keeps_in_step(base: Records, steps: [Step], end: Records) {
+pub proof fn keeps_in_step(base: Records, steps: [Step], end: Records) {
   require can_be_made(base, steps) and are_up_to_date(base, steps)
   require changes.leads_to(base, steps, end)
   require for_importers.size_is_in_range(steps.size)

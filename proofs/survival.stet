@@ -1,6 +1,9 @@
 // Why a discard loses just what it lists, and nothing that's independent of the chosen changes.
 
-part of survival
+import ../changes { ChangeId, Step, are_up_to_date, can_be_made, fits, is_pending }
+import ../needs
+import ../promises/survival { all_rest_on, are_gone, chosen, kept, lists_change, lost }
+import ../records { Records }
 
 spec fn survives(base: Records, steps: [Step], ids: Set<ChangeId>, at: Int) -> Bool {
   step = steps.get(at) else return false
@@ -72,7 +75,7 @@ proof fn where_each_id_goes(
   if count > 0 { where_each_id_goes(base, steps, ids, count - 1, id) }
 }
 
-internal proof fn does_no_harm(base: Records, steps: [Step], ids: Set<ChangeId>, limit: Int) {
+pub proof fn does_no_harm(base: Records, steps: [Step], ids: Set<ChangeId>, limit: Int) {
   require can_be_made(base, steps) and are_up_to_date(base, steps)
   require changes.are_numbered(steps, limit)
 
@@ -103,12 +106,7 @@ internal proof fn does_no_harm(base: Records, steps: [Step], ids: Set<ChangeId>,
 }
 
 // The ids that are read back from a list of losses give that list again.
-internal proof fn listed_again(
-  base: Records,
-  steps: [Step],
-  ids: Set<ChangeId>,
-  again: Set<ChangeId>,
-) {
+pub proof fn listed_again(base: Records, steps: [Step], ids: Set<ChangeId>, again: Set<ChangeId>) {
   require every id: ChangeId { again.has(id) == lists_change(chosen(steps, ids), id) }
 
   claim identical(chosen(steps, again), chosen(steps, ids))

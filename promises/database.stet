@@ -1,18 +1,11 @@
 // What a list of changes does to a caller's database, which knows its records only by their keys.
-// Only claims use this. It says afresh what each action does, so as not to share a slip.
+// It says afresh what each action does, so as not to share a slip.
 
-part proofs/database
-
-import ./changes {
-  Action, Change, Step, are_up_to_date, can_be_made, fits, is_up_to_date, key_at, text_at, value_at,
-}
-import ./proofs/for_importers
-import ./records {
-  Name, StoredName, Record, RecordId, Records, Slot, Value, is_link, is_unique, suits, text_in,
-}
+import ../changes { Change }
+import ../records { Name, Record, Records, Slot, is_link, is_unique, text_in }
 
 // Returns what the record with this key has in a slot, once the changes have been made in order.
-spec fn stored(start: Records, list: [Change], key: Text, slot: Slot) -> Text? {
+pub spec fn stored(start: Records, list: [Change], key: Text, slot: Slot) -> Text? {
   last = list.last() else return start.text_by_key(key, slot)
   earlier = list[..list.size - 1]
   match last.action {
@@ -31,7 +24,7 @@ spec fn stored(start: Records, list: [Change], key: Text, slot: Slot) -> Text? {
 
 // The change finds its `before` record under its key, overwrites no other record, and breaks no
 // unique index and no foreign key.
-spec fn is_accepted(start: Records, earlier: [Change], change: Change) -> Bool {
+pub spec fn is_accepted(start: Records, earlier: [Change], change: Change) -> Bool {
   opaque
 
   keys_are_right = match change.action {
@@ -55,13 +48,13 @@ spec fn is_indexed(start: Records, list: [Change], key: Text, name: Name) -> Boo
   is_unique(start.unique_fields, name.slot) and stored(start, list, key, name.slot) == name.value
 }
 
-spec fn indexes_hold(start: Records, list: [Change]) -> Bool {
+pub spec fn indexes_hold(start: Records, list: [Change]) -> Bool {
   every a: Text, b: Text, name: Name {
     if is_indexed(start, list, a, name) and is_indexed(start, list, b, name) { a == b }
   }
 }
 
-spec fn foreign_keys_hold(start: Records, list: [Change]) -> Bool {
+pub spec fn foreign_keys_hold(start: Records, list: [Change]) -> Bool {
   every key: Text, slot: Slot, linked: Text {
     if is_link(start.link_fields, slot) and stored(start, list, key, slot) == linked {
       stored(start, list, linked, :key) == linked
@@ -69,14 +62,14 @@ spec fn foreign_keys_hold(start: Records, list: [Change]) -> Bool {
   }
 }
 
-spec fn are_accepted(start: Records, list: [Change]) -> Bool {
+pub spec fn are_accepted(start: Records, list: [Change]) -> Bool {
   last = list.last() else return true
   earlier = list[..list.size - 1]
   are_accepted(start, earlier) and is_accepted(start, earlier, last)
 }
 
 // A database that holds `start` accepts each change in turn, and then holds just `end`.
-internal spec fn arrives_at(start: Records, list: [Change], end: Records) -> Bool {
+pub spec fn arrives_at(start: Records, list: [Change], end: Records) -> Bool {
   opaque
 
   are_accepted(start, list)
