@@ -116,27 +116,12 @@ internal fn make(
 
   before = records.record(record)
   after = effect(operation, records.row(record))
-  prove every slot: Slot {
-    value_in(after, slot) == written(operation, slot, records.value(record, slot))
-  }
-
-  prove every slot: Slot {
-    suits(records.link_fields, slot, value_in(after, slot))
-      and records.finds(record, value_in(after, slot))
-  } by {
-    is_readable(records, record, slot)
-  }
-
+  proof effect_can_be_stored(records, record, operation, after)
   held = records.names(records.row(record))
   holds = records.names(after)
   unlinks = records.unlinked_by(record, after)
   if take after is some(row) { records.put(record, row) } else { records.remove(record) }
-  prove every slot: Slot {
-    written(operation, slot, none) is none
-      or records.reading(written(operation, slot, none)) is not none
-  } by {
-    is_readable(records, record, slot)
-  }
+  proof all_slots_are_readable(records, record)
 
   Step {
     change: Change { id, action: stated(operation, before, records), before },
@@ -150,6 +135,12 @@ internal fn make(
 
 // Returns the record that an operation leaves.
 fn effect(operation: Operation, before: Row?) -> Row? {
+  claim if operation is :create(_) or before is not none {
+    every slot: Slot {
+      value_in(result, slot) == written(operation, slot, value_in(before, slot))
+    }
+  }
+
   match operation {
     :create(row) => row
     :set_field(field, value) => {

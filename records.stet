@@ -349,20 +349,7 @@ internal fn Records.unlinked_by(self, id: RecordId, row: Row?) -> List<RecordId>
     if target != id and row?.fields.get(field) != Value.link(target) { targets.push(target) }
   }
 
-  prove every target: RecordId, slot: Slot {
-    if target != id
-        and @value(id, slot) == Value.link(target)
-        and value_in(row, slot) != Value.link(target) {
-      targets.has(target)
-    }
-  } by {
-    is_readable(self, id, slot)
-  }
-
-  prove every target: RecordId, field: Text {
-    links_by(@rows.get(id), field, target) == (@value(id, :field(field)) == Value.link(target))
-  }
-
+  proof links_are_in_link_fields(self, id)
   targets
 }
 
@@ -426,27 +413,10 @@ fn Records.links_to(self, target: RecordId) -> List<Link> {
   claim result.is_empty() == not @is_linked_to(target)
   claim @are_links_to(result, target)
 
-  prove every holder: RecordId, slot: Slot {
-    if holder != target and @value(holder, slot) == Value.link(target) {
-      slot is :field(field) and lists_link(@incoming, target, StoredLink { holder, field })
-    }
-  }
-
+  proof index_has_just_the_links(self, target)
   incoming = @incoming.get(target) else return []
-  prove every link in incoming.keys() {
-    link.holder != target and @value(link.holder, :field(link.field)) == Value.link(target)
-  } by {
-    prove lists_link(@incoming, target, link)
-  }
-
   var links = incoming.keys().map(link => Link { key: @rows[link.holder].key, field: link.field })
-  prove every later in 0..links.size, earlier in 0..later { links[earlier] != links[later] } by {
-    spec (a, b) = (incoming.keys()[earlier], incoming.keys()[later])
-    prove a != b
-    if a.holder != b.holder { names_are_unique(self, a.holder, b.holder, :key) }
-  }
-
-  prove links.all_distinct(link => link)
+  proof shown_links_differ(self, incoming.keys(), links)
   links.sort_by(link => (link.key[..], link.field[..]))
   prove links.all_distinct(link => link)
   links

@@ -82,6 +82,34 @@ internal proof fn others_stay_absent(base: Records, steps: [Step]) {
   if steps.size > 0 { others_stay_absent(base, steps[..steps.size - 1]) }
 }
 
+// The row that an operation leaves has links just in its link fields, and none is broken.
+proof fn effect_can_be_stored(
+  records: Records,
+  record: RecordId,
+  operation: Operation,
+  after: Row?,
+) {
+  require finds_all(records, record, operation) and is_suited(records.link_fields, operation)
+  require every slot: Slot {
+    value_in(after, slot) == written(operation, slot, records.value(record, slot))
+  }
+
+  claim every slot: Slot {
+    suits(records.link_fields, slot, value_in(after, slot))
+      and records.finds(record, value_in(after, slot))
+  } by {
+    is_readable(records, record, slot)
+  }
+}
+
+proof fn all_slots_are_readable(records: Records, record: RecordId) {
+  claim every slot: Slot {
+    records.value(record, slot) is none or records.reading(records.value(record, slot)) is not none
+  } by {
+    is_readable(records, record, slot)
+  }
+}
+
 // `make` accepts just the steps that fit.
 internal proof fn refused_unless_it_fits(
   base: Records,
