@@ -89,7 +89,6 @@ internal fn Correction.make(self, base: Records, edit steps: List<Step>, edit dr
   proof made_unless_blocked(self, base, old steps, steps, steps.size)
   replayed = changes.replay(base, steps)
   proof draft_follows(self, base, old steps, steps, draft, replayed.records)
-  proof changes.same_outcome(replayed.steps, steps)
   spec restated = replayed.steps
   draft = replayed.records
   steps = replayed.steps

@@ -97,16 +97,12 @@ proof fn effect_can_be_stored(
   claim every slot: Slot {
     suits(records.link_fields, slot, value_in(after, slot))
       and records.finds(record, value_in(after, slot))
-  } by {
-    is_readable(records, record, slot)
   }
 }
 
 proof fn all_slots_are_readable(records: Records, record: RecordId) {
   claim every slot: Slot {
     records.value(record, slot) is none or records.reading(records.value(record, slot)) is not none
-  } by {
-    is_readable(records, record, slot)
   }
 }
 
@@ -311,19 +307,7 @@ internal proof fn names_are_given(base: Records, steps: [Step], at: Int) {
 
   claim gives_its_names(steps[at])
 
-  if at < steps.size - 1 {
-    names_are_given(base, steps[..steps.size - 1], at)
-    return
-  }
-
-  spec step = steps[at]
-  prove every name in step.takes {
-    step.change.action.given(name.slot) is some(given)
-      and if name.value is :text(text) { given == text }
-  } by {
-    prove step.takes.has(name)
-    prove value_at(base, steps, step.record, name.slot) == name.value
-  }
+  if at < steps.size - 1 { names_are_given(base, steps[..steps.size - 1], at) }
 }
 
 internal proof fn sets_what_it_gives(base: Records, steps: [Step], at: Int, slot: Slot) {
@@ -424,14 +408,5 @@ internal proof fn held_since_taken(
 
   if from == to { return }
   held_since_taken(base, steps, from, to - 1, name)
-  frees_what_is_lost(base, steps, to - 1, name)
   takes_what_is_gained(base, steps, to - 1, name)
-}
-
-internal proof fn front_can_be_made(base: Records, steps: [Step], count: Int) {
-  require can_be_made(base, steps) and 0 <= count <= steps.size
-
-  claim can_be_made(base, steps[..count])
-
-  if count < steps.size { front_can_be_made(base, steps[..steps.size - 1], count) }
 }

@@ -132,8 +132,6 @@ proof fn shared_until_freed(fix: Correction, base: Records, steps: [Step], first
   // The other record still has the name then, and only one can, so that step is one of its own.
   prove every other: RecordId {
     if has_name(base, steps[..first], other, name_of(fix)) { other == steps[end].record }
-  } by {
-    prove has_name(base, steps[..end], other, name_of(fix))
   }
 }
 
@@ -205,7 +203,6 @@ proof fn blocked_if_created_later(fix: Correction, base: Records, steps: [Step])
       if steps[later].creates(target) { changes.is_new(base, steps[..fix.at + 1], target) }
     } by {
       changes.each_one_fits(base, steps, later)
-      prove changes.is_new(base, steps[..later], target)
     }
 
     changes.others_stay_absent(base, steps[..fix.at + 1])
@@ -237,14 +234,13 @@ proof fn blocked_while_held(fix: Correction, base: Records, steps: [Step], start
   if start < end and steps[start].takes.has(name) {
     changes.held_since_taken(base, steps, start + 1, end, name)
     changes.takes_what_is_gained(base, steps, start, name)
-    changes.front_can_be_made(base, steps, start + 1)
     changes.names_stay_unique(base, steps[..start + 1])
-    prove has_name(base, steps[..start + 1], steps[end].record, name)
+
+    // Only one record can have the name, so the one that takes it is the one that frees it.
     prove steps[start].record == steps[end].record
     stays_blocked(fix, base, steps, start + 1, steps.size)
   } else {
     changes.held_since_taken(base, steps, start, end, name)
-    prove has_name(base, steps[..start], steps[end].record, name)
     stays_blocked(fix, base, steps, start, steps.size)
   }
 }
@@ -268,10 +264,9 @@ proof fn taken_before_shared(
   if first < start {
     spec name = name_of(fix)
     changes.takes_what_is_gained(base, steps, start, name)
-    changes.front_can_be_made(base, steps, start + 1)
     changes.names_stay_unique(base, steps[..start + 1])
-    prove has_name(base, steps[..start], steps[end].record, name)
-    prove has_name(base, steps[..start + 1], steps[end].record, name)
+
+    // The other record would then take a name that it has already, which no step does.
     prove steps[start].record == steps[end].record
   }
 }

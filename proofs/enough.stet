@@ -150,6 +150,8 @@ proof fn breaks_no_link(base: Records, steps: [Step], made: [Step], left_out: [S
       if value is some(:link(target)) and target == step.record and step.operation is :delete {
         // The step deletes this link's record, so whatever took the link away wasn't left out.
         prove value_at(base, steps + [step], record, slot) != value
+
+        // Yet the link is still there, so such a step was.
         prove any missing in left_out { missing.unlinks.has(target) }
       }
     }

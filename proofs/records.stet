@@ -153,16 +153,12 @@ internal proof fn links_lead_somewhere(all: Records, key: Text, field: Text) {
 }
 
 proof fn links_are_in_link_fields(all: Records, id: RecordId) {
-  require for_importers.id_is_in_range(id)
-
   claim every target: RecordId, slot: Slot {
     if all.value(id, slot) == Value.link(target) {
       slot is :field(field)
         and all.link_fields.has(field)
         and links_by(all.rows.get(id), field, target)
     }
-  } by {
-    is_readable(all, id, slot)
   }
 
   claim every target: RecordId, field: Text {
@@ -185,13 +181,6 @@ proof fn index_has_just_the_links(all: Records, target: RecordId) {
       link.holder != target and all.value(link.holder, :field(link.field)) == Value.link(target)
     }
   }
-
-  incoming = all.incoming.get(target) else return
-  prove every link in incoming.keys() {
-    link.holder != target and all.value(link.holder, :field(link.field)) == Value.link(target)
-  } by {
-    prove lists_link(all.incoming, target, link)
-  }
 }
 
 // Different links still differ when each holder is shown by its key.
@@ -205,7 +194,6 @@ proof fn shown_links_differ(all: Records, stored: [StoredLink], shown: [Link]) {
 
   prove every later in 0..shown.size, earlier in 0..later { shown[earlier] != shown[later] } by {
     spec (a, b) = (stored[earlier], stored[later])
-    prove a != b
     if a.holder != b.holder { names_are_unique(all, a.holder, b.holder, :key) }
   }
 }
