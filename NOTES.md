@@ -15,8 +15,9 @@
 ## Other rules
 **Values and links**
 - The empty text is a key or a value like any other. So two records can't both have it in a unique field, though any number may leave that field out, and it doesn't clear a link.
+- A record may link to itself, links may form circles, and the starting records may come in any order. A record without a link field has no link there.
 - A field that isn't declared as a link is plain text, even if it holds a key.
-- A record's link to itself counts in a unique link field. A reason or a refusal names a unique link by the key that its record has at the turn of the change that takes it, except that a correction's refusal repeats the text as I gave it.
+- A record's link to itself counts in a unique link field. A reason or a refusal names a unique link by the key that its record has at the turn of the change that takes it, unless it's a correction that's refused.
 - If a change has several faults, an unknown key is reported before a name that's taken: the change's own key first, and then its links in the order of its fields. At the start, clashes of keys and of plain values are reported before any fault in a link.
 
 **Choosing and discarding**
@@ -27,9 +28,10 @@
 - A preview goes stale when anything in it would differ, even a mark or a change that would only remain. A list of losses goes stale when anything in it would differ, even a mark, but not for a change outside it.
 
 **Correcting**
-- Only the new text is checked against the draft, and not the change's other texts.
+- The new text is checked even if it's the same as the old, and the change's other texts aren't.
+- The refusals, in order, are `NotPending`, `NotSet`, `NoRecord`, `NameTaken`, `CreatedLater` and `NameTakenUntil`. The last four repeat the text as I gave it.
 - A creation is corrected to link to itself by the key that its record has in the draft, so it can't be if a later change deletes that record.
-- `CreatedLater` gives the linked record's creation, even if that record only gets the key by a later rename.
+- `CreatedLater` gives the linked record's creation, even if that record only gets the key by a later rename. `NameTakenUntil` gives the change that ends the first clash, though others may have the name after that.
 
 **Limits**
 - A basket lives in memory, and can't be saved or moved to newer records. It doesn't notice if someone else changes the records that it was started from, so applying could overwrite their edit unless the caller compares each change's `before` with its database.
