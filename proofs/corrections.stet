@@ -271,7 +271,7 @@ proof fn taken_before_shared(
   }
 }
 
-// So the first record to free the name settles whether anything is in the way.
+// The first record to free the name settles whether anything is in the way.
 proof fn blocked_unless_overwritten(
   fix: Correction,
   base: Records,
